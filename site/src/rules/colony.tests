@@ -1,0 +1,55 @@
+import ./helpers { at }
+
+// Bands 1 and 3 are females, and 2 and 4 are males. They all fledged in 1973.
+fn founders(until: Year) -> Colony {
+  var colony = Colony(), chicks = Map<Spot, Chick>()
+  for i, name in ["E5", "F5", "G5", "H5"] {
+    chicks[at(name)] = Chick { sex: if i % 2 == 0 { :female } else { :male }, parents: none }
+  }
+
+  colony.end_year(chicks)
+  while colony.year < until { colony.end_year(Map()) }
+  colony
+}
+
+fn all_home() -> Colony {
+  var colony = founders(1978)
+  for band in 1..=4 { _ = colony.come_home(band) }
+  colony
+}
+
+test "a bird can come home in its fifth year, and only once" {
+  var colony = founders(1977)
+  expect not colony.come_home(1)
+  colony.end_year(Map())
+  expect colony.come_home(1)
+  expect not colony.come_home(1)
+  expect colony.birds[0].returned == 1978
+}
+
+test "a burrow takes one pair, and a bird takes one burrow" {
+  var colony = all_home()
+  expect not colony.settle(at("E5"), Pair { female: 1, male: 3 })
+  expect colony.settle(at("E5"), Pair { female: 1, male: 2 })
+  expect not colony.settle(at("E5"), Pair { female: 3, male: 4 })
+  expect not colony.settle(at("F5"), Pair { female: 1, male: 4 })
+  expect colony.settle(at("F5"), Pair { female: 3, male: 4 })
+}
+
+test "a lost bird frees its burrow and its mate, but not its band" {
+  var colony = all_home()
+  _ = colony.settle(at("E5"), Pair { female: 3, male: 4 })
+  colony.lose(4)
+  expect colony.nests.is_empty() and colony.birds[2].status == :loafing
+
+  colony.end_year(Map.of([at("E5")], spot => (spot, Chick { sex: :male, parents: none })))
+  expect colony.birds.map(bird => bird.band) == [1, 2, 3, 4, 5]
+  expect colony.birds[3].status == :gone(1978)
+}
+
+test "a saved register that breaks a rule isn't read" {
+  saved = json.encode(all_home())
+  expect json.try_decode<Colony>(saved) == all_home()
+  expect json.try_decode<Colony>(saved.replace(`"band":2`, `"band":1`)) is none
+  expect json.try_decode<Colony>(saved.replace(`"returned":1978`, `"returned":1977`)) is none
+}

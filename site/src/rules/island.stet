@@ -1,0 +1,73 @@
+// The island as nature made it: a grid of squares, each with its own kind of ground.
+import json { Json }
+
+pub const columns = 16
+pub const rows = 10
+
+pub type Column = Int where 0 <= it < columns
+pub type Row = Int where 0 <= it < rows
+
+pub data Spot { column: Column, row: Row }
+pub Spot is Json
+
+pub table Terrain | label: Str {
+  sea             | "Open sea"
+  rock            | "Bare rock"
+  turf            | "Turf"
+  boulders        | "Boulders"
+  roost           | "Gull roost"
+  lighthouse      | "Lighthouse"
+  jetty           | "Jetty"
+}
+
+const chart: List<Text> = [
+  "~~~~~#G#~~~###~~",
+  "~~####..####.G#~",
+  "~##L.....o....##",
+  "~#.......oo....#",
+  "##............o#",
+  "#.............##",
+  "##....o.....oo#~",
+  "~J#...oo......#~",
+  "~~##.....##..G#~",
+  "~~~#######~####~",
+]
+
+table terrain_for(mark: u8) -> Terrain {
+  '#'  => :rock
+  '.'  => :turf
+  'o'  => :boulders
+  'G'  => :roost
+  'L'  => :lighthouse
+  'J'  => :jetty
+  else => :sea
+}
+
+// Every square, in reading order.
+pub const spots: List<Spot> =
+  List.filled_by(columns * rows, i => Spot { column: i % columns, row: i / columns })
+
+pub const roosts: List<Spot> = spots.filter(spot => spot.terrain() == :roost)
+pub const jetty = Spot { column: 1, row: 7 }
+
+// Returns none for a square that's off the chart.
+pub fn spot_at(column: Int, row: Int) -> Spot? {
+  Spot { column: try Column.of(column), row: try Row.of(row) }
+}
+
+pub fn Spot.terrain(self) -> Terrain { terrain_for(chart[@row][@column]) }
+
+// The name that the page uses for a square, such as "C4".
+pub fn Spot.name(self) -> Text { "{Char(u8(65 + @column))}{@row + 1}" }
+
+// Counts squares as a king moves, so all eight neighbors are one away.
+pub fn Spot.distance(self, other: Spot) -> Int {
+  max((@column - other.column).abs(), (@row - other.row).abs())
+}
+
+// The squares that share an edge with this one.
+pub fn Spot.sides(self) -> List<Spot> {
+  [(-1, 0), (0, 1), (0, -1), (1, 0)].filter_map(
+    ((across, down)) => spot_at(@column + across, @row + down)
+  )
+}
