@@ -152,6 +152,7 @@ pub fn Colony.end_year(edit self, chicks: Map<Spot, Chick>) {
 
   for birthplace, chick in chicks {
     invariant every i in old @birds.size..@birds.size { not _rest.has(@birds[i].birthplace) }
+
     band = @birds.size + 1
     @birds.push(Bird { band, sex: chick.sex, parents: chick.parents, birthplace, fledged: @year })
   }
