@@ -1,22 +1,4 @@
-import ./helpers { at }
-
-// Bands 1 and 3 are females, and 2 and 4 are males. They all fledged in 1973.
-fn founders(until: Year) -> Colony {
-  var colony = Colony(), chicks = Map<Spot, Chick>()
-  for i, name in ["E5", "F5", "G5", "H5"] {
-    chicks[at(name)] = Chick { sex: if i % 2 == 0 { :female } else { :male }, parents: none }
-  }
-
-  colony.end_year(chicks)
-  while colony.year < until { colony.end_year(Map()) }
-  colony
-}
-
-fn all_home() -> Colony {
-  var colony = founders(1978)
-  for band in 1..=4 { _ = colony.come_home(band) }
-  colony
-}
+import ./helpers { all_home, at, founders }
 
 test "a bird can come home in its fifth year, and only once" {
   var colony = founders(1977)

@@ -1,6 +1,25 @@
+import ./colony { Chick, Colony, Year }
 import ./island { Spot, spots }
 
 // Finds a square by its name, such as "C4".
 pub fn at(name: Str) -> Spot {
   spots.first_where(spot => spot.name() == name) else panic("there's no such square")
+}
+
+// Bands 1 and 3 are females, and 2 and 4 are males. They all fledged in 1973.
+pub fn founders(until: Year) -> Colony {
+  var colony = Colony(), chicks = Map<Spot, Chick>()
+  for i, name in ["E5", "F5", "G5", "H5"] {
+    chicks[at(name)] = Chick { sex: if i % 2 == 0 { :female } else { :male }, parents: none }
+  }
+
+  colony.end_year(chicks)
+  while colony.year < until { colony.end_year(Map()) }
+  colony
+}
+
+pub fn all_home() -> Colony {
+  var colony = founders(1978)
+  for band in 1..=4 { _ = colony.come_home(band) }
+  colony
 }

@@ -1,0 +1,190 @@
+// What the birds do in a year: who survives the winter, who comes home, who pairs up, and what
+// becomes of each egg. All chances are in percent.
+import random { Rng }
+import ./colony { Band, Bird, Chick, Colony, Pair, Sex }
+import ./grounds { Grounds }
+import ./habitat { Boats, Habitat, Rating }
+import ./island { Spot }
+
+// A bird that hasn't come home this long after it was due has settled elsewhere, or died.
+pub const years_of_grace = 2
+
+const old_age = 25
+
+pub table Outlook | title: Str            | advice: Str {
+  fair            | "A fair summer"       | "Calm seas and enough fish."
+  rich            | "Sand eels aplenty"   | "No chick will go hungry."
+  lean            | "A warm sea"          | "Fish are scarce, and some island chicks will starve."
+  gulls           | "A gull year"         | "Gulls will take twice as many chicks from unsafe burrows."
+  press           | "The newspapers call" | "Twice as many people want to visit."
+  fog             | "Weeks of fog"        | "Half of the boats won't sail."
+}
+
+pub type Fate = fledged | taken | deserted | starved
+
+// The one egg in a burrow, or else a relocated chick, which has no parents here.
+pub data Brood { parents: Pair?, fate: Fate }
+
+fn happens(edit rng: Rng, percent: Int) -> Bool { rng.below(100) < percent }
+
+// Returns the birds that had come ashore, but weren't seen again this spring.
+pub fn pass_winter(edit colony: Colony, edit rng: Rng) -> List<Band> {
+  lost = colony.birds.filter(
+    bird => bird.is_ashore() and happens(edit rng, winter_risk(bird, colony.year))
+  )
+  for bird in lost { colony.lose(bird.band) }
+  lost.map(bird => bird.band)
+}
+
+fn winter_risk(bird: Bird, year: Int) -> Int {
+  if year - bird.fledged >= old_age { 30 } else if bird.status == :loafing { 20 } else { 4 }
+}
+
+// The chance that a bird comes home in the year that it's due. None lands on an empty island.
+pub fn homing_chance(decoys: Int, pairs: Int) -> Int {
+  if decoys + pairs == 0 { 0 } else { min(30 + 3 * (decoys + pairs), 66) }
+}
+
+// Returns the birds that came home. One that's late is half as likely to.
+pub fn call_home(edit colony: Colony, decoys: Int, edit rng: Rng) -> List<Band> {
+  chance = homing_chance(decoys, colony.nests.size)
+  var home = List<Band>()
+  for bird in colony.birds.filter(bird => bird.status == :at_sea and bird.due() <= colony.year) {
+    is_drawn = happens(edit rng, if bird.due() == colony.year { chance } else { chance / 2 })
+    if is_drawn and colony.come_home(bird.band) { home.push(bird.band) }
+  }
+
+  home
+}
+
+// Returns the birds whose last chance to come home has passed.
+pub fn give_up_hope(edit colony: Colony) -> List<Band> {
+  overdue = colony.birds.filter(
+    bird => bird.status == :at_sea and bird.due() + years_of_grace <= colony.year
+  )
+  for bird in overdue { colony.lose(bird.band) }
+  overdue.map(bird => bird.band)
+}
+
+// Returns the pairs that found their burrows too lonely, unsafe or noisy, and left them.
+pub fn abandon_burrows(edit colony: Colony, grounds: Grounds, boats: Boats) -> Map<Spot, Pair> {
+  land = Habitat(grounds, colony.nests, boats)
+  var unhappy = copy colony.nests
+  unhappy.retain((spot, _) => not land.rate(spot).holds())
+  for spot, _ in unhappy { colony.vacate(spot) }
+  unhappy
+}
+
+// Pairs up the single birds, oldest first, apart from `couples`, who stay together.
+pub fn court(colony: Colony, couples: [Pair]) -> List<Pair> {
+  singles = colony.birds.filter(
+    bird => bird.status == :loafing and not couples.any(pair => pair.has(bird.band))
+  )
+  var males = singles.filter(bird => bird.sex == :male), pairs = List<Pair>()
+  for female in singles.filter(bird => bird.sex == :female) {
+    position = males.find_where(male => not are_close_kin(female, male)) else continue
+    pairs.push(Pair { female: female.band, male: males.remove(position).band })
+  }
+
+  pairs
+}
+
+fn are_close_kin(a: Bird, b: Bird) -> Bool {
+  if a.parents is some(pair) and pair.has(b.band) { return true }
+  pair = b.parents else return false
+  pair.has(a.band)
+    or (a.parents is some(other) and (other.has(pair.female) or other.has(pair.male)))
+}
+
+// Moves a pair into the best burrow that's left, and returns it. This is the only way to get one.
+pub fn house(
+  edit colony: Colony,
+  pair: Pair,
+  grounds: Grounds,
+  boats: Boats,
+  fostered: Set<Spot>,
+) -> Spot? {
+  spec land = Habitat(grounds, old colony.nests, boats)
+  claim if result is some(spot) {
+    land.choose_burrow(fostered) == spot and land.shows_puffins(spot)
+  }
+
+  claim every spot, _ in colony.nests { old colony.nests.has(spot) or result == spot }
+
+  spot = try Habitat(grounds, colony.nests, boats).choose_burrow(fostered)
+  if colony.settle(spot, pair) { spot } else { none }
+}
+
+// Each pair lays one egg, and each relocated chick takes its chances beside them.
+pub fn raise_broods(
+  nests: Map<Spot, Pair>,
+  fostered: Set<Spot>,
+  land: Habitat,
+  outlook: Outlook,
+  edit rng: Rng,
+) -> Map<Spot, Brood> {
+  claim every spot, brood in result {
+    if brood.parents is some(pair) { nests.get(spot) == pair } else { fostered.has(spot) }
+  }
+
+  claim every spot, pair in nests { result.get(spot) is some(brood) and brood.parents == pair }
+
+  var broods = Map<Spot, Brood>()
+  for spot in fostered {
+    broods[spot] = Brood {
+      parents: none,
+      fate: draw_fate(risks(land.rate(spot), outlook, is_hand_fed: true), edit rng),
+    }
+  }
+
+  for spot, pair in nests {
+    broods[spot] = Brood {
+      parents: pair,
+      fate: draw_fate(risks(land.rate(spot), outlook), edit rng),
+    }
+  }
+
+  broods
+}
+
+pub data Risks { gulls: Int, fright: Int, hunger: Int }
+
+pub fn risks(rating: Rating, outlook: Outlook, is_hand_fed: Bool = false) -> Risks {
+  Risks {
+    gulls: (10 - rating.safety) * (if outlook == :gulls { 8 } else { 4 }),
+    fright: rating.disturbance * 7,
+    hunger: if is_hand_fed or outlook == :rich { 0 } else if outlook == :lean { 40 } else { 8 },
+  }
+}
+
+// The chance of escaping all three risks, rounded down.
+pub fn Risks.chance_to_fledge(self) -> Int {
+  (100 - @gulls) * (100 - @fright) * (100 - @hunger) / 10_000
+}
+
+fn draw_fate(risks: Risks, edit rng: Rng) -> Fate {
+  if happens(edit rng, risks.fright) { return :deserted }
+  if happens(edit rng, risks.gulls) { return :taken }
+  if happens(edit rng, risks.hunger) { return :starved }
+  :fledged
+}
+
+// The sexes take turns, from a random start, so that a small colony isn't doomed by bad luck.
+pub fn fledglings(broods: Map<Spot, Brood>, edit rng: Rng) -> Map<Spot, Chick> {
+  claim every spot, chick in result {
+    broods.get(spot) == Brood { parents: chick.parents, fate: :fledged }
+  }
+
+  var chicks = Map<Spot, Chick>(), is_female = happens(edit rng, 50)
+  for spot, brood in broods {
+    if brood.fate != :fledged { continue }
+    chicks[spot] = Chick {
+      sex: if is_female { Sex.female } else { Sex.male },
+      parents: brood.parents,
+    }
+
+    is_female = not is_female
+  }
+
+  chicks
+}
