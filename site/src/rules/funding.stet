@@ -15,9 +15,9 @@ pub const viewing_distance = 3
 pub fn grant(year: Int) -> Dollars { grant_after(year - first_year) }
 
 table grant_after(years: Int) -> Dollars {
-  0..=3 => 600
-  4..=7 => 400
-  else  => 200
+  0..=3 => 500
+  4..=7 => 300
+  else  => 100
 }
 
 pub fn visitors(land: Habitat, outlook: Outlook) -> Int {

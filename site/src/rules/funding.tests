@@ -3,7 +3,7 @@ import ./helpers { at }
 
 test "the grant steps down after four years, and again after eight" {
   expect [1973, 1976, 1977, 1980, 1981, 2100].map(year => Int(grant(year)))
-    == [600, 600, 400, 400, 200, 200]
+    == [500, 500, 300, 300, 100, 100]
 }
 
 test "visitors come for what they can see from the boardwalk" {

@@ -1,12 +1,15 @@
 // A whole game, and the moves that the warden can make in it.
 import json { Json }
+import random { Rng }
 import ./colony { Colony }
 import ./funding { Dollars }
 import ./grounds { Grounds, Kind, Refusal }
 import ./habitat { Boats, Habitat }
 import ./island { Spot }
+import ./season { Outlook }
+import ./summer { Census, Milestone, Summer }
 
-pub const chick_price = 60
+pub const chick_price = 80
 pub const chicks_a_year = 10
 
 pub type Move = build(Kind) | relocate_chick | take_away
@@ -19,6 +22,7 @@ pub type Game {
   pub readonly fostered: Set<Spot>,
   pub readonly fund: Dollars,
   pub readonly boats: Boats,
+  pub readonly summers: List<Summer>,
 }
   // Every pair and every relocated chick has a burrow, and they never share one.
   claim every spot, _ in @colony.nests { @grounds.holds(spot, :burrow) }
@@ -26,6 +30,8 @@ pub type Game {
     @grounds.holds(spot, :burrow) and not @colony.nests.has(spot)
   }
   claim @fostered.size <= chicks_a_year
+  // Only a summer changes the birds, so its claims below cover the whole game.
+  claim every method except [run_summer] { identical(@colony, old @colony) }
 
 pub Game is Json
 
@@ -37,6 +43,7 @@ pub fn Game.new(seed: u32) -> Game {
     fostered: Set(),
     fund: funding.starting_fund,
     boats: :cautious,
+    summers: [],
   }
 }
 
@@ -83,7 +90,6 @@ pub fn Game.play(edit self, move: Move, spot: Spot) {
   claim fails == (old @objection(move, spot) is not none)
   claim if fails { identical(self, old self) } else { @fund == old @fund - old @cost(move, spot) }
   claim if old @cost(move, spot) > old @fund { fails }
-  claim identical(@colony, old @colony)
 
   if @objection(move, spot) is some(refusal) { fail refusal }
   price = @cost(move, spot)
@@ -95,4 +101,81 @@ pub fn Game.play(edit self, move: Move, spot: Spot) {
   }
 
   @fund -= price
+}
+
+// The seed and the year decide all of a year's luck, so reloading the page doesn't change it.
+fn Game.luck(self, purpose: Int) -> Rng { random.stream(@seed, @year() * 2 + purpose) }
+
+pub fn Game.outlook(self) -> Outlook {
+  if @summers.is_empty() { return :fair }
+  var rng = @luck(0)
+  outlooks: List<Outlook> = [:fair, :fair] + Outlook.all
+  outlooks[rng.below(outlooks.size)]
+}
+
+pub fn Game.census(self) -> Census {
+  natives = @colony.birds.count(bird => bird.status is :nesting(_) and bird.parents is not none)
+  Census { pairs: @colony.nests.size, natives, decoys: @grounds.count(:decoy) }
+}
+
+pub fn Game.has_reached(self, milestone: Milestone) -> Bool {
+  @summers.any(past => past.milestones.has(milestone))
+}
+
+pub fn Game.year_won(self) -> Int? { @summers[try summer.winning_summer(@summers)].year }
+
+// Plays out the year, and leaves the game at the next spring.
+pub fn Game.run_summer(edit self) {
+  spec banded = old @colony.birds.size
+  claim @colony.year == old @colony.year + 1
+  claim colony.keeps_bands(old @colony.birds, @colony.birds)
+
+  // No burrow fledges two chicks, and each chick was either relocated there or is its pair's own.
+  claim every later in banded..@colony.birds.size {
+    chick = @colony.birds[later]
+    (every earlier in banded..later { @colony.birds[earlier].birthplace != chick.birthplace })
+      and if chick.parents is some(pair) {
+        @colony.nests.get(chick.birthplace) == pair
+      } else {
+        old @fostered.has(chick.birthplace)
+      }
+  }
+
+  (year, outlook) = (@year(), @outlook())
+  var rng = @luck(1)
+  lost = season.pass_winter(edit @colony, edit rng)
+  returned = season.call_home(edit @colony, @grounds.count(:decoy), edit rng)
+  given_up = season.give_up_hope(edit @colony)
+  leavers = season.abandon_burrows(edit @colony, @grounds, @boats)
+  seekers = leavers.values() + season.court(@colony, leavers.values())
+  settled = season.house_all(edit @colony, seekers, @grounds, @boats, @fostered)
+
+  broods = season.raise_broods(@colony.nests, @fostered, @habitat(), outlook, edit rng)
+  visitors = funding.visitors(@habitat(), outlook)
+  report = Summer {
+    year,
+    outlook,
+    lost,
+    returned,
+    given_up,
+    abandoned: leavers.keys(),
+    settled,
+    homeless: seekers.size - settled.size,
+    broods,
+    census: @census(),
+    visitors,
+    donations: visitors * funding.gift_per_visitor,
+    grant: funding.grant(year),
+  }
+
+  @colony.end_year(season.fledglings(broods, edit rng))
+  @fostered = Set()
+  @file(report)
+}
+
+// Adds any new milestones to a summer's report, and banks its income.
+fn Game.file(edit self, take report: Summer) {
+  report.milestones = Milestone.all.filter(goal => report.reaches(goal) and not @has_reached(goal))
+  @fund += report.income()
+  @summers.push(report)
 }

@@ -1,4 +1,5 @@
 import ./helpers { at }
+import ./warden
 
 test "a chick needs an empty burrow, and goes back before its burrow does" {
   var game = Game(1)
@@ -6,7 +7,7 @@ test "a chick needs an empty burrow, and goes back before its burrow does" {
   game.play(:build(:burrow), at("F6"))
   game.play(:relocate_chick, at("F6"))
   expect game.play(:relocate_chick, at("F6")) fails Refusal.occupied
-  expect game.fund == 1390
+  expect game.fund == 1370
 
   game.play(:take_away, at("F6"))
   expect game.fund == 1450 and game.grounds.holds(at("F6"), :burrow)
@@ -21,8 +22,79 @@ test "the permit allows ten chicks, and the fund can be spent to its last dollar
   for spot in row[..10] { game.play(:relocate_chick, spot) }
   expect game.play(:relocate_chick, row[10]) fails Refusal.no_permit
 
-  for name in ["D4", "E4"] { game.play(:build(:scarecrow), at(name)) }
-  game.play(:build(:burrow), at("F4"))
+  game.play(:build(:scarecrow), at("D4"))
   expect game.fund == 0
   expect game.play(:build(:decoy), at("G4")) fails Refusal.too_dear
+}
+
+test "last year's things go back for nothing" {
+  var game = Game(1)
+  game.play(:build(:decoy), at("A6"))
+  game.set_boats(:closed)
+  game.run_summer()
+  game.play(:take_away, at("A6"))
+  expect game.fund == 1500 - 40 + 500
+}
+
+test "a nesting pair's burrow can't be filled in, or lent to a chick" {
+  var game = warden.played(1, 7)
+  home = game.colony.nests.keys()[0]
+  expect game.play(:take_away, home) fails Refusal.occupied
+  expect game.play(:relocate_chick, home) fails Refusal.occupied
+}
+
+test "a sensible warden wins, in under twenty-five years" {
+  set_time_limit(120s)
+  game = warden.played(each(1, 2, 3, 4), 25)
+  expect game.year_won() is some(1985..=1997)
+  expect game.summers.flat_map(past => past.milestones).sorted_by(goal => Int(goal))
+    == Milestone.all
+  expect json.try_decode<Game>(json.encode(game)) == game
+}
+
+test "without decoys, chicks fledge but never come home" {
+  var game = Game(each(1, 2, 3))
+  game.play(:build(:burrow), at("G7"))
+  for _ in 0..12 {
+    game.play(:relocate_chick, at("G7"))
+    game.run_summer()
+  }
+
+  expect game.colony.birds.size > 5 and game.colony.birds.all(bird => bird.returned is none)
+}
+
+type Step = act(Move, Spot) | sail(Boats) | follow_advice | wait
+
+test "the summers' reports add up to the register and the fund" (seed: u32, steps: [Step; 24]) {
+  set_time_limit(120s)
+  var game = warden.played(seed % 50, 6)
+  for step in steps {
+    match step {
+      :act(move, spot) => game.play(move, spot) catch _ { continue }
+      :sail(boats) => game.set_boats(boats)
+      :follow_advice => warden.prepare(edit game)
+      :wait => {
+        before = copy game
+        game.run_summer()
+        expect_true_report(before, game)
+      }
+    }
+  }
+
+  expect game.summers.size == game.year() - 1973
+}
+
+fn expect_true_report(before: Game, after: Game) {
+  report = after.summers[after.summers.size - 1]
+  birds = after.colony.birds
+  expect report.returned
+    == birds.filter(bird => bird.returned == report.year).map(bird => bird.band)
+  expect (report.lost + report.given_up).sorted()
+    == birds.filter(bird => bird.status == :gone(report.year)).map(bird => bird.band)
+  expect report.broods.size == after.colony.nests.size + before.fostered.size
+  expect report.broods.count((_, brood) => brood.fate == :fledged)
+    == birds.size - before.colony.birds.size
+  expect report.census == after.census()
+  expect after.fund == before.fund + report.grant + 4 * report.visitors + report.awards()
+  expect report.settled.all(spot => after.habitat().rate(spot).invites())
 }

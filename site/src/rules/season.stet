@@ -1,7 +1,7 @@
 // What the birds do in a year: who survives the winter, who comes home, who pairs up, and what
 // becomes of each egg. All chances are in percent.
 import random { Rng }
-import ./colony { Band, Bird, Chick, Colony, Pair, Sex }
+import ./colony { Band, Bird, Chick, Colony, Pair, Sex, keeps_bands }
 import ./grounds { Grounds }
 import ./habitat { Boats, Habitat, Rating }
 import ./island { Spot }
@@ -27,8 +27,21 @@ pub data Brood { parents: Pair?, fate: Fate }
 
 fn happens(edit rng: Rng, percent: Int) -> Bool { rng.below(100) < percent }
 
+// It's still the same year, and no band has been issued or moved.
+spec fn same_register(before: Colony, after: Colony) -> Bool {
+  after.year == before.year
+    and after.birds.size == before.birds.size
+    and keeps_bands(before.birds, after.birds)
+}
+
+spec fn nobody_settled(before: Colony, after: Colony) -> Bool {
+  same_register(before, after) and every spot, _ in after.nests { before.nests.has(spot) }
+}
+
 // Returns the birds that had come ashore, but weren't seen again this spring.
 pub fn pass_winter(edit colony: Colony, edit rng: Rng) -> List<Band> {
+  claim nobody_settled(old colony, colony)
+
   lost = colony.birds.filter(
     bird => bird.is_ashore() and happens(edit rng, winter_risk(bird, colony.year))
   )
@@ -47,6 +60,8 @@ pub fn homing_chance(decoys: Int, pairs: Int) -> Int {
 
 // Returns the birds that came home. One that's late is half as likely to.
 pub fn call_home(edit colony: Colony, decoys: Int, edit rng: Rng) -> List<Band> {
+  claim nobody_settled(old colony, colony)
+
   chance = homing_chance(decoys, colony.nests.size)
   var home = List<Band>()
   for bird in colony.birds.filter(bird => bird.status == :at_sea and bird.due() <= colony.year) {
@@ -59,6 +74,8 @@ pub fn call_home(edit colony: Colony, decoys: Int, edit rng: Rng) -> List<Band> 
 
 // Returns the birds whose last chance to come home has passed.
 pub fn give_up_hope(edit colony: Colony) -> List<Band> {
+  claim nobody_settled(old colony, colony)
+
   overdue = colony.birds.filter(
     bird => bird.status == :at_sea and bird.due() + years_of_grace <= colony.year
   )
@@ -68,6 +85,8 @@ pub fn give_up_hope(edit colony: Colony) -> List<Band> {
 
 // Returns the pairs that found their burrows too lonely, unsafe or noisy, and left them.
 pub fn abandon_burrows(edit colony: Colony, grounds: Grounds, boats: Boats) -> Map<Spot, Pair> {
+  claim nobody_settled(old colony, colony)
+
   land = Habitat(grounds, colony.nests, boats)
   var unhappy = copy colony.nests
   unhappy.retain((spot, _) => not land.rate(spot).holds())
@@ -97,7 +116,7 @@ fn are_close_kin(a: Bird, b: Bird) -> Bool {
 }
 
 // Moves a pair into the best burrow that's left, and returns it. This is the only way to get one.
-pub fn house(
+fn house(
   edit colony: Colony,
   pair: Pair,
   grounds: Grounds,
@@ -113,6 +132,28 @@ pub fn house(
 
   spot = try Habitat(grounds, colony.nests, boats).choose_burrow(fostered)
   if colony.settle(spot, pair) { spot } else { none }
+}
+
+// Houses pairs in turn until the good burrows run out, and returns the burrows that they took.
+pub fn house_all(
+  edit colony: Colony,
+  pairs: [Pair],
+  grounds: Grounds,
+  boats: Boats,
+  fostered: Set<Spot>,
+) -> List<Spot> {
+  claim same_register(old colony, colony)
+  claim every spot, _ in colony.nests {
+    old colony.nests.has(spot) or (grounds.holds(spot, :burrow) and not fostered.has(spot))
+  }
+
+  var settled = List<Spot>()
+  for pair in pairs {
+    spot = house(edit colony, pair, grounds, boats, fostered) else break
+    settled.push(spot)
+  }
+
+  settled
 }
 
 // Each pair lays one egg, and each relocated chick takes its chances beside them.

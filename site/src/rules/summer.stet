@@ -1,0 +1,81 @@
+// The record of one summer, and what a run of them adds up to.
+import ./colony { Band, Year }
+import ./funding { Dollars }
+import ./island { Spot }
+import ./season { Brood, Outlook }
+
+pub const pairs_needed = 25
+pub const natives_needed = 15
+pub const summers_needed = 3
+
+// A native is a nesting bird that hatched on the island.
+pub data Census { pairs: Size, natives: Size, decoys: Size }
+
+pub data Summer {
+  year: Year,
+  outlook: Outlook,
+  lost: List<Band>,
+  returned: List<Band>,
+  given_up: List<Band>,
+  abandoned: List<Spot>,
+  settled: List<Spot>,
+  // Pairs that found no burrow to their liking.
+  homeless: Size,
+  broods: Map<Spot, Brood>,
+  census: Census,
+  visitors: Size,
+  donations: Dollars,
+  grant: Dollars,
+  milestones: List<Milestone> = [],
+}
+
+pub table Milestone | title: Str                                | award: Int {
+  first_return      | "The first puffin comes home"             | 300
+  first_chick       | "The first island chick fledges"          | 300
+  ten_pairs         | "Ten pairs are nesting"                   | 400
+  first_native      | "An island chick has a burrow of its own" | 400
+}
+
+pub fn Summer.reaches(self, milestone: Milestone) -> Bool {
+  match milestone {
+    :first_return => not @returned.is_empty()
+    :first_chick => @broods.any((_, brood) => brood.parents is not none and brood.fate == :fledged)
+    :ten_pairs => @census.pairs >= 10
+    :first_native => @census.natives > 0
+  }
+}
+
+pub fn Summer.awards(self) -> Int { @milestones.sum(milestone => milestone.award) }
+pub fn Summer.income(self) -> Int { @grant + @donations + @awards() }
+
+pub fn Census.is_thriving(self) -> Bool { @pairs >= pairs_needed and @natives >= natives_needed }
+pub fn Census.stands_alone(self) -> Bool { @is_thriving() and @decoys == 0 }
+
+// How many of the latest summers, in a row, the colony has thrived without decoys.
+pub fn streak(summers: [Summer]) -> Int {
+  last_miss = summers.find_last_where(summer => not summer.census.stands_alone()) else -1
+  summers.size - 1 - last_miss
+}
+
+// The position of the summer in which the game was won.
+pub fn winning_summer(summers: [Summer]) -> Int? {
+  claim if result is some(last) { ends_three_good_summers(summers, last) }
+  claim every last in 0..summers.size {
+    if ends_three_good_summers(summers, last) { result is some(first) and first <= last }
+  }
+
+  for end in summers_needed..=summers.size {
+    if summers[end - summers_needed..end].all(summer => summer.census.stands_alone()) {
+      return end - 1
+    }
+  }
+
+  none
+}
+
+spec fn ends_three_good_summers(summers: [Summer], last: Int) -> Bool {
+  2 <= last < summers.size and every i in last - 2..=last {
+    census = summers[i].census
+    census.decoys == 0 and census.pairs >= 25 and census.natives >= 15
+  }
+}

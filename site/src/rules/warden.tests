@@ -1,0 +1,62 @@
+// A warden who plays by rules of thumb, so that tests can reach the middle and the end of a game.
+import ./game { Game, Move }
+import ./grounds
+import ./helpers { at }
+import ./island { Spot, spots }
+
+fn try_move(edit state: Game, move: Move, spot: Spot) -> Bool {
+  state.play(move, spot) catch _ { return false }
+  true
+}
+
+fn empty_burrows(state: Game) -> List<Spot> {
+  land = state.habitat()
+  land.burrows
+    .filter(spot => land.is_free(spot, state.fostered))
+    .sorted_by(spot => -land.rate(spot).appeal())
+}
+
+fn dig(edit state: Game) -> Bool {
+  land = state.habitat()
+  sites = spots.filter(spot => state.objection(:build(:burrow), spot) is none)
+  best = sites.max_by(spot => land.rate(spot).appeal() - spot.distance(at("H7"))) else return false
+  try_move(edit state, :build(:burrow), best)
+}
+
+fn keep_empty(edit state: Game, wanted: Int) {
+  while empty_burrows(state).size < wanted and dig(edit state) {}
+}
+
+fn build_all(edit state: Game, kind: grounds.Kind, names: Str) {
+  for name in names.words() { _ = try_move(edit state, :build(kind), at(name)) }
+}
+
+pub fn prepare(edit state: Game) {
+  age = state.summers.size
+  if age == 0 { build_all(edit state, :boardwalk, "C8 C7 C6 C5 D8") }
+  if age >= 8 { build_all(edit state, :scarecrow, "K7 H4") }
+  if state.census().is_thriving() {
+    for spot in state.grounds.all(:decoy) { state.play(:take_away, spot) }
+  } else if age >= 4 {
+    build_all(edit state, :decoy, "F6 I7 H9 G5 A5 A6 B7 D9")
+  }
+
+  due = state.colony.birds.count(
+    bird => bird.status == :loafing or (bird.status == :at_sea and bird.due() == state.year())
+  )
+  room = (due + 1) / 2
+  keep_empty(edit state, room + if age < 8 { 10 } else { 1 })
+  if age >= 8 { return }
+  burrows = empty_burrows(state)
+  for spot in burrows[min(room, burrows.size)..] { _ = try_move(edit state, :relocate_chick, spot) }
+}
+
+pub fn played(seed: u32, years: Int) -> Game {
+  var state = Game(seed)
+  for _ in 0..years {
+    prepare(edit state)
+    state.run_summer()
+  }
+
+  state
+}
