@@ -1,5 +1,55 @@
 @import "stet/look";
 
-@palette { color: #d9531e; gray: warm }
+@palette { color: #c8481a; gray: warm }
 
-#island { display: block; width: 100%; aspect-ratio: 1120 / 700 }
+:root {
+  --radius: 10px;
+  --font-heading: "Iowan Old Style", "Palatino Linotype", Georgia, "Liberation Serif", serif;
+  --paper: light-dark(#f6f0e3, #171c20);
+  --deep-sea: #14384a;
+}
+
+body { background: var(--paper) }
+
+.page > header {
+  display: flex;
+  flex-wrap: wrap;
+  align-items: center;
+  gap: 0.4rem 1.5rem;
+  padding: 0.45rem 1rem;
+  background: var(--deep-sea);
+  color: #fdf8ec;
+}
+
+.page > header h1 { display: flex; align-items: center; gap: 0.4rem; margin: 0; font-size: 1.35rem }
+
+.tally { display: flex; gap: 1.5rem; margin: 0 0 0 auto }
+.tally div { display: grid; line-height: 1.15 }
+.tally dt { color: #a9c9d6; font-size: 0.75rem }
+.tally dd { margin: 0; font-size: 1.2rem; font-weight: 650; font-variant-numeric: tabular-nums }
+
+/* The island is as wide as it can be while it and its tools still fit the window's height. */
+.field {
+  display: grid;
+  grid-template-columns: minmax(0, max(50rem, (100dvh - 12rem) * 1.6)) 21rem;
+  justify-content: center;
+  align-items: start;
+  gap: 1rem;
+  padding: 1rem;
+}
+
+.stage { position: relative; display: grid; grid-template-columns: minmax(0, 1fr); gap: 0.55rem }
+.viewport { overflow-x: auto; border-radius: 14px; background: #3f86a0 }
+
+#island {
+  display: block;
+  width: 100%;
+  min-width: 40rem;
+  aspect-ratio: 1120 / 700;
+  cursor: pointer;
+  outline-offset: -3px;
+}
+
+@media (width < 64rem) {
+  .field { grid-template-columns: minmax(0, 1fr); padding: 0.6rem }
+}

@@ -1,12 +1,41 @@
 // The canvas that shows the island, and the loop that redraws it.
 import browser
+import ../hand
+import ../rules/game { Game }
+import ../rules/island { Spot }
+import ../session
 import ./brush { Brush }
+import ./cast
+import ./figure
 import ./land
-import ./layout { height, width }
+import ./layout { Point, height, width }
+import ./marks
 import ./sea
+import ./works
 
 pub view IslandCanvas() {
-  <canvas id="island" role="img" aria-label="The island" on.mount={await animate(element)}></canvas>
+  <canvas
+    id="island"
+    tabindex="0"
+    role="application"
+    aria-label="The island. The arrow keys choose a square, and Enter uses the tool there."
+    on.mount={await animate(element)}
+    on.pointerdown={if event.button == 0 and not event.touch { hand.press(square_under(event)) }}
+    on.pointermove={if not event.touch { hand.move_to(square_under(event)) }}
+    on.pointerup={
+      // A finger acts as it lifts, so that a swipe can scroll the page without building anything.
+      if event.touch { hand.press(square_under(event)) }
+      hand.release()
+    }
+    on.pointercancel={hand.release()}
+    on.blur={hand.release()}
+    on.keydown={if hand.hear_key(event.key) { event.prevent_default() }}
+  ></canvas>
+}
+
+fn square_under(event: PointerEvent) -> Spot? {
+  scale = width / event.width
+  layout.spot_under(Point { x: event.x * scale, y: event.y * scale })
 }
 
 fn animate(canvas: HTMLCanvasElement) {
@@ -25,7 +54,14 @@ fn animate(canvas: HTMLCanvasElement) {
 
     sea.paint(brush, time)
     brush.pen.draw_image(backdrop.pen.canvas, 0, 0, width, height)
+    paint_spring(brush, session.game, time)
   }
+}
+
+fn paint_spring(brush: Brush, game: Game, time: F64) {
+  works.paint_flat(brush, game.grounds)
+  if hand.cursor is some(spot) { marks.paint_cursor(brush, spot, hand.is_refused) }
+  figure.paint_all(brush, cast.scenery(game, time) + cast.spring(game, time))
 }
 
 fn try_backdrop() -> Brush? {

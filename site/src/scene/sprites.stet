@@ -18,3 +18,61 @@ pub const lighthouse: List<Layer> = [
   ("#ffdf7e", "M-8-68H6V-81H-8Z"),
   ("#37474f", "M-15-65H13V-70H-15ZM-12-80-1-92 10-80ZM-5 5V-5Q-1-10 3-5V5ZM-1.6-70V-80H-.4V-70Z"),
 ]
+
+const puffin_back: Literal =
+  "M-12-5C-9-9-8-15-6-20C-7-28-3-32 2-32C7-32 9-28 8-24C7-20 8-17 8-13C8-7 4-3-1-3C-5-3-8-4-12-5Z"
+
+const puffin_belly: Literal = "M7.2-19C9.2-15 9-9 5-5C2-2.5-3-3-5-4C-1-8-1-14 0-19Q4-17.8 7.2-19Z"
+const puffin_cheek: Literal = "M-2.8-26C-1-31 6-31.2 7.5-28.5V-23C5-20.3-1-21.3-2.8-26Z"
+const puffin_bill: Literal = "M6.5-30C11-30 14-27.5 15.2-24.5C13-22.3 10-21.4 6.5-22Z"
+const puffin_eye: Literal = "M1-26.6 3.5-29.2 4.5-26.8Q3.4-25 1-26.6Z"
+
+// It's bare wood on a peg, so that a player can tell it from a bird even if a puffin can't.
+pub const decoy: List<Layer> = [
+  ("#6d4c2b", "M-2 0V-5H1V0ZM-8 2V-1H7V2Z"),
+  ("#8a5a2e", puffin_back),
+  ("#ecd3a0", puffin_belly),
+  ("#ecd3a0", puffin_cheek),
+  ("#d9783a", puffin_bill),
+  ("#4a2f17", puffin_eye),
+  ("#6d4522", "M-8-7Q-5-12-3.5-19Q-3.5-11-8-7Z"),
+]
+
+pub const puffling: List<Layer> = [
+  ("#e0925a", "M-4 .5H0V-2H-3ZM1 .5H5L4-2H1Z"),
+  ("#55565e", "M-9-5Q-10-12-4-14Q-4-20-1-19L0-22 1-19.5 3-21 3-19Q8-17 6-12Q10-3 1-1Q-6 0-9-5Z"),
+  ("#d8d6d2", "M1-9Q7-11 7-6Q6-1 0-1Q-2-5 1-9Z"),
+  ("#2b2b30", "M6-16.5 10.5-14.6 6-13.2Z"),
+  ("#fff", "M2-15.6A1.4 1.4 0 1 1 2-15.5Z"),
+  ("#111", "M2.9-15.6A.8 .8 0 1 1 2.9-15.5Z"),
+]
+
+pub const burrow: List<Layer> = [
+  ("#a8895a", "M-17 3Q0-4 17 3Q14 10 0 10Q-14 10-17 3Z"),
+  ("#5c8a3c", "M-19 3Q-15-15 0-15Q15-15 19 3Q10 0 0 1Q-10 0-19 3Z"),
+  ("#96bd60", "M-14-6Q-9-15 0-15Q7-15 11-11Q-3-13-14-6Z"),
+  ("#6b5133", "M-12 4Q-11-9 0-9Q11-9 12 4Q0 7-12 4Z"),
+  ("#261b12", "M-9 4Q-8-6 0-6Q8-6 9 4Q0 6-9 4Z"),
+]
+
+pub const scarecrow: List<Layer> = [
+  ("#6d4c2b", "M-1.5 0V-30H1.5V0ZM-21-28H21V-25.5H-21Z"),
+  ("#f2b929", "M-17-30H17V-22L7-23 9-8 3-10-1-7-4-10-9-8-7-23-17-22Z"),
+  ("#cf9412", "M-.6-30H.6V-9H-.6Z"),
+  ("#ecd9ae", "M-5-34A5 5 0 1 1-5-33.9Z"),
+  ("#f2b929", "M-10-34-5-38Q0-46 5-38L9-36Z"),
+  ("#3a2c1c", "M-2.8-34H-1.2V-32.4H-2.8ZM1.2-34H2.8V-32.4H1.2Z"),
+]
+
+pub const gull: List<Layer> = [
+  ("#d99a8a", "M-2 0V-7H-.8V0ZM2 0V-7H3.2V0Z"),
+  ("#fff", "M-17-12 2-16Q2-25 7-24Q12-24 11-18Q13-6 1-5Q-8-5-17-12Z"),
+  ("#6f7b86", "M-20-13Q-6-19 4-16Q5-8-4-8Q-12-8-20-13Z"),
+  ("#20242a", "M-22-13.5-14-15-13-9.7ZM7.2-21.6H8.8V-20H7.2Z"),
+  ("#f2c230", "M10.5-21.5 17-20 16.5-18.3 10.8-18.7Z"),
+]
+
+pub const planks: List<Layer> = [
+  ("#6b4e2e", "M-18-7H18V11H-18Z"),
+  ("#d3ab70", "M-18-10H-12V8H-18ZM-11-10H-4V8H-11ZM-3-10H3V8H-3ZM4-10H11V8H4ZM12-10H18V8H12Z"),
+]

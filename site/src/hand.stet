@@ -1,0 +1,93 @@
+// The tool that the warden is holding, and the square that it's over.
+import widgets/toasts
+import ./rules/game { Move }
+import ./rules/island { Spot, spot_at }
+import ./session
+
+pub table Tool | label: Str  | move: Move? {
+  look         | "Look"      | none
+  burrow       | "Burrow"    | :build(:burrow)
+  chick        | "Chick"     | :relocate_chick
+  decoy        | "Decoy"     | :build(:decoy)
+  boardwalk    | "Boardwalk" | :build(:boardwalk)
+  scarecrow    | "Scarecrow" | :build(:scarecrow)
+  remove       | "Take away" | :take_away
+}
+
+// The keyboard's cursor starts in the middle of the turf.
+const middle = Spot { column: 6, row: 5 }
+
+pub var tool = Tool.burrow
+pub var cursor: Spot? = none
+
+var is_dragging = false
+
+pub live objection = if @tool.move is some(move) and @cursor is some(spot) {
+  session.game.objection(move, spot)
+} else {
+  none
+}
+
+pub live is_refused = @objection is not none
+
+pub fn pick_up(chosen: Tool) {
+  @tool = chosen
+  @is_dragging = false
+}
+
+pub fn press(square: Spot?) {
+  @cursor = square
+  @is_dragging = true
+  use_tool_or_explain()
+}
+
+pub fn release() { @is_dragging = false }
+
+// A drag uses the tool on every square that it crosses, however fast the pointer goes, and passes
+// quietly over those where the tool can't be used.
+pub fn move_to(square: Spot?) {
+  if not @is_dragging or @cursor is none or square is none {
+    @cursor = square
+    return
+  }
+
+  goal = square else return
+  while @cursor is some(here) and here != goal {
+    @cursor =
+      here.sides().min_by(side => (side.column - goal.column).pow(2) + (side.row - goal.row).pow(2))
+    use_tool()
+  }
+}
+
+// Returns false for a key that means nothing here.
+pub fn hear_key(key: Str) -> Bool {
+  match key {
+    "ArrowLeft" => step(-1, 0)
+    "ArrowRight" => step(1, 0)
+    "ArrowUp" => step(0, -1)
+    "ArrowDown" => step(0, 1)
+    "Enter" | " " => if @cursor is none { @cursor = middle } else { use_tool_or_explain() }
+    else => return false
+  }
+
+  true
+}
+
+fn step(across: Int, down: Int) {
+  @cursor = if @cursor is some(here) {
+    spot_at(here.column + across, here.row + down) else here
+  } else {
+    middle
+  }
+}
+
+fn use_tool_or_explain() {
+  if @objection is some(refusal) { toasts.show(refusal.message, kind: :warning, duration: 3s) }
+  use_tool()
+}
+
+fn use_tool() {
+  if @tool.move is some(move) and @cursor is some(spot) and not @is_refused {
+    session.play(move, spot)
+  }
+}

@@ -1,0 +1,81 @@
+import test_tabs { css }
+import ./player { canvas, color_near, on_screen, open_game, point_to, saved_game, text_of, use }
+import ./rules/game { Game }
+import ./rules/helpers { at }
+import ./scene/layout { center }
+
+with test_tabs
+
+test "a burrow is dug where it's clicked, paid for, and still there after a reload" {
+  tab = open_game(Game(1))
+  expect color_near(tab, "F6", 0.0, 0.0).g > 120
+  use(tab, "Burrow", "F6")
+  tab.reload()
+  expect text_of(tab, "#fund") == "$1,450"
+  expect color_near(tab, "F6", 0.0, 0.0).g < 40
+}
+
+test "a refused move is explained and costs nothing, and a mistake is refunded" {
+  tab = open_game(Game(1))
+  use(tab, "Chick", "F6")
+  expect tab.is_visible("A chick needs a burrow. Dig one first.")
+  use(tab, "Decoy", "F6 F6")
+  expect tab.is_visible("There's something here already.")
+  expect text_of(tab, "#fund") == "$1,460"
+  use(tab, "Take away", "F6")
+  expect text_of(tab, "#fund") == "$1,500"
+}
+
+test "a fast drag lays an unbroken boardwalk, and stops when the button is let go" {
+  tab = open_game(Game(1))
+  tab.click("Boardwalk")
+  point_to(tab, "C8")
+  tab.pointer_down()
+  point_to(tab, "F8")
+  tab.pointer_up()
+  point_to(tab, "F6")
+  expect saved_game(tab).grounds.all(:boardwalk) == ["C8", "D8", "E8", "F8"].map(name => at(name))
+  expect text_of(tab, "#fund") == "$1,380"
+}
+
+test "changing tools ends a drag" {
+  tab = open_game(Game(1))
+  point_to(tab, "E5")
+  tab.pointer_down()
+  tab.press("6")
+  point_to(tab, "H5")
+  tab.pointer_up()
+  expect text_of(tab, "#fund") == "$1,450"
+}
+
+test "the keyboard alone can dig a burrow and put a chick in it" {
+  tab = open_game(Game(1))
+  tab.focus(canvas)
+  for key in ["left", "left", "enter", "3", "enter"] { tab.press(key) }
+  expect saved_game(tab).fostered.has(at("F6"))
+  expect tab.is_visible("$80 · 9 left")
+}
+
+test "a tap builds once, as the finger lifts" {
+  tab = open_game(Game(1))
+  point = on_screen(tab, center(at("F6")))
+  tab.finger_down(canvas, point.x, point.y)
+  expect text_of(tab, "#fund") == "$1,500"
+  tab.finger_up()
+  expect text_of(tab, "#fund") == "$1,450"
+}
+
+test "two tabs share one island and one fund" {
+  (first, second) = (open_game(Game(1)), open_game(Game(1)))
+  use(first, "Burrow", "F6")
+  use(second, "Burrow", "F6 G6")
+  use(first, "Chick", "G6")
+  expect text_of(first, "#fund") == "$1,320" and text_of(second, "#fund") == "$1,320"
+}
+
+test "the game goes on when the browser has no room to save it" {
+  tab = open_game(Game(1))
+  tab.set_storage_full(true)
+  use(tab, "Burrow", "F6 G6")
+  expect text_of(tab, "#fund") == "$1,400"
+}

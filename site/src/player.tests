@@ -1,0 +1,49 @@
+// What a player does, for the page's tests.
+import json
+import test_tabs { BrowserTab, css, open_tab, wait }
+import ./rules/game { Game }
+import ./rules/helpers { at }
+import ./scene/layout { Point, center }
+
+pub const canvas = css("#island")
+
+// Opens the page on a saved game. Frames are few, since they're most of what a test costs.
+pub fn open_game(state: Game) -> BrowserTab {
+  tab = open_tab("/")
+  tab.set_frame_rate(4)
+  tab.store(:local, "puffins", json.encode(state))
+  tab
+}
+
+pub fn saved_game(tab: BrowserTab) -> Game {
+  json.try_decode<Game>(tab.stored(:local, "puffins") else "") else panic("no game is saved")
+}
+
+pub fn on_screen(tab: BrowserTab, point: Point) -> Point {
+  scale = tab.bounding_box(canvas).width / layout.width
+  Point { x: point.x * scale, y: point.y * scale }
+}
+
+pub fn point_to(tab: BrowserTab, square: Str) {
+  Point { x, y } = on_screen(tab, center(at(square)))
+  tab.point_at(canvas, x, y)
+}
+
+// Takes a tool, and clicks some squares, as in "F6 G6".
+pub fn use(tab: BrowserTab, tool: Str, squares: Str) {
+  tab.click(tool)
+  for square in squares.words() {
+    point_to(tab, square)
+    tab.pointer_down()
+    tab.pointer_up()
+  }
+}
+
+pub fn text_of(tab: BrowserTab, selector: Str) -> Text { tab.texts(css(selector)).join("|") }
+
+// The color of the picture, at some distance from the middle of a square.
+pub fn color_near(tab: BrowserTab, square: Str, right: F64, down: F64) -> test_tabs.TestColor {
+  wait(250ms)
+  Point { x, y } = on_screen(tab, center(at(square)).moved(right, down))
+  tab.color_at(canvas, x, y)
+}

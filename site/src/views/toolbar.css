@@ -1,0 +1,30 @@
+.tools { display: flex; flex-wrap: wrap; gap: 0.4rem }
+
+.tool {
+  flex: 1 1 auto;
+  width: auto;
+  display: flex;
+  align-items: center;
+  justify-content: center;
+  gap: 0.45rem;
+  padding: 0.4rem 0.55rem;
+  border: 1px solid var(--border);
+  border-radius: var(--radius);
+  background: var(--card);
+  line-height: 1.2;
+  white-space: nowrap;
+}
+
+.tool:hover { border-color: var(--primary) }
+
+.tool[aria-pressed="true"] {
+  border-color: var(--primary);
+  box-shadow: 0 0 0 1px var(--primary);
+  background: color-mix(in srgb, var(--primary) 10%, var(--card));
+}
+
+.tool span { display: grid; text-align: start }
+.tool small { color: var(--muted-foreground) }
+.tool :global(svg) { width: 1.4rem; height: 1.4rem }
+.tool :global(.sprite) { width: 2.1rem; height: 2.1rem }
+.purpose { margin: 0; text-align: center; font-size: 0.9rem }

@@ -1,0 +1,59 @@
+// The row of tools under the island.
+import icons { Icon }
+import widgets/shortcuts
+import ../hand { Tool }
+import ../rules/game { chick_price, chicks_a_year }
+import ../scene/sprites
+import ../session
+import ./parts { Sprite, dollars }
+
+pub const commands =
+  Tool.all.map(tool => shortcuts.Command { id: tool, label: tool.label, keys: "{Int(tool) + 1}" })
+
+table purpose(tool: Tool) -> Str {
+  :look      => "Point at a square to see it as a puffin does."
+  :burrow    => "Holds one pair, or one relocated chick. Boulders make it safer. Drag to dig several."
+  :chick     => "Reared by hand in an empty burrow. It may come home five years after it fledges."
+  :decoy     => "Draws birds in from the sea, and is company for burrows within two squares."
+  :boardwalk => "Runs from the jetty. Visitors give more for a close look, but disturb the birds."
+  :scarecrow => "Guards two squares around it from gulls, but unsettles its next-door neighbors."
+  :remove    => "Anything that you bought this spring is refunded in full."
+}
+
+fn price_tag(tool: Tool) -> Text {
+  match tool.move {
+    some(:build(kind)) => dollars(kind.price)
+    some(:relocate_chick) =>
+      "{dollars(chick_price)} · {chicks_a_year - session.game.fostered.size} left"
+    else => "Free"
+  }
+}
+
+pub view Toolbar() {
+  <div class="tools" role="group" aria-label="Tools">
+    for tool in Tool.all {
+      <button
+        class="plain tool"
+        aria-label={tool.label}
+        aria-pressed={hand.tool == tool}
+        on.click={hand.pick_up(tool)}
+      >
+        <Picture tool={tool}/>
+        <span><b>{tool.label}</b><small>{price_tag(tool)}</small></span>
+      </button>
+    }
+  </div>
+  <p class="purpose muted">{purpose(hand.tool)}</p>
+}
+
+view Picture(tool: Tool) {
+  match tool {
+    :look => <Icon name={icons.binoculars}/>
+    :burrow => <Sprite layers={sprites.burrow} frame="-20 -22 40 40"/>
+    :chick => <Sprite layers={sprites.puffling} frame="-14 -25 28 28"/>
+    :decoy => <Sprite layers={sprites.decoy}/>
+    :boardwalk => <Sprite layers={sprites.planks} frame="-20 -20 40 40"/>
+    :scarecrow => <Sprite layers={sprites.scarecrow} frame="-23 -44 46 46"/>
+    :remove => <Icon name={icons.eraser}/>
+  }
+}
