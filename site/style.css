@@ -22,6 +22,20 @@ body { background: var(--paper) }
 }
 
 .page > header h1 { display: flex; align-items: center; gap: 0.4rem; margin: 0; font-size: 1.35rem }
+.page > header .sprite { width: 2.3rem; padding: 0.15rem; border-radius: 50%; background: #bfe0e8 }
+
+.sheet {
+  display: grid;
+  align-content: start;
+  gap: 0.45rem;
+  padding: 0.8rem 1rem;
+  border: 1px solid var(--border);
+  border-radius: 14px;
+  background: var(--card);
+}
+
+.sheet :is(h2, h3, p) { margin: 0 }
+.sheet h2 { font-size: 1.25rem }
 
 .tally { display: flex; gap: 1.5rem; margin: 0 0 0 auto }
 .tally div { display: grid; line-height: 1.15 }

@@ -2,8 +2,10 @@ import widgets/shortcuts
 import widgets/toasts
 import ./hand
 import ./scene/canvas { IslandCanvas }
+import ./scene/sprites
 import ./session
-import ./views/parts { dollars }
+import ./views/desk { Desk }
+import ./views/parts { Sprite, dollars }
 import ./views/toolbar { Toolbar }
 
 view Page() {
@@ -14,8 +16,14 @@ view Page() {
     on.keydown={if @listener.press(event, toolbar.commands) is some(tool) { hand.pick_up(tool) }}
   >
     <header>
-      <h1>"Bring Back the Puffins"</h1>
+      <h1><Sprite layers={sprites.puffin}/>"Bring Back the Puffins"</h1>
       <dl class="tally">
+        <div><dt>"Year"</dt><dd id="year">{session.game.year()}</dd></div>
+        <div><dt>"Pairs"</dt><dd id="pairs">{session.game.colony.nests.size}</dd></div>
+        <div>
+          <dt>"At sea"</dt>
+          <dd id="at-sea">{session.game.colony.birds.count(bird => bird.status == :at_sea)}</dd>
+        </div>
         <div><dt>"Fund"</dt><dd id="fund">{dollars(session.game.fund)}</dd></div>
       </dl>
     </header>
@@ -24,6 +32,7 @@ view Page() {
         <div class="viewport"><IslandCanvas/></div>
         <Toolbar/>
       </div>
+      <Desk/>
     </main>
     <toasts.ToastList/>
   </div>

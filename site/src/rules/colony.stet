@@ -159,3 +159,8 @@ pub fn Colony.end_year(edit self, chicks: Map<Spot, Chick>) {
 
   @year += 1
 }
+
+// How many young birds are at sea, by the year that they can next come home.
+pub fn Colony.due_in(self, year: Int) -> Int {
+  @birds.count(bird => bird.status == :at_sea and max(bird.due(), @year) == year)
+}

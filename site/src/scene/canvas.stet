@@ -10,6 +10,7 @@ import ./figure
 import ./land
 import ./layout { Point, height, width }
 import ./marks
+import ./rafts
 import ./sea
 import ./works
 
@@ -59,6 +60,7 @@ fn animate(canvas: HTMLCanvasElement) {
 }
 
 fn paint_spring(brush: Brush, game: Game, time: F64) {
+  rafts.paint(brush, game.colony, time)
   works.paint_flat(brush, game.grounds)
   if hand.cursor is some(spot) { marks.paint_cursor(brush, spot, hand.is_refused) }
   figure.paint_all(brush, cast.scenery(game, time) + cast.spring(game, time))

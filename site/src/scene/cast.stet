@@ -1,11 +1,15 @@
 // Who and what is standing on the island in a quiet moment.
+import ../rules/colony { Bird }
 import ../rules/game { Game }
 import ../rules/island { Spot, roosts, spots }
 import ./figure { Figure }
-import ./layout { center, number_of, scatter }
+import ./layout { Point, center, jitter, number_of, scatter }
 import ./sprites
 
 const lighthouses = spots.filter(spot => spot.terrain() == :lighthouse)
+
+// Single birds gather on the rocks to the south, well away from the jetty.
+const ledges = spots.filter(spot => spot.terrain() == :rock and spot.row >= 8 and spot.column >= 4)
 
 // Everything that stays put, whatever the season.
 pub fn scenery(game: Game, time: F64) -> List<Figure> {
@@ -49,6 +53,32 @@ pub fn puffling(spot: Spot, time: F64) -> Figure {
   }
 }
 
+// Where a bird stands when it's ashore. A pair flanks its burrow.
+pub fn perch(bird: Bird) -> Point {
+  if bird.status is :nesting(spot) {
+    return center(spot).moved(if bird.sex == :female { -16.0 } else { 16.0 }, 12.0)
+  }
+
+  center(ledges[bird.band * 7 % ledges.size])
+    .moved(jitter(bird.band, 0, 22.0), jitter(bird.band, 1, 8.0))
+}
+
+// It mostly stands about, but now and then it waddles a step or two.
+pub fn puffin(bird: Bird, time: F64) -> Figure {
+  whim = time * 0.35 + F64(bird.band)
+  stroll = (whim.sin_full_range() * 3.0).clamp(-1.0, 1.0)
+  waddle = if stroll.abs() < 1.0 { (time * 14.0).sin_full_range() * 0.13 } else { 0.0 }
+  facing = if (whim + 0.5).sin_full_range() < 0.0 { -1.0 } else { 1.0 }
+  Figure {
+    sprite: sprites.puffin,
+    at: perch(bird).moved(stroll * 4.0, 0.0),
+    size: 0.92,
+    facing,
+    turn: waddle,
+  }
+}
+
 pub fn spring(game: Game, time: F64) -> List<Figure> {
   spots.filter(spot => game.fostered.has(spot)).map(spot => puffling(spot, time))
+    + game.colony.birds.filter(bird => bird.is_ashore()).map(bird => puffin(bird, time))
 }

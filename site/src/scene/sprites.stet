@@ -76,3 +76,21 @@ pub const planks: List<Layer> = [
   ("#6b4e2e", "M-18-7H18V11H-18Z"),
   ("#d3ab70", "M-18-10H-12V8H-18ZM-11-10H-4V8H-11ZM-3-10H3V8H-3ZM4-10H11V8H4ZM12-10H18V8H12Z"),
 ]
+
+pub const puffin: List<Layer> = [
+  ("#f4701f", "M-5 .5H2L0-1.8V-5H-2V-1.8ZM0 1.2H7.5L4-1.2V-5H2V-1.2Z"),
+  ("#1d2129", puffin_back),
+  ("#fff", puffin_belly),
+  ("#f4f3ef", puffin_cheek),
+  ("#f4551d", puffin_bill),
+  ("#ffd257", "M6.5-30H9.3Q11.3-26 9.3-21.8L6.5-22Z"),
+  ("#5d6f85", "M6.5-30H8.3Q10.2-26 8.3-21.8L6.5-22Z"),
+  ("#1d2129", puffin_eye),
+]
+
+pub const swimmer: List<Layer> = [
+  ("rgb(255 255 255 / 0.45)", "M-16 0Q0-3 13 0Q0 4-16 0Z"),
+  ("#1d2129", "M-14-6Q-7-5-3-7Q-4-16 3-16Q9-16 8-8Q10-2 6 0H-9Z"),
+  ("#fff", "M0-11Q2-16 7.5-13.5V-8Q2-6 0-11ZM2 0Q3-5 8.4-5Q9-1 6 0Z"),
+  ("#f4551d", "M7-14.5Q12-14 13.5-10Q11-7.5 7-7.8Z"),
+]

@@ -1,0 +1,39 @@
+import ./game { Game }
+import ./helpers { at }
+import ./island
+import ./season { Brood }
+import ./summer { Census }
+
+fn empty_summer() -> Summer {
+  var state = Game(1)
+  state.run_summer()
+  state.summers[0]
+}
+
+test "an empty summer takes one line" {
+  expect tell(empty_summer()) == ["No puffin came in from the sea."]
+}
+
+test "a busy summer gives each figure in its place" {
+  var broods = Map<island.Spot, Brood>()
+  fates: List<Fate> = [:fledged, :fledged, :fledged, :fledged, :taken, :taken, :deserted]
+  for i, fate in fates { broods[island.spots[i]] = Brood { parents: none, fate } }
+  busy = Summer {
+    ..empty_summer(),
+    returned: [1, 2, 3, 4, 5],
+    lost: [7],
+    given_up: [8, 9, 10],
+    settled: [at("E5"), at("F5")],
+    abandoned: [at("G5")],
+    homeless: 3,
+    broods,
+    census: Census { pairs: 6, natives: 0, decoys: 0 },
+  }
+
+  expect tell(busy) == [
+    "Pip, Skerry and 3 others came home.",
+    "6 pairs nested, 2 newly settled. 1 pair left a lonely, unsafe or noisy burrow. 3 pairs found no burrow good enough.",
+    "4 of 7 chicks fledged. Gulls took 2. Disturbance cost 1.",
+    "Nell didn't come back from the winter. We've stopped looking for Oskar, Thrift and Barnacle.",
+  ]
+}

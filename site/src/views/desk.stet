@@ -1,0 +1,48 @@
+// The column beside the island, where the warden plans a summer and reads about the last.
+import icons { Icon }
+import ../rules/funding
+import ../rules/habitat { Boats }
+import ../session
+import ./parts { dollars }
+import ./report { Report }
+
+pub view Desk() {
+  <aside class="desk">
+    <Plan/>
+    <div aria-live="polite">
+      if session.game.summers.last() is some(summer) {
+        <section id="report" class="sheet">
+          <h2>"Summer {summer.year}"</h2>
+          <Report summer={summer}/>
+        </section>
+      }
+    </div>
+  </aside>
+}
+
+view Plan() {
+  live outlook = session.game.outlook()
+  live visitors = funding.visitors(session.game.habitat(), @outlook)
+
+  <section class="sheet">
+    <h2>"Spring {session.game.year()}"</h2>
+    <p id="outlook"><b>"{@outlook.title}. "</b>{@outlook.advice}</p>
+    <div class="boats">
+      <span>"Boats"</span>
+      <div class="segmented" role="group" aria-label="Visitor boats">
+        for boats in Boats.all {
+          <button aria-pressed={session.game.boats == boats} on.click={session.set_boats(boats)}>
+            {boats.label}
+          </button>
+        }
+      </div>
+    </div>
+    <p id="forecast" class="muted">
+      "Expect about {dollars(@visitors * funding.gift_per_visitor)} in gifts, "
+      "and a grant of {dollars(funding.grant(session.game.year()))}."
+    </p>
+    <button class="primary" on.click={session.run_summer()}>
+      <Icon name={icons.sun}/>"Let summer come"
+    </button>
+  </section>
+}
