@@ -9,7 +9,8 @@
   --deep-sea: #14384a;
 }
 
-body { background: var(--paper) }
+html, body { background: var(--paper) }
+h2, h3 { font-family: var(--font-heading) }
 
 .page > header {
   display: flex;

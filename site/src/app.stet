@@ -4,6 +4,7 @@ import ./hand
 import ./scene/canvas { IslandCanvas }
 import ./scene/sprites
 import ./session
+import ./views/caption { Caption }
 import ./views/desk { Desk }
 import ./views/parts { Sprite, dollars }
 import ./views/toolbar { Toolbar }
@@ -13,6 +14,7 @@ view Page() {
 
   <div
     class="page"
+    on.keydown.escape={session.end_show()}
     on.keydown={if @listener.press(event, toolbar.commands) is some(tool) { hand.pick_up(tool) }}
   >
     <header>
@@ -30,6 +32,7 @@ view Page() {
     <main class="field">
       <div class="stage">
         <div class="viewport"><IslandCanvas/></div>
+        if session.is_summer { <Caption/> }
         <Toolbar/>
       </div>
       <Desk/>

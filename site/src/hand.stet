@@ -82,6 +82,7 @@ fn step(across: Int, down: Int) {
 }
 
 fn use_tool_or_explain() {
+  if session.is_summer { return }
   if @objection is some(refusal) { toasts.show(refusal.message, kind: :warning, duration: 3s) }
   use_tool()
 }

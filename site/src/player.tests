@@ -44,6 +44,10 @@ pub fn text_of(tab: BrowserTab, selector: Str) -> Text { tab.texts(css(selector)
 // The color of the picture, at some distance from the middle of a square.
 pub fn color_near(tab: BrowserTab, square: Str, right: F64, down: F64) -> test_tabs.TestColor {
   wait(250ms)
-  Point { x, y } = on_screen(tab, center(at(square)).moved(right, down))
+  color_at(tab, center(at(square)).moved(right, down))
+}
+
+pub fn color_at(tab: BrowserTab, point: Point) -> test_tabs.TestColor {
+  Point { x, y } = on_screen(tab, point)
   tab.color_at(canvas, x, y)
 }

@@ -1,22 +1,62 @@
 // The game that's being played, which is saved in the browser after every move.
+import browser
 import storage
 import ./rules/game { Game, Move }
 import ./rules/habitat { Boats }
 import ./rules/island { Spot }
+import ./timeline
 
 var first_seed = new_seed()
 
-live saved = storage.slot("puffins", Game(@first_seed))
+live saved = storage.slot("puffins", Game(@first_seed), on.outside_change: end_show())
 
-pub live game = @saved.value
+// A summer is decided and saved at once, and only then shown. Until the show is over, the page goes
+// on describing the spring before it, so as not to spoil the ending.
+var last_spring: Game? = none
+pub var progress = 0.0
+
+pub live latest = @saved.value
+pub live game = @last_spring else @latest
+pub live is_summer = @last_spring is not none
 
 fn new_seed() -> u32 { u32(Random.below(1_000_000_000)) }
 
 // A move that the rules refuse changes nothing.
 pub fn play(move: Move, spot: Spot) {
-  @saved.change(it => it.play(move, spot) catch _ {})
+  if not @is_summer {
+    @saved.change(it => it.play(move, spot) catch _ {})
+  }
 }
 
-pub fn set_boats(boats: Boats) { @saved.change(it => it.set_boats(boats)) }
+pub fn set_boats(boats: Boats) {
+  if not @is_summer { @saved.change(it => it.set_boats(boats)) }
+}
 
-pub fn run_summer() { @saved.change(it => it.run_summer()) }
+pub fn run_summer() {
+  if @is_summer { return }
+  if not prefers_stillness() { @last_spring = @latest }
+  @progress = 0.0
+  @saved.change(it => it.run_summer())
+}
+
+pub fn end_show() { @last_spring = none }
+
+pub fn prefers_stillness() -> Bool {
+  window.match_media("(prefers-reduced-motion: reduce)").matches
+}
+
+task show_summer {
+  run while @is_summer
+
+  length = @latest.summers.last().map(timeline.seconds) else 1.0
+  var last_frame = await Window.next_frame()
+  while @progress < 1.0 {
+    now = await Window.next_frame()
+
+    // A hidden tab gets no frames, and shouldn't miss the show for that.
+    @progress += min(now - last_frame, 250.0) / 1000.0 / length
+    last_frame = now
+  }
+
+  end_show()
+}

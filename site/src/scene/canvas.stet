@@ -4,12 +4,14 @@ import ../hand
 import ../rules/game { Game }
 import ../rules/island { Spot }
 import ../session
+import ../timeline
 import ./brush { Brush }
 import ./cast
 import ./figure
 import ./land
 import ./layout { Point, height, width }
 import ./marks
+import ./pageant
 import ./rafts
 import ./sea
 import ./works
@@ -42,9 +44,11 @@ fn square_under(event: PointerEvent) -> Spot? {
 fn animate(canvas: HTMLCanvasElement) {
   brush = Brush { pen: canvas.get_context("2d") else return }
   backdrop = try_backdrop() else return
+  is_still = session.prefers_stillness()
   var fitted = 0
   loop {
-    time = await Window.next_frame() / 1000.0
+    now = await Window.next_frame()
+    time = if is_still { 0.0 } else { now / 1000.0 }
     pixels = sharp_width(canvas)
     if pixels != fitted {
       fitted = pixels
@@ -55,7 +59,11 @@ fn animate(canvas: HTMLCanvasElement) {
 
     sea.paint(brush, time)
     brush.pen.draw_image(backdrop.pen.canvas, 0, 0, width, height)
-    paint_spring(brush, session.game, time)
+    if session.is_summer {
+      paint_summer(brush, session.game, time)
+    } else {
+      paint_spring(brush, session.game, time)
+    }
   }
 }
 
@@ -64,6 +72,15 @@ fn paint_spring(brush: Brush, game: Game, time: F64) {
   works.paint_flat(brush, game.grounds)
   if hand.cursor is some(spot) { marks.paint_cursor(brush, spot, hand.is_refused) }
   figure.paint_all(brush, cast.scenery(game, time) + cast.spring(game, time))
+}
+
+fn paint_summer(brush: Brush, game: Game, time: F64) {
+  progress = session.progress
+  rafts.paint(brush, game.colony, time, from: if progress < timeline.landing + 0.1 { 0 } else { 1 })
+  works.paint_flat(brush, game.grounds)
+  players = pageant.figures(game, session.latest, progress, time)
+  figure.paint_all(brush, cast.scenery(game, time) + players)
+  pageant.paint_night(brush, progress)
 }
 
 fn try_backdrop() -> Brush? {

@@ -6,14 +6,19 @@ import ./figure { Figure }
 import ./layout { Point, center, jitter, number_of, scatter }
 import ./sprites
 
-const lighthouses = spots.filter(spot => spot.terrain() == :lighthouse)
+const lighthouse_square =
+  spots.first_where(spot => spot.terrain() == :lighthouse) else panic("the chart has no lighthouse")
+
+pub const lighthouse = center(lighthouse_square).moved(-8.0, 10.0)
 
 // Single birds gather on the rocks to the south, well away from the jetty.
 const ledges = spots.filter(spot => spot.terrain() == :rock and spot.row >= 8 and spot.column >= 4)
 
+pub const puffin_size = 0.86
+
 // Everything that stays put, whatever the season.
 pub fn scenery(game: Game, time: F64) -> List<Figure> {
-  lighthouses.map(spot => Figure { sprite: sprites.lighthouse, at: center(spot).moved(-8.0, 10.0) })
+  [Figure { sprite: sprites.lighthouse, at: lighthouse }]
     + roosts.map(spot => perched_gull(spot, time))
     + game.grounds.all(:decoy).map(decoy)
     + game.grounds.all(:scarecrow).map(spot => scarecrow(spot, time))
@@ -47,7 +52,7 @@ pub fn puffling(spot: Spot, time: F64) -> Figure {
   lift = max((time * 3.0 + F64(n)).sin_full_range() - 0.7, 0.0) * 9.0
   Figure {
     sprite: sprites.puffling,
-    at: center(spot).moved(0.0, 9.0),
+    at: center(spot).moved(0.0, 14.0),
     lift,
     facing: glance(n, time),
   }
@@ -56,7 +61,8 @@ pub fn puffling(spot: Spot, time: F64) -> Figure {
 // Where a bird stands when it's ashore. A pair flanks its burrow.
 pub fn perch(bird: Bird) -> Point {
   if bird.status is :nesting(spot) {
-    return center(spot).moved(if bird.sex == :female { -16.0 } else { 16.0 }, 12.0)
+    side = if bird.sex == :female { -16.0 } else { 16.0 }
+    return center(spot).moved(side + jitter(bird.band, 0, 3.0), 8.0 + jitter(bird.band, 1, 10.0))
   }
 
   center(ledges[bird.band * 7 % ledges.size])
@@ -72,7 +78,7 @@ pub fn puffin(bird: Bird, time: F64) -> Figure {
   Figure {
     sprite: sprites.puffin,
     at: perch(bird).moved(stroll * 4.0, 0.0),
-    size: 0.92,
+    size: puffin_size,
     facing,
     turn: waddle,
   }

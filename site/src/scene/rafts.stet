@@ -7,11 +7,11 @@ import ./sprites
 const most_drawn = 12
 
 pub fn position(years_to_go: Int) -> Point {
-  Point { x: 470.0 + F64(years_to_go) * 140.0, y: 146.0 - F64(years_to_go) * 4.0 }
+  Point { x: 420.0 + F64(years_to_go) * 155.0, y: 142.0 }
 }
 
-pub fn paint(brush: Brush, colony: Colony, time: F64) {
-  for years_to_go in 0..years_at_sea {
+pub fn paint(brush: Brush, colony: Colony, time: F64, from: Int = 0) {
+  for years_to_go in from..years_at_sea {
     year = colony.year + years_to_go
     count = colony.due_in(year)
     if count == 0 { continue }
@@ -22,7 +22,7 @@ pub fn paint(brush: Brush, colony: Colony, time: F64) {
       brush.place(at, () => brush.sprite(sprites.swimmer), size: 0.7, facing: -1.0)
     }
 
-    when = if years_to_go == 0 { "this summer" } else { "in {year}" }
+    when = if years_to_go == 0 { "now" } else { "in {year}" }
     brush.label("#123646", "{count} due {when}", middle.moved(0.0, -22.0))
   }
 }

@@ -94,3 +94,45 @@ pub const swimmer: List<Layer> = [
   ("#fff", "M0-11Q2-16 7.5-13.5V-8Q2-6 0-11ZM2 0Q3-5 8.4-5Q9-1 6 0Z"),
   ("#f4551d", "M7-14.5Q12-14 13.5-10Q11-7.5 7-7.8Z"),
 ]
+
+pub const egg: List<Layer> = [
+  ("#fffaf0", "M0 0C-7 0-5.5-13 0-13C5.5-13 7 0 0 0Z"),
+  ("#ddd2bd", "M0 0C5-1 4.5-8 2.5-12C6-9 6.5 0 0 0Z"),
+]
+
+const flying_body: List<Layer> = [
+  ("#f4701f", "M-11-11-20-10-19-6.5-10-9Z"),
+  ("#1d2129", "M-17-14Q-4-21 5-19Q10-23 15-19V-12Q2-3-11-9Z"),
+  ("#fff", "M-11-10Q-2-14 6-13L7-9Q-3-5-11-10ZM7-16Q10-21 15-18.5V-12.5Q9-11 7-16Z"),
+  ("#f4551d", "M14-19.5Q20-19 22-14.5Q19-12 14-12Z"),
+  ("#1d2129", "M10.5-17.5H12.3V-15.7H10.5Z"),
+]
+
+pub const puffin_wings_up = flying_body + [("#343a47", "M3-17Q2-28-9-35Q-9-24-6-16Z")]
+pub const puffin_wings_down = flying_body + [("#343a47", "M3-16Q2-5-8 1Q-9-9-6-16Z")]
+
+pub const gull_in_flight: List<Layer> = [
+  ("#8995a0", "M4-14Q8-28 22-33Q10-20 8-13Z"),
+  ("#fff", "M-20-13Q-2-18 10-16Q16-18 18-13Q8-5-8-9L-19-8Z"),
+  ("#6f7b86", "M4-14Q0-31-24-35Q-8-24-6-12Z"),
+  ("#20242a", "M-24-35-14-32.5-16-28.5Z"),
+  ("#f2c230", "M17-15 24-13 17-12Z"),
+]
+
+pub const boat: List<Layer> = [
+  ("rgb(255 255 255 / 0.6)", "M-42 1Q0-5 38 1Q0 8-42 1Z"),
+  ("#fdfaf2", "M-4-12V-29H14L18-12Z"),
+  ("#37474f", "M-7-29V-32H17V-29ZM0-25H11L13-18H0Z"),
+  ("#d2492a", "M-32-12H14L36-17Q32-4 24 2H-29Z"),
+  ("#fdfaf2", "M-32-12H14L36-17 35-14 14-9H-31.5Z"),
+]
+
+pub fn visitor(coat: Literal) -> List<Layer> {
+  [
+    ("#33414d", "M-4 0V-11H-.7V0ZM.7 0V-11H4V0Z"),
+    (coat, "M-6-9V-20Q0-27 6-20V-9Z"),
+    ("#e0ac85", "M-4.5-28A4.5 4.5 0 1 1-4.5-27.9Z"),
+    (coat, "M-5-29Q0-38 5-29Z"),
+    ("#20242a", "M2-29.5H9V-26H2Z"),
+  ]
+}

@@ -25,13 +25,19 @@ view Plan() {
   live visitors = funding.visitors(session.game.habitat(), @outlook)
 
   <section class="sheet">
-    <h2>"Spring {session.game.year()}"</h2>
+    <h2>
+      if session.is_summer { "Summer " } else { "Spring " } {session.game.year()}
+    </h2>
     <p id="outlook"><b>"{@outlook.title}. "</b>{@outlook.advice}</p>
     <div class="boats">
       <span>"Boats"</span>
       <div class="segmented" role="group" aria-label="Visitor boats">
         for boats in Boats.all {
-          <button aria-pressed={session.game.boats == boats} on.click={session.set_boats(boats)}>
+          <button
+            disabled={session.is_summer}
+            aria-pressed={session.game.boats == boats}
+            on.click={session.set_boats(boats)}
+          >
             {boats.label}
           </button>
         }
@@ -41,7 +47,8 @@ view Plan() {
       "Expect about {dollars(@visitors * funding.gift_per_visitor)} in gifts, "
       "and a grant of {dollars(funding.grant(session.game.year()))}."
     </p>
-    <button class="primary" on.click={session.run_summer()}>
+    // It isn't disabled outright, since it would then lose the keyboard's focus.
+    <button class="primary" aria-disabled={session.is_summer} on.click={session.run_summer()}>
       <Icon name={icons.sun}/>"Let summer come"
     </button>
   </section>

@@ -1,7 +1,10 @@
 import test_tabs
-import ../player { color_near, open_game, text_of, use }
+import ../player { color_at, open_game, text_of, use }
+import ../rules/colony
 import ../rules/game { Game }
 import ../rules/warden
+import ../scene/cast
+import ../scene/layout
 
 with test_tabs
 
@@ -15,6 +18,7 @@ test "the first summer pays what the forecast said, and sends its chicks to sea"
   // The island is worth 4 and the stroll 2, and busy boats bring 4 people for each, at $4 a head.
   expect text_of(tab, "#forecast") == "Expect about $96 in gifts, and a grant of $500."
   tab.click("Let summer come")
+  tab.click("Skip")
   expect tab.is_visible("24 visitors gave $96. The grant was $500.")
   expect tab.is_visible("2 of 2 chicks fledged.")
   expect text_of(tab, ".tally dd") == "1974|0|2|$1,806"
@@ -23,11 +27,12 @@ test "the first summer pays what the forecast said, and sends its chicks to sea"
 test "a nesting pair is drawn at its burrow" {
   state = warden.played(1, 8)
   tab = open_game(state)
+  test_tabs.wait(250ms)
   expect text_of(tab, "#pairs") == "6"
-  for spot, _ in state.colony.nests {
-    bellies =
-      [-24.0, -20.0, -16.0, -12.0, -8.0].map(right => color_near(tab, spot.name(), right, 1.0))
-    expect bellies.any(color => color.b > 220)
-      or bellies.any(color => color.g < 40 and color.b > 35)
+  for bird in state.colony.birds.filter(bird => bird.status is :nesting(_)) {
+    feet = cast.perch(bird)
+    plumage = [-5.0, 0.0, 5.0].map(right => color_at(tab, feet.moved(right, -12.0)))
+    expect plumage.any(color => color.b > 220 or (color.g < 40 and color.b > 35))
+    expect (layout.spot_under(feet).map(spot => colony.Status.nesting(spot))) == bird.status
   }
 }

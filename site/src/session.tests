@@ -1,0 +1,56 @@
+import test_tabs { css, wait }
+import ./player { open_game, saved_game, text_of, use }
+import ./rules/game { Game }
+import ./rules/warden
+
+with test_tabs
+
+fn eve_of_return() -> Game {
+  var state = warden.played(1, 5)
+  warden.prepare(edit state)
+  state
+}
+
+test "a summer is narrated as it plays, and the figures wait for its end" {
+  set_time_limit(120s)
+  tab = open_game(eve_of_return())
+  tab.click("Let summer come")
+  wait(3s)
+  expect text_of(tab, "#caption").ends_with("and 3 others came home.")
+  wait(3s)
+  expect text_of(tab, "#caption") == "June. 2 eggs, one to a burrow."
+  wait(3s)
+  expect text_of(tab, "#caption") == "August. 3 chicks slip away to sea."
+  expect text_of(tab, "#year, #pairs") == "1978|0"
+  wait(2s)
+  expect text_of(tab, "#year, #pairs") == "1979|2" and tab.count(css("#caption")) == 0
+  expect tab.is_visible("The first puffin comes home: $300")
+}
+
+test "nothing can be built during a summer, and a second press doesn't start another" {
+  tab = open_game(Game(1))
+  tab.click("Let summer come")
+  tab.press("enter")
+  use(tab, "Burrow", "F6")
+  tab.press("escape")
+  expect text_of(tab, "#year") == "1974"
+  expect saved_game(tab).grounds.count(:burrow) == 0
+}
+
+test "a reload in midsummer neither loses the year nor changes its luck" {
+  var expected = eve_of_return()
+  tab = open_game(expected)
+  tab.click("Let summer come")
+  wait(1s)
+  tab.reload()
+  expected.run_summer()
+  expect text_of(tab, "#year") == "1979" and saved_game(tab) == expected
+}
+
+test "a move in another tab ends the show" {
+  (first, second) = (open_game(Game(1)), open_game(Game(1)))
+  first.click("Let summer come")
+  expect first.is_visible("Skip")
+  second.click("Let summer come")
+  expect text_of(first, "#year") == "1975" and not first.is_visible("Skip")
+}
