@@ -6,6 +6,7 @@ import ./scene/sprites
 import ./session
 import ./views/caption { Caption }
 import ./views/desk { Desk }
+import ./views/inspector { Inspector }
 import ./views/parts { Sprite, dollars }
 import ./views/toolbar { Toolbar }
 
@@ -32,7 +33,7 @@ view Page() {
     <main class="field">
       <div class="stage">
         <div class="viewport"><IslandCanvas/></div>
-        if session.is_summer { <Caption/> }
+        if session.is_summer { <Caption/> } else { <Inspector/> }
         <Toolbar/>
       </div>
       <Desk/>

@@ -1,6 +1,7 @@
 // The canvas that shows the island, and the loop that redraws it.
 import browser
 import ../hand
+import ../lens
 import ../rules/game { Game }
 import ../rules/island { Spot }
 import ../session
@@ -30,6 +31,7 @@ pub view IslandCanvas() {
       if event.touch { hand.press(square_under(event)) }
       hand.release()
     }
+    on.pointerleave={if not event.touch { hand.move_to(none) }}
     on.pointercancel={hand.release()}
     on.blur={hand.release()}
     on.keydown={if hand.hear_key(event.key) { event.prevent_default() }}
@@ -69,9 +71,15 @@ fn animate(canvas: HTMLCanvasElement) {
 
 fn paint_spring(brush: Brush, game: Game, time: F64) {
   rafts.paint(brush, game.colony, time)
+  marks.paint_tints(brush, lens.readings)
   works.paint_flat(brush, game.grounds)
-  if hand.cursor is some(spot) { marks.paint_cursor(brush, spot, hand.is_refused) }
+  if hand.cursor is some(spot) {
+    marks.paint_cursor(brush, spot, hand.tool.move, hand.is_refused)
+  }
+
   figure.paint_all(brush, cast.scenery(game, time) + cast.spring(game, time))
+  marks.paint_figures(brush, lens.readings)
+  marks.paint_badges(brush, lens.vacancies, lens.unhappy_homes)
 }
 
 fn paint_summer(brush: Brush, game: Game, time: F64) {

@@ -1,14 +1,77 @@
-// Marks on the ground that help with planning.
+// Marks on the island that help with planning.
 import browser
+import ../rules/game { Move }
+import ../rules/habitat { sight }
 import ../rules/island { Spot }
+import ../rules/survey { Reading }
 import ./brush { Brush }
-import ./layout { corner, square_depth, square_width }
+import ./layout { center, corner, square_depth, square_width }
+import ./sprites
+import ./works
 
-pub fn paint_cursor(brush: Brush, spot: Spot, is_refused: Bool) {
-  top_left = corner(spot.column, spot.row)
-  color = if is_refused { "rgb(200 50 40 / 0.4)" } else { "rgb(255 255 255 / 0.3)" }
-  brush.box(color, top_left.x, top_left.y, square_width, square_depth, 9.0)
+// Tints the squares within `reach` of one, and leaves their outline for the caller to stroke.
+fn tint(brush: Brush, spot: Spot, color: Str, reach: Int = 0) {
+  top_left = corner(spot.column - reach, spot.row - reach).moved(1.0, 1.0)
+  span = F64(2 * reach + 1)
+  brush.box(
+    color,
+    top_left.x,
+    top_left.y,
+    square_width * span - 2.0,
+    square_depth * span - 2.0,
+    8.0,
+  )
+}
+
+fn outline(brush: Brush, thickness: F64) {
   brush.pen.stroke_style = "#fff"
-  brush.pen.line_width = 2
+  brush.pen.line_width = thickness
   brush.pen.stroke()
+}
+
+pub fn paint_cursor(brush: Brush, spot: Spot, move: Move?, is_refused: Bool) {
+  tint(brush, spot, if is_refused { "rgb(200 50 40 / 0.3)" } else { "rgb(255 255 255 / 0.3)" })
+  outline(brush, 2.0)
+  if is_refused { return }
+  some(:build(kind)) = move else return
+  if kind is :decoy | :scarecrow {
+    tint(brush, spot, "rgb(255 255 255 / 0.12)", reach: sight)
+    outline(brush, 1.0)
+  }
+
+  drop = if kind is :decoy | :scarecrow { 12.0 } else { 0.0 }
+  brush.place(
+    center(spot).moved(0.0, drop),
+    () => brush.sprite(works.sprite_for(kind)),
+    opacity: 0.65,
+  )
+}
+
+pub fn paint_tints(brush: Brush, readings: [Reading]) {
+  for reading in readings {
+    strength = 0.3 + F64(reading.value.clamp(0, 12)) * 0.04
+    tint(
+      brush,
+      reading.spot,
+      if reading.is_good { "rgb(20 110 190 / {strength})" } else { "rgb(214 110 50 / 0.6)" },
+    )
+  }
+}
+
+pub fn paint_figures(brush: Brush, readings: [Reading]) {
+  for reading in readings {
+    at = center(reading.spot).moved(-16.0, -12.0)
+    brush.box("rgb(16 32 44 / 0.8)", at.x - 12.0, at.y - 9.0, 24.0, 17.0, 6.0)
+    brush.label("#fff", "{reading.value}", at, size: 13)
+  }
+}
+
+pub fn paint_badges(brush: Brush, vacancies: [Spot], unhappy_homes: [Spot]) {
+  for spot in vacancies {
+    brush.place(center(spot).moved(15.0, -12.0), () => brush.sprite(sprites.tick))
+  }
+
+  for spot in unhappy_homes {
+    brush.place(center(spot).moved(0.0, -16.0), () => brush.sprite(sprites.alarm))
+  }
 }

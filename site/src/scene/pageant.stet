@@ -135,12 +135,16 @@ pub fn paint_night(brush: Brush, progress: F64) {
     )
   }
 
-  Point { x, y } = cast.lighthouse.moved(-1.0, -75.0)
-  sweep = (progress * 30.0).sin() * 620.0
-  brush.shape("rgb(255 236 160 / {dark * 0.25})", [
-    (x, y),
-    (x + sweep, y - 48.0),
-    (x + sweep, y + 48.0),
-  ])
-  brush.oval("rgb(255 240 180 / {dark * 0.9})", x, y, 9.0, 9.0)
+  brush.place(cast.lighthouse.moved(-1.0, -75.0), () => paint_beam(brush, progress), opacity: dark)
+}
+
+fn paint_beam(brush: Brush, progress: F64) {
+  reach = (progress * 30.0).sin() * 700.0
+  glow = brush.pen.create_linear_gradient(0, 0, reach, 0)
+  glow.add_color_stop(0, "rgb(255 236 160 / 0.6)")
+  glow.add_color_stop(1, "rgb(255 236 160 / 0)")
+  brush.pen.fill_style = glow
+  brush.trace([(0.0, 0.0), (reach, -55.0), (reach, 55.0)])
+  brush.pen.fill()
+  brush.oval("#fff0b4", 0.0, 0.0, 8.0, 8.0)
 }

@@ -136,3 +136,15 @@ pub fn visitor(coat: Literal) -> List<Layer> {
     ("#20242a", "M2-29.5H9V-26H2Z"),
   ]
 }
+
+pub const tick: List<Layer> = [
+  ("#fff", "M-8.5 0A8.5 8.5 0 1 1-8.5 .1Z"),
+  ("#1b7f4b", "M-7 0A7 7 0 1 1-7 .1Z"),
+  ("#fff", "M-4.4 .4-3-1-1.2 .8 3-3.4 4.4-2-1.2 3.6Z"),
+]
+
+pub const alarm: List<Layer> = [
+  ("#fff", "M-10.5 0A10.5 10.5 0 1 1-10.5 .1Z"),
+  ("#c62f22", "M-9 0A9 9 0 1 1-9 .1Z"),
+  ("#fff", "M-1.4-6H1.4L1 1.6H-1ZM-1.3 3.2H1.3V5.8H-1.3Z"),
+]

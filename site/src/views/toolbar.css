@@ -27,4 +27,6 @@
 .tool small { color: var(--muted-foreground) }
 .tool :global(svg) { width: 1.4rem; height: 1.4rem }
 .tool :global(.sprite) { width: 2.1rem; height: 2.1rem }
-.purpose { margin: 0; text-align: center; font-size: 0.9rem }
+
+.under { display: flex; flex-wrap: wrap; align-items: center; gap: 0.4rem 1rem; min-height: 2.7rem }
+.under p { flex: 1 1 16rem; margin: 0; font-size: 0.88rem; line-height: 1.35 }

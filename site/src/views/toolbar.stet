@@ -2,7 +2,9 @@
 import icons { Icon }
 import widgets/shortcuts
 import ../hand { Tool }
+import ../lens
 import ../rules/game { chick_price, chicks_a_year }
+import ../rules/survey { Lens }
 import ../scene/sprites
 import ../session
 import ./parts { Sprite, dollars }
@@ -43,7 +45,16 @@ pub view Toolbar() {
       </button>
     }
   </div>
-  <p class="purpose muted">{purpose(hand.tool)}</p>
+  <div class="under">
+    <p class="muted">{purpose(hand.tool)}</p>
+    <div class="segmented" role="group" aria-label="Map">
+      for choice in Lens.all {
+        <button class="small" aria-pressed={lens.chosen == choice} on.click={lens.choose(choice)}>
+          {choice.label}
+        </button>
+      }
+    </div>
+  </div>
 }
 
 view Picture(tool: Tool) {

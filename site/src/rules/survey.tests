@@ -1,0 +1,29 @@
+import ./helpers { at }
+import ./warden
+
+test "the pairs that are warned about do leave" {
+  var state = warden.played(1, 6)
+  expect unhappy_homes(state).is_empty()
+
+  // With one neighbor each and no decoys, busy boats on the doorstep are too much.
+  for spot in state.grounds.all(:decoy) { state.play(:take_away, spot) }
+  for spot in [at("E8"), at("F8")] {
+    if state.grounds.holds(spot, :burrow) { state.play(:take_away, spot) }
+    state.play(:build(:boardwalk), spot)
+  }
+
+  state.set_boats(:busy)
+  warned = unhappy_homes(state)
+  expect not warned.is_empty()
+  expect verdict(state, warned[0]) == "They'll leave, with appeal under 5."
+
+  state.run_summer()
+  expect warned.all(spot => not state.colony.nests.has(spot))
+}
+
+test "a lens gives a figure for each square of turf, and the plain one gives none" {
+  state = Game(1)
+  expect readings(state, :plain).is_empty()
+  expect readings(state, :safety).has(Reading { spot: at("G2"), value: 1, is_good: false })
+  expect readings(state, :appeal).has(Reading { spot: at("G7"), value: 8, is_good: false })
+}

@@ -1,0 +1,30 @@
+#inspector { position: absolute; inset: 0.7rem 0.7rem auto; pointer-events: none }
+
+.square {
+  display: flex;
+  flex-wrap: wrap;
+  align-items: center;
+  justify-content: space-between;
+  gap: 0.2rem 1rem;
+  max-width: 39rem;
+  min-height: 3.4rem;
+  margin-inline: auto;
+  padding: 0.35rem 1rem;
+  border-radius: 14px;
+  background: rgb(16 42 56 / 0.88);
+  color: #fdf8ec;
+  font-size: 0.88rem;
+  line-height: 1.3;
+}
+
+p { display: grid; margin: 0 }
+b { font-size: 1rem }
+small, dt { color: #a9c9d6; font-size: 0.75rem; font-weight: 400 }
+dl { display: flex; gap: 0.6rem; margin: 0; text-align: center }
+dl div { display: grid }
+dd { margin: 0; font-size: 1.15rem; font-weight: 650 }
+
+/* On a small screen the sky has no room for it, so it goes below the tools. */
+@media (width < 48rem) {
+  #inspector { position: static; order: 1 }
+}

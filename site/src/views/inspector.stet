@@ -1,0 +1,30 @@
+// Describes the square that's pointed at, as a puffin would judge it.
+import ../hand
+import ../rules/island { Spot }
+import ../rules/survey
+import ../session
+
+pub view Inspector() {
+  <div id="inspector" aria-live="polite">
+    if hand.cursor is some(spot) { <Square spot={spot}/> }
+  </div>
+}
+
+view Square(spot: Spot) {
+  live rating = session.game.habitat().rate(spot)
+
+  <div class="square">
+    <p>
+      <b>{survey.title(session.game, spot)} " " <small>{spot.name()}</small></b>
+      if survey.can_be_dug(spot) { <span>{survey.verdict(session.game, spot)}</span> }
+    </p>
+    if survey.can_be_dug(spot) {
+      <dl>
+        <div><dt>"Company"</dt><dd>{@rating.company}</dd></div>
+        <div><dt>"+ Safety"</dt><dd>{@rating.safety}</dd></div>
+        <div><dt>"− Disturbance"</dt><dd>{@rating.disturbance}</dd></div>
+        <div><dt>"= Appeal"</dt><dd>{@rating.appeal()}</dd></div>
+      </dl>
+    }
+  </div>
+}

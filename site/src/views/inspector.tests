@@ -1,0 +1,34 @@
+import test_tabs
+import ../player { color_near, open_game, point_to, text_of, use }
+import ../rules/game { Game }
+
+with test_tabs
+
+test "a square's figures follow what's built around it" {
+  tab = open_game(Game(1))
+  use(tab, "Burrow", "D7")
+  expect text_of(tab, "#inspector dd") == "0|6|2|4"
+  expect tab.is_visible("No pair will nest out of sight of others.")
+
+  use(tab, "Decoy", "E7 F7")
+  point_to(tab, "D7")
+  expect text_of(tab, "#inspector dd") == "3|6|2|7"
+  expect tab.is_visible("A new pair wants an appeal of 8.")
+  expect color_near(tab, "D7", 15.0, -17.0).r > 60
+
+  tab.click("Closed")
+  point_to(tab, "D7")
+  expect tab.is_visible("A pair would nest here.")
+  expect color_near(tab, "D7", 15.0, -17.0).r < 60
+
+  // At safety 6, gulls take 16% of chicks.
+  use(tab, "Chick", "D7")
+  expect tab.is_visible("Its chance of fledging is 84%.")
+}
+
+test "the safety map tints safe squares blue, and those by the gulls orange" {
+  tab = open_game(Game(1))
+  tab.click("Safety")
+  (safe, risky) = (color_near(tab, "E7", 15.0, 12.0), color_near(tab, "G3", 15.0, 12.0))
+  expect safe.b > safe.r and risky.r > risky.g
+}
