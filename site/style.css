@@ -24,9 +24,14 @@ h2, h3 { font-family: var(--font-heading) }
 
 .page > header h1 { display: flex; align-items: center; gap: 0.4rem; margin: 0; font-size: 1.35rem }
 .page > header .sprite { width: 2.3rem; padding: 0.15rem; border-radius: 50%; background: #bfe0e8 }
+.page > header [role="tablist"] { margin: 0; border: 0; box-shadow: none }
+.page > header [role="tab"] { color: #a9c9d6; font-size: 1rem }
+.page > header [role="tab"]:is(:hover, [aria-selected="true"]) { color: #fff }
+.page > main, .page [role="tabpanel"] { margin: 0; padding: 0 }
 
 .sheet {
   display: grid;
+  grid-template-columns: minmax(0, 1fr);
   align-content: start;
   gap: 0.45rem;
   padding: 0.8rem 1rem;
@@ -65,6 +70,22 @@ h2, h3 { font-family: var(--font-heading) }
   outline-offset: -3px;
 }
 
+.spread {
+  display: grid;
+  grid-template-columns: minmax(0, 3fr) minmax(0, 2fr);
+  align-items: start;
+  gap: 1rem;
+  max-width: 80rem;
+  margin-inline: auto;
+  padding: 1rem;
+}
+
+.spread tr:has([aria-current="true"]) { --row-background: color-mix(in srgb, var(--primary) 10%, var(--card)) }
+
+.blank { display: grid; justify-items: center; gap: 0.5rem; padding: 5rem 1rem; text-align: center }
+.blank .sprite { width: 6rem }
+.blank :is(h2, p) { margin: 0 }
+
 @media (width < 64rem) {
-  .field { grid-template-columns: minmax(0, 1fr); padding: 0.6rem }
+  .field, .spread { grid-template-columns: minmax(0, 1fr); padding: 0.6rem }
 }

@@ -2,6 +2,7 @@
 import widgets/toasts
 import ./rules/game { Move }
 import ./rules/island { Spot, spot_at }
+import ./screen
 import ./session
 
 pub table Tool | label: Str  | move: Move? {
@@ -36,12 +37,16 @@ pub fn pick_up(chosen: Tool) {
 }
 
 pub fn press(square: Spot?) {
+  // A finger's first tap on a pair only shows their square, as a mouse does by pointing at it.
+  if @tool == :look and @cursor != square { return move_to(square) }
   @cursor = square
   @is_dragging = true
   use_tool_or_explain()
 }
 
 pub fn release() { @is_dragging = false }
+
+fn put_away() { (@cursor, @is_dragging) = (none, false) }
 
 // A drag uses the tool on every square that it crosses, however fast the pointer goes, and passes
 // quietly over those where the tool can't be used.
@@ -83,8 +88,16 @@ fn step(across: Int, down: Int) {
 
 fn use_tool_or_explain() {
   if session.is_summer { return }
+  if @tool == :look { return meet_residents() }
   if @objection is some(refusal) { toasts.show(refusal.message, kind: :warning, duration: 3s) }
   use_tool()
+}
+
+fn meet_residents() {
+  if @cursor is some(spot) and session.game.colony.nests.get(spot) is some(pair) {
+    put_away()
+    screen.look_up(pair.female)
+  }
 }
 
 fn use_tool() {

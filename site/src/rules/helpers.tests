@@ -1,4 +1,4 @@
-import ./colony { Chick, Colony, Year }
+import ./colony { Chick, Colony, Pair, Sex, Year }
 import ./island { Spot, spots }
 
 // Finds a square by its name, such as "C4".
@@ -21,5 +21,26 @@ pub fn founders(until: Year) -> Colony {
 pub fn all_home() -> Colony {
   var colony = founders(1978)
   for band in 1..=4 { _ = colony.come_home(band) }
+  colony
+}
+
+pub fn fledge(edit colony: Colony, chicks: [(Sex, Pair)]) {
+  var by_burrow = Map<Spot, Chick>()
+  for i, (sex, parents) in chicks { by_burrow[spots[i]] = Chick { sex, parents } }
+  colony.end_year(by_burrow)
+}
+
+// 1 and 2 have 5 and 6, and 3 and 4 have 7. Then 5 and 7 have 8, and 3 and 6 have 9.
+pub fn dynasty() -> Colony {
+  var colony = all_home()
+  fledge(edit colony, [(Sex.female, Pair { female: 1, male: 2 })])
+  fledge(edit colony, [
+    (Sex.male, Pair { female: 1, male: 2 }),
+    (Sex.male, Pair { female: 3, male: 4 }),
+  ])
+  fledge(edit colony, [
+    (Sex.female, Pair { female: 5, male: 7 }),
+    (Sex.male, Pair { female: 3, male: 6 }),
+  ])
   colony
 }

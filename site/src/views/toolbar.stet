@@ -13,7 +13,7 @@ pub const commands =
   Tool.all.map(tool => shortcuts.Command { id: tool, label: tool.label, keys: "{Int(tool) + 1}" })
 
 table purpose(tool: Tool) -> Str {
-  :look      => "Point at a square to see it as a puffin does."
+  :look      => "Point at a square to see it as a puffin does. Click a pair to open their family tree."
   :burrow    => "Holds one pair, or one relocated chick. Boulders make it safer. Drag to dig several."
   :chick     => "Reared by hand in an empty burrow. It may come home five years after it fledges."
   :decoy     => "Draws birds in from the sea, and is company for burrows within two squares."

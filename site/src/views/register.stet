@@ -1,0 +1,74 @@
+// The register of banded birds, beside the family of the one that's chosen.
+import fields
+import extra/data_table { DataTable }
+import ../rules/colony { Band, Colony }
+import ../rules/family
+import ../rules/names { band_text, name_of }
+import ../scene/sprites
+import ../screen
+import ../session
+import ./parts { Sprite }
+import ./pedigree { Family }
+
+data Entry { band: Int, name: Text, origin: Text, fledged: Text, status: Text, chicks: Int }
+pub Entry is fields.Fields
+
+fn entries(colony: Colony) -> List<Entry> {
+  chicks = family.chicks_by_parent(colony)
+  colony.birds.map(bird => Entry {
+    band: bird.band,
+    name: name_of(bird.band),
+    origin: if bird.parents is none { "Relocated" } else { "Island" },
+    fledged: "{bird.fledged}",
+    status: family.whereabouts(bird),
+    chicks: chicks.get(bird.band)?.size else 0,
+  })
+}
+
+pub view Register() {
+  if session.game.colony.birds.is_empty() {
+    <div class="blank">
+      <Sprite layers={sprites.puffling} frame="-14 -25 28 28"/>
+      <h2>"No bands yet"</h2>
+      <p class="muted">
+        "Each chick gets a numbered band as it leaves for the sea, and a line here for good."
+      </p>
+    </div>
+  } else {
+    <div class="spread">
+      <Entries/>
+      <Family colony={session.game.colony} band={screen.band else 1}/>
+    </div>
+  }
+}
+
+view Entries() {
+  live columns = [
+    data_table.column("band", "Band"),
+    data_table.column("name", "Name"),
+    data_table.column("origin", "Origin", filter: true),
+    data_table.column("fledged", "Fledged"),
+    data_table.column("status", "Status", filter: true),
+    data_table.column("chicks", "Chicks", numeric: true),
+  ]
+  live rows = entries(session.game.colony)
+  live table = data_table.table(@rows, entry => "{entry.band}", @columns)
+
+  <section class="sheet">
+    <DataTable table={@table} label="Banded birds" cards={false}>
+      view cell(entry, field) {
+        match field {
+          "band" => "{band_text(Band(entry.band))}"
+          "name" => <button
+            class="link"
+            aria-current={(screen.band else 1) == entry.band}
+            on.click={screen.look_up(Band(entry.band))}
+          >
+            {entry.name}
+          </button>
+          else => "{@table.cell_text(entry, field)}"
+        }
+      }
+    </DataTable>
+  </section>
+}

@@ -1,0 +1,60 @@
+import json
+import test_tabs { BrowserTab, css }
+import ../player { open_game, text_of, use }
+import ../rules/game { Game }
+import ../rules/helpers { dynasty }
+import ../rules/names { name_of }
+import ../rules/warden
+
+with test_tabs
+
+fn open_dynasty() -> BrowserTab {
+  saved = json.encode(Game(1)).replace(json.encode(Game(1).colony), json.encode(dynasty()))
+  tab = open_game(json.try_decode<Game>(saved) else panic("the dynasty isn't a legal game"))
+  tab.click("Register")
+  tab
+}
+
+test "the register says so while it's empty" {
+  tab = open_game(Game(1))
+  tab.click("Register")
+  expect tab.is_visible("No bands yet")
+}
+
+test "the register has a line for each bird" {
+  tab = open_dynasty()
+  expect tab.count(css("tbody tr")) == 9
+  expect text_of(tab, "tbody tr:nth-child(3) td") == "#003|Mabel|Relocated|1973|Ashore|2"
+  expect text_of(tab, "tbody tr:nth-child(7) td") == "#007|Nell|Island|1979|At sea|1"
+}
+
+test "a family tree can be followed up and down" {
+  tab = open_dynasty()
+  expect tab.is_visible("4 descendants")
+  expect tab.texts(css("[role=treeitem]")).map(row => row.first_bytes(4))
+    == ["Bram", "Oska", "Fath", "Thri"]
+
+  tab.click(css("tbody button", text: "Oskar"))
+  expect text_of(tab, ".pedigree b") == "Pip|Skerry|Bramble|Mabel|Tuck|Nell|Oskar"
+  expect text_of(tab, "#life")
+    == "A female, hatched in burrow A1 in 1980. At sea until 1985 at the earliest."
+
+  tab.click("See Tuck")
+  expect text_of(tab, "#life")
+    == "A male, relocated to burrow H5 in 1973. Came home in 1978. Waiting on the rocks for a mate and a burrow."
+  tab.click(css("[role=treeitem][aria-level='1']"))
+  expect text_of(tab, "#family h2") == "Nell #007"
+}
+
+test "looking at a pair opens their family, and leaves no drag behind" {
+  state = warden.played(1, 7)
+  (spot, pair) = (state.colony.nests.keys()[0], state.colony.nests.values()[0])
+  tab = open_game(state)
+  use(tab, "Look", spot.name())
+  expect text_of(tab, "#life").ends_with("Nests at {spot.name()} with {name_of(pair.male)}.")
+
+  tab.click(css("[role=tab]", text: "Island"))
+  tab.click("Decoy")
+  for square in ["K5", "N6"] { player.point_to(tab, square) }
+  expect player.saved_game(tab) == state
+}
