@@ -10,6 +10,7 @@ import ./session
 import ./views/caption { Caption }
 import ./views/desk { Desk }
 import ./views/inspector { Inspector }
+import ./views/logbook { Logbook }
 import ./views/parts { Sprite, dollars }
 import ./views/register { Register }
 import ./views/toolbar { Toolbar }
@@ -28,6 +29,7 @@ view Page() {
         match screen.current {
           :island => <Field/>
           :register => <Register/>
+          :logbook => <Logbook/>
         }
       </tabs.Panel>
     </main>

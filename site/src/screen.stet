@@ -4,6 +4,7 @@ import ./rules/colony { Band }
 pub table Screen | label: Str {
   island         | "Island"
   register       | "Register"
+  logbook        | "Logbook"
 }
 
 pub var current = Screen.island

@@ -8,4 +8,13 @@ pub view Sprite(layers: [Layer], frame: Literal = "-20 -36 40 40") {
   </svg>
 }
 
+// Stands in for a list that has nothing in it yet.
+pub view Blank(layers: [Layer], frame: Literal, title: Str, children: view()) {
+  <div class="blank">
+    <Sprite layers={layers} frame={frame}/>
+    <h2>{title}</h2>
+    <p class="muted">children()</p>
+  </div>
+}
+
 pub fn dollars(amount: Int) -> Text { "${amount.with_commas()}" }

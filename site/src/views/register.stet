@@ -7,7 +7,7 @@ import ../rules/names { band_text, name_of }
 import ../scene/sprites
 import ../screen
 import ../session
-import ./parts { Sprite }
+import ./parts { Blank }
 import ./pedigree { Family }
 
 data Entry { band: Int, name: Text, origin: Text, fledged: Text, status: Text, chicks: Int }
@@ -27,13 +27,9 @@ fn entries(colony: Colony) -> List<Entry> {
 
 pub view Register() {
   if session.game.colony.birds.is_empty() {
-    <div class="blank">
-      <Sprite layers={sprites.puffling} frame="-14 -25 28 28"/>
-      <h2>"No bands yet"</h2>
-      <p class="muted">
-        "Each chick gets a numbered band as it leaves for the sea, and a line here for good."
-      </p>
-    </div>
+    <Blank layers={sprites.puffling} frame="-14 -25 28 28" title="No bands yet">
+      "Each chick gets a numbered band as it leaves for the sea, and a line here for good."
+    </Blank>
   } else {
     <div class="spread">
       <Entries/>

@@ -1,0 +1,24 @@
+import test_tabs { css }
+import ../player { open_game, text_of }
+import ../rules/game { Game }
+import ../rules/warden
+
+with test_tabs
+
+test "the logbook starts blank" {
+  tab = open_game(Game(1))
+  tab.click("Logbook")
+  expect tab.is_visible("A blank page")
+}
+
+test "the chart has each year's pairs, and the newest entry comes first" {
+  tab = open_game(warden.played(1, 8))
+  tab.click("Logbook")
+  expect text_of(tab, "svg .count") == "0|0|0|0|0|2|4|6"
+  expect text_of(tab, "svg .year") == "1973|1974|1975|1976|1977|1978|1979|1980"
+
+  // The goal of 25 pairs is the full height of 170, so six pairs are 40.8.
+  height = tab.attribute(css("svg[role=img] rect:last-of-type"), "height")?.to_float() else 0.0
+  expect height.is_near(40.8, 0.001)
+  expect tab.texts(css("article h2"))[0] == "1980 A fair summer"
+}
