@@ -9,6 +9,7 @@ import ./screen { Screen }
 import ./session
 import ./views/caption { Caption }
 import ./views/desk { Desk }
+import ./views/goal { Ending }
 import ./views/inspector { Inspector }
 import ./views/logbook { Logbook }
 import ./views/parts { Sprite, dollars }
@@ -33,6 +34,7 @@ view Page() {
         }
       </tabs.Panel>
     </main>
+    if session.shows_ending { <Ending on.close={session.close_ending()}/> }
     <toasts.ToastList/>
   </div>
 }

@@ -19,6 +19,12 @@ pub live latest = @saved.value
 pub live game = @last_spring else @latest
 pub live is_summer = @last_spring is not none
 
+var has_seen_ending = false
+
+pub live shows_ending = not @has_seen_ending and @game.year_won() == @game.year() - 1
+
+pub fn close_ending() { @has_seen_ending = true }
+
 fn new_seed() -> u32 { u32(Random.below(1_000_000_000)) }
 
 // A move that the rules refuse changes nothing.
@@ -26,6 +32,10 @@ pub fn play(move: Move, spot: Spot) {
   if not @is_summer {
     @saved.change(it => it.play(move, spot) catch _ {})
   }
+}
+
+pub fn take_in_decoys() {
+  for spot in @game.grounds.all(:decoy) { play(:take_away, spot) }
 }
 
 pub fn set_boats(boats: Boats) {

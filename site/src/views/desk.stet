@@ -1,14 +1,17 @@
 // The column beside the island, where the warden plans a summer and reads about the last.
 import icons { Icon }
+import ../rules/advice { advise }
 import ../rules/funding
 import ../rules/habitat { Boats }
 import ../session
+import ./goal { Goal }
 import ./parts { dollars }
 import ./report { Report }
 
 pub view Desk() {
   <aside class="desk">
     <Plan/>
+    <Goal/>
     <div aria-live="polite">
       if session.game.summers.last() is some(summer) {
         <section id="report" class="sheet">
@@ -21,6 +24,7 @@ pub view Desk() {
 }
 
 view Plan() {
+  live next_step = advise(session.game)
   live outlook = session.game.outlook()
   live visitors = funding.visitors(session.game.habitat(), @outlook)
 
@@ -28,6 +32,12 @@ view Plan() {
     <h2>
       if session.is_summer { "Summer " } else { "Spring " } {session.game.year()}
     </h2>
+    <p id="advice">{@next_step.words()}</p>
+    if @next_step == :take_in_decoys {
+      <button disabled={session.is_summer} on.click={session.take_in_decoys()}>
+        "Take in all the decoys"
+      </button>
+    }
     <p id="outlook"><b>"{@outlook.title}. "</b>{@outlook.advice}</p>
     <div class="boats">
       <span>"Boats"</span>

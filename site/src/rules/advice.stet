@@ -1,0 +1,75 @@
+// The one thing that most needs doing this spring.
+import ./game { Game }
+import ./grounds
+import ./season
+import ./summer { pairs_needed, summers_needed }
+import ./survey
+
+pub type Advice =
+  | dig
+  | relocate
+  | put_out_decoys(due: Int)
+  | make_room(wanted: Int, ready: Int)
+  | rescue(pairs: Int)
+  | lay_boardwalk
+  | take_in_decoys
+  | hold_steady(summers: Int)
+  | wait
+  | enjoy
+
+// With fewer living birds than this, the colony won't reach its goal by itself for many years.
+const healthy_stock = pairs_needed * 2 + 10
+
+pub fn advise(state: Game) -> Advice {
+  if trouble(state) is some(advice) { return advice }
+  if state.year_won() is not none { return :enjoy }
+  census = state.census()
+  if census.stands_alone() {
+    return :hold_steady(summers_needed - summer.streak(state.summers))
+  }
+
+  if census.is_thriving() { return :take_in_decoys }
+
+  stock = state.colony.birds.count(bird => bird.status is not :gone(_))
+  if state.grounds.count(:burrow) == 0 { return :dig }
+  if stock < healthy_stock and state.fostered.is_empty() and state.fund >= game.chick_price {
+    return :relocate
+  }
+
+  if state.grounds.count(:boardwalk) == 0 and state.fund >= grounds.Kind.boardwalk.price {
+    :lay_boardwalk
+  } else {
+    :wait
+  }
+}
+
+// Anything that would lose birds this very summer.
+fn trouble(state: Game) -> Advice? {
+  unhappy = survey.unhappy_homes(state).size
+  if unhappy > 0 { return :rescue(unhappy) }
+
+  (due, census) = (state.colony.due_in(state.year()), state.census())
+  chance = season.homing_chance(census.decoys, census.pairs)
+  if due > 0 and census.decoys + census.pairs < 4 { return :put_out_decoys(due) }
+
+  singles = state.colony.birds.count(bird => bird.status == :loafing)
+  (wanted, ready) = ((singles + due * chance / 100) / 2, survey.vacancies(state).size)
+  if wanted > ready and not census.is_thriving() { :make_room(wanted, ready) } else { none }
+}
+
+pub fn Advice.words(self) -> Text {
+  match self {
+    :dig => "No puffin has nested here for ninety years. Start by digging six or eight burrows close together, away from the gulls."
+    :relocate => "Put relocated chicks in empty burrows. Only birds that fledge here will come back here, and they take five years."
+    :put_out_decoys(due) => "{due.with_noun("bird is", "birds are")} due, but puffins only land where they see puffins. Put out decoys near your burrows."
+    :make_room(wanted, ready) => "About {wanted.with_noun("pair", "pairs")} will want a home, and {ready.with_noun("empty burrow suits", "empty burrows suit")} them. Good ones have a green tick."
+    :rescue(pairs) => "{pairs.with_noun("pair is", "pairs are")} about to leave. Look at the burrows marked in red, and give them company, safety or quiet."
+    :lay_boardwalk => "The grant won't last. A boardwalk from the jetty brings in more gifts, but keep it three squares from your burrows."
+    :take_in_decoys =>
+      "There are enough real puffins to keep each other company. It's time to take the decoys away."
+    :hold_steady(summers) => "The decoys are gone. Keep the colony this strong for {summers.with_noun("more summer", "more summers")}."
+    :wait => "Now the hard part, which is waiting. Let summer come when you're ready."
+    :enjoy =>
+      "The island belongs to the puffins. Stay as long as you like, and watch their families grow."
+  }
+}

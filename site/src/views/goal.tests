@@ -1,0 +1,44 @@
+import test_tabs { css }
+import ../player { open_game, saved_game, text_of, use }
+import ../rules/warden
+
+with test_tabs
+
+fn pass_summer(tab: test_tabs.BrowserTab) {
+  tab.click("Let summer come")
+  tab.click("Skip")
+}
+
+test "three summers without decoys win the game, which can then go on" {
+  set_time_limit(120s)
+  tab = open_game(warden.played(1, 15))
+  expect text_of(tab, "#goal b") == "25 / 25|22 / 15|0 / 3"
+  tab.click("Take in all the decoys")
+  expect saved_game(tab).grounds.count(:decoy) == 0
+  use(tab, "Burrow", "J7 J8 K6 L6 K8 L7")
+  for _ in 0..2 { pass_summer(tab) }
+  expect text_of(tab, "#goal b").ends_with("|2 / 3") and not tab.is_visible("The puffins are back")
+
+  pass_summer(tab)
+  expect tab.is_visible("The puffins are back")
+    and tab.has_text(css("dialog"), "It took you 18 years.")
+  state = saved_game(tab)
+  fledged =
+    state.summers.flat_map(past => past.broods.values()).filter(brood => brood.fate == :fledged)
+  relocated = fledged.count(brood => brood.parents is none)
+  visitors = state.summers.sum(past => past.donations) / 4
+  expect text_of(tab, "dialog dd")
+    == "{text_of(tab, "#pairs")}|{relocated}|{fledged.size - relocated}|{visitors.with_commas()}"
+
+  tab.click("Stay on as warden")
+  pass_summer(tab)
+  expect tab.is_visible("Self-sustaining since 1990")
+}
+
+test "a single decoy keeps the count at zero" {
+  tab = open_game(warden.played(1, 16))
+  expect text_of(tab, "#goal b").ends_with("|1 / 3")
+  use(tab, "Decoy", "A6")
+  pass_summer(tab)
+  expect text_of(tab, "#goal b").ends_with("|0 / 3")
+}
