@@ -1,4 +1,5 @@
 // The page's frame: its header, and the screen that's chosen there.
+import widgets/dialog
 import widgets/shortcuts
 import widgets/tabs
 import widgets/toasts
@@ -10,11 +11,15 @@ import ./session
 import ./views/caption { Caption }
 import ./views/desk { Desk }
 import ./views/goal { Ending }
+import ./views/guide { Guide }
 import ./views/inspector { Inspector }
 import ./views/logbook { Logbook }
 import ./views/parts { Sprite, dollars }
 import ./views/register { Register }
 import ./views/toolbar { Toolbar }
+
+// A colony takes a long time to build, so nothing throws one away without asking.
+claim before session.start_over() { dialog.confirm returned true }
 
 view Page() {
   var listener = shortcuts.Listener()
@@ -26,15 +31,22 @@ view Page() {
   >
     <Header/>
     <main>
+      if session.is_save_unreadable {
+        <p class="alert warning" role="alert">
+          "Your saved island couldn't be read, so this is a new one."
+        </p>
+      }
       <tabs.Panel id="screens">
         match screen.current {
           :island => <Field/>
           :register => <Register/>
           :logbook => <Logbook/>
+          :guide => <Guide/>
         }
       </tabs.Panel>
     </main>
     if session.shows_ending { <Ending on.close={session.close_ending()}/> }
+    <dialog.ConfirmDialog/>
     <toasts.ToastList/>
   </div>
 }

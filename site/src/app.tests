@@ -1,4 +1,6 @@
 import test_tabs { css, open_tab, wait }
+import ./player
+import ./rules/warden
 
 test "the page opens on a green island in a blue sea" with test_tabs {
   tab = open_tab("/")
@@ -8,4 +10,22 @@ test "the page opens on a green island in a blue sea" with test_tabs {
   water = tab.color_at(css("#island"), box.width * 0.98, box.height * 0.98)
   expect turf.g > turf.r > turf.b
   expect water.b > water.g > water.r
+}
+
+test "every screen fits a phone" with test_tabs {
+  tab = player.open_game(warden.played(1, 18))
+  tab.resize(390, 800)
+  expect not tab.overflows_horizontally(css("dialog"))
+  tab.click("Stay on as warden")
+  for name in ["Register", "Logbook", "Guide", "Island"] {
+    tab.click(css("[role=tab]", text: name))
+    expect not tab.overflows_horizontally(css("html"))
+  }
+}
+
+test "random play never breaks the page" with test_tabs {
+  set_time_limit(120s)
+  tab = player.open_game(warden.played(1, 7))
+  tab.run_random_steps(60)
+  expect not tab.is_visible("Your saved island couldn't be read, so this is a new one.")
 }

@@ -5,12 +5,15 @@ pub table Screen | label: Str {
   island         | "Island"
   register       | "Register"
   logbook        | "Logbook"
+  guide          | "Guide"
 }
 
 pub var current = Screen.island
 pub var band: Band? = none
 
 pub fn show(screen: Screen) { @current = screen }
+
+pub fn reset() { (@current, @band) = (Screen.island, none) }
 
 pub fn look_up(bird: Band) {
   @band = bird

@@ -1,9 +1,11 @@
 // The game that's being played, which is saved in the browser after every move.
 import browser
 import storage
+import widgets/dialog
 import ./rules/game { Game, Move }
 import ./rules/habitat { Boats }
 import ./rules/island { Spot }
+import ./screen
 import ./timeline
 
 var first_seed = new_seed()
@@ -15,6 +17,7 @@ live saved = storage.slot("puffins", Game(@first_seed), on.outside_change: end_s
 var last_spring: Game? = none
 pub var progress = 0.0
 
+pub live is_save_unreadable = @saved.is_unreadable
 pub live latest = @saved.value
 pub live game = @last_spring else @latest
 pub live is_summer = @last_spring is not none
@@ -47,6 +50,27 @@ pub fn run_summer() {
   if not prefers_stillness() { @last_spring = @latest }
   @progress = 0.0
   @saved.change(it => it.run_summer())
+}
+
+pub action ask_to_start_over() {
+  skip if running
+
+  detail = "This island, its birds and its logbook will be gone for good."
+  if await dialog.confirm(
+    "Start a new island?",
+    detail,
+    accept: "Start again",
+    is_destructive: true,
+  ) {
+    start_over()
+  }
+}
+
+pub fn start_over() {
+  end_show()
+  @has_seen_ending = false
+  @saved.set(Game(new_seed()))
+  screen.reset()
 }
 
 pub fn end_show() { @last_spring = none }

@@ -54,3 +54,32 @@ test "a move in another tab ends the show" {
   second.click("Let summer come")
   expect text_of(first, "#year") == "1975" and not first.is_visible("Skip")
 }
+
+test "starting over asks first, and leaves nothing of the old island" {
+  tab = open_game(warden.played(1, 7))
+  tab.click("Register")
+  tab.click(css("tbody button", text: "Oskar"))
+  tab.click("Guide")
+  tab.click("Start a new island")
+  tab.click("Cancel")
+  expect text_of(tab, "#year") == "1980"
+
+  tab.click("Start a new island")
+  tab.click("Start again")
+  expect text_of(tab, ".tally dd") == "1973|0|0|$1,500"
+  use(tab, "Burrow", "G7 G8 H8")
+  use(tab, "Chick", "G7 G8 H8")
+  tab.click("Let summer come")
+  tab.click("Skip")
+  tab.click("Register")
+  expect text_of(tab, "#family h2") == "Pip #001"
+}
+
+test "a damaged save is reported, and the page still plays" {
+  tab = open_game(Game(1))
+  tab.store(:local, "puffins", `{"seed":`)
+  tab.reload()
+  expect tab.is_visible("Your saved island couldn't be read, so this is a new one.")
+  use(tab, "Burrow", "F6")
+  expect text_of(tab, "#fund") == "$1,450"
+}

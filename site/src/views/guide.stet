@@ -1,0 +1,58 @@
+// The rules, in a player's words.
+import ../rules/colony { years_at_sea }
+import ../rules/funding { viewing_distance }
+import ../rules/game { chicks_a_year }
+import ../rules/habitat { appeal_to_settle, appeal_to_stay, sight }
+import ../rules/season { homing_chance, years_of_grace }
+import ../rules/summer { natives_needed, pairs_needed, summers_needed }
+import ../scene/sprites { Layer }
+import ../session
+import ./parts { Sprite }
+
+pub view Guide() {
+  <div class="guide">
+    <Topic title="Start with chicks" layers={sprites.puffling} frame="-14 -25 28 28">
+      "A puffin returns to the island that it fledged from. Dig burrows, and fill up to "
+      "{chicks_a_year} a year with chicks from a distant colony. Each one that fledges is banded, "
+      "and then vanishes to sea for {years_at_sea} years."
+    </Topic>
+    <Topic title="Call them home" layers={sprites.decoy}>
+      "No bird lands on an empty island. With one decoy or nesting pair to see, "
+      "{homing_chance(1, 0)}% come home when they're due, and with a dozen, {homing_chance(12, 0)}% do. "
+      "The rest get {years_of_grace} more years, at half the chance."
+    </Topic>
+    <Topic title="How they choose" layers={sprites.burrow} frame="-20 -22 40 40">
+      "A new pair takes the free burrow with the most appeal, which is company plus safety, less "
+      "disturbance. It wants {appeal_to_settle} or more, and a decoy or a pair within {sight} squares. "
+      "It leaves if the appeal drops under {appeal_to_stay}, or if its company goes."
+    </Topic>
+    <Topic title="One egg a year" layers={sprites.gull} frame="-23 -32 42 42">
+      "A burrow holds one pair, and they lay one egg. Gulls, disturbance and hunger can each take "
+      "it. Burrows are safer far from the three gull roosts, among boulders, and near a scarecrow."
+    </Topic>
+    <Topic title="Pay your way" layers={sprites.boat} frame="-42 -54 82 82">
+      "The grant shrinks, so you'll come to rely on gifts. Visitors give most for real pairs within "
+      "{viewing_distance} squares of the boardwalk. Cautious boats disturb birds two squares away. "
+      "Busy ones bring twice the people, and are heard all over the island."
+    </Topic>
+    <Topic title="Take the decoys away" layers={sprites.puffin}>
+      "You've succeeded when {pairs_needed} pairs nest for {summers_needed} summers running, with no "
+      "decoys, and with {natives_needed} island-born birds among them. Under twenty years is good going."
+    </Topic>
+    <footer>
+      <p class="muted">
+        "Keys 1 to 7 choose a tool. On the island, the arrow keys and Enter use it. Escape skips a "
+        "summer. The game is saved in this browser as you play. It's inspired by Project Puffin, "
+        "which began in Maine in 1973."
+      </p>
+      <button on.click={session.ask_to_start_over()}>"Start a new island"</button>
+    </footer>
+  </div>
+}
+
+view Topic(title: Str, layers: [Layer], frame: Literal = "-20 -36 40 40", children: view()) {
+  <section class="sheet">
+    <h2><Sprite layers={layers} frame={frame}/>{title}</h2>
+    <p>children()</p>
+  </section>
+}
