@@ -3,6 +3,7 @@ import widgets/dialog
 import widgets/shortcuts
 import widgets/tabs
 import widgets/toasts
+import widgets/tooltips
 import ./hand
 import ./scene/canvas { IslandCanvas }
 import ./scene/sprites
@@ -47,6 +48,7 @@ view Page() {
     </main>
     if session.shows_ending { <Ending on.close={session.close_ending()}/> }
     <dialog.ConfirmDialog/>
+    <tooltips.Tooltips/>
     <toasts.ToastList/>
   </div>
 }

@@ -3,13 +3,13 @@
 
 #family small { font-family: var(--font-sans) }
 h3 { font-size: 1.05rem }
-.descendants { max-height: 17rem }
+.descendants { max-height: 13rem }
 
 .pedigree {
   --twig: 2px solid #7fa9b8;
   display: grid;
-  justify-content: safe center;
-  padding: 1rem 0.4rem;
+  justify-items: safe center;
+  padding: 0.8rem 0.4rem;
   overflow-x: auto;
   border-radius: var(--radius);
   background: light-dark(#e1f0f3, #1d333d);
@@ -44,3 +44,13 @@ h3 { font-size: 1.05rem }
 .portrait :global(.sprite) { width: 2.4rem; border-radius: 50%; background: #bfe0e8 }
 .portrait.gone :global(.sprite) { filter: grayscale(1); opacity: 0.6 }
 .portrait:hover, .pedigree > .ancestry > .portrait { border-color: var(--primary) }
+
+.fan { width: 100%; max-width: 30rem; overflow: visible }
+.fan path { fill: none; stroke: #7fa9b8; stroke-width: 1.5 }
+.fan circle { fill: var(--dot, #a3a9ab); stroke: var(--card); stroke-width: 1.5; cursor: pointer }
+.fan circle:hover { stroke: var(--foreground) }
+.ashore { --dot: #e85a1c }
+.at-sea { --dot: #1f6f96 }
+
+.key { display: flex; gap: 1rem; font-size: 0.8rem }
+.key span::before { content: "● "; color: var(--dot, #a3a9ab) }

@@ -3,6 +3,7 @@ import extra/tree_view
 import ../rules/colony { Band, Bird, Colony }
 import ../rules/family { Descendant }
 import ../rules/names { band_text, name_of }
+import ../scene/fan
 import ../scene/sprites
 import ../screen
 import ./parts { Sprite }
@@ -15,7 +16,9 @@ pub view Family(colony: Colony, band: Band) {
   <section id="family" class="sheet" tabindex="-1">
     <h2>"{name_of(band)} " <small class="muted">{band_text(band)}</small></h2>
     <p id="life">{life_story(colony, bird)}</p>
-    <div class="pedigree"><Ancestry colony={colony} band={band} generations={2}/></div>
+    <div class="pedigree"><Ancestry colony={colony} band={band} generations={2}/>
+      if not @descendants.is_empty() { <Fan colony={colony} band={band} descendants={@descendants}/> }
+    </div>
     <h3>{@descendants.size.with_noun("descendant", "descendants")}</h3>
     if not @descendants.is_empty() {
       <tree_view.Tree
@@ -79,6 +82,34 @@ view Ancestry(colony: Colony, band: Band, generations: Int) {
       <small>"{if bird.sex == :female { "♀" } else { "♂" }} {bird.fledged}"</small>
     </button>
   </div>
+}
+
+// The list below has the same birds, for those who can't see or point at the picture.
+view Fan(colony: Colony, band: Band, descendants: [Descendant]) {
+  live twigs = fan.twigs(band, descendants)
+
+  <svg class="fan" viewBox="-215 -2 430 164" aria-hidden="true">
+    for twig in @twigs {
+      <path d="M{twig.from.x} {twig.from.y}Q{twig.bend.x} {twig.bend.y} {twig.to.x} {twig.to.y}"/>
+    }
+    for twig in @twigs {
+      bird = colony.bird(twig.band) else continue
+      <circle
+        class.ashore={bird.is_ashore()}
+        class.at-sea={bird.status == :at_sea}
+        cx={twig.to.x}
+        cy={twig.to.y}
+        r={if descendants.size > 40 { 4 } else { 6 }}
+        data-tip="{name_of(bird.band)}, {bird.fledged}"
+        on.click={screen.look_up(twig.band)}
+      />
+    }
+  </svg>
+  <p class="key" aria-hidden="true">
+    <span class="ashore">"Home"</span>
+    <span class="at-sea">"At sea"</span>
+    <span>"Gone"</span>
+  </p>
 }
 
 fn branches(colony: Colony, descendants: [Descendant], parent: Band) -> List<tree_view.Item> {

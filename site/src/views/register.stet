@@ -10,13 +10,23 @@ import ../session
 import ./parts { Blank }
 import ./pedigree { Family }
 
-data Entry { band: Int, name: Text, origin: Text, fledged: Text, status: Text, chicks: Int }
+data Entry {
+  number: Band,
+  band: Text,
+  name: Text,
+  origin: Text,
+  fledged: Text,
+  status: Text,
+  chicks: Int,
+}
+
 pub Entry is fields.Fields
 
 fn entries(colony: Colony) -> List<Entry> {
   chicks = family.chicks_by_parent(colony)
   colony.birds.map(bird => Entry {
-    band: bird.band,
+    number: bird.band,
+    band: band_text(bird.band),
     name: name_of(bird.band),
     origin: if bird.parents is none { "Relocated" } else { "Island" },
     fledged: "{bird.fledged}",
@@ -48,17 +58,16 @@ view Entries() {
     data_table.column("chicks", "Chicks", numeric: true),
   ]
   live rows = entries(session.game.colony)
-  live table = data_table.table(@rows, entry => "{entry.band}", @columns)
+  live table = data_table.table(@rows, entry => entry.band, @columns)
 
   <section class="sheet">
     <DataTable table={@table} label="Banded birds" cards={false}>
       view cell(entry, field) {
         match field {
-          "band" => "{band_text(Band(entry.band))}"
           "name" => <button
             class="link"
-            aria-current={(screen.band else 1) == entry.band}
-            on.click={screen.look_up(Band(entry.band))}
+            aria-current={(screen.band else 1) == entry.number}
+            on.click={screen.look_up(entry.number)}
           >
             {entry.name}
           </button>

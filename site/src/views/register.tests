@@ -58,3 +58,18 @@ test "looking at a pair opens their family, and leaves no drag behind" {
   for square in ["K5", "N6"] { player.point_to(tab, square) }
   expect player.saved_game(tab) == state
 }
+
+test "the fan has a dot for each descendant, which leads to that bird" {
+  tab = open_dynasty()
+  expect tab.count(css(".fan circle.at-sea")) == 4
+  tab.click(css(".fan circle[data-tip='Thrift, 1980']"))
+  expect text_of(tab, "#family h2") == "Thrift #009"
+  expect tab.is_visible("0 descendants") and tab.count(css(".fan")) == 0
+}
+
+test "a bird can be found by its band as it's printed" {
+  tab = open_dynasty()
+  tab.type(css("input[type=search]"), "#007")
+  test_tabs.wait(1s)
+  expect text_of(tab, "tbody button") == "Nell"
+}
