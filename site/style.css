@@ -24,7 +24,7 @@ h2, h3 { font-family: var(--font-heading) }
 
 .page > header h1 { display: flex; align-items: center; gap: 0.4rem; margin: 0; font-size: 1.35rem }
 .page > header .sprite { width: 2.3rem; padding: 0.15rem; border-radius: 50%; background: #bfe0e8 }
-.page > header [role="tablist"] { margin: 0; border: 0; box-shadow: none }
+.page > header [role="tablist"] { --foreground: #ff9b5e; margin: 0; border: 0; box-shadow: none }
 .page > header [role="tab"] { color: #a9c9d6; font-size: 1rem }
 .page > header [role="tab"]:is(:hover, [aria-selected="true"]) { color: #fff }
 .page > main, .page [role="tabpanel"] { margin: 0; padding: 0 }
@@ -85,6 +85,10 @@ h2, h3 { font-family: var(--font-heading) }
 .blank { display: grid; justify-items: center; gap: 0.5rem; padding: 5rem 1rem; text-align: center }
 .blank .sprite { width: 6rem }
 .blank :is(h2, p) { margin: 0 }
+
+@media (width < 40rem) {
+  .tally { flex: 1 0 100%; justify-content: space-between }
+}
 
 @media (width < 64rem) {
   .field, .spread { grid-template-columns: minmax(0, 1fr); padding: 0.6rem }

@@ -22,11 +22,12 @@ pub live latest = @saved.value
 pub live game = @last_spring else @latest
 pub live is_summer = @last_spring is not none
 
-var has_seen_ending = false
+// The seed of the game whose ending has been read, since another tab may start a new one.
+var ending_seen: u32? = none
 
-pub live shows_ending = not @has_seen_ending and @game.year_won() == @game.year() - 1
+pub live shows_ending = @ending_seen != @game.seed and @game.year_won() == @game.year() - 1
 
-pub fn close_ending() { @has_seen_ending = true }
+pub fn close_ending() { @ending_seen = @game.seed }
 
 fn new_seed() -> u32 { u32(Random.below(1_000_000_000)) }
 
@@ -68,7 +69,6 @@ pub action ask_to_start_over() {
 
 pub fn start_over() {
   end_show()
-  @has_seen_ending = false
   @saved.set(Game(new_seed()))
   screen.reset()
 }

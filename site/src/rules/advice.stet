@@ -59,14 +59,13 @@ fn trouble(state: Game) -> Advice? {
 
 pub fn Advice.words(self) -> Text {
   match self {
-    :dig => "No puffin has nested here for ninety years. Start by digging six or eight burrows close together, away from the gulls."
+    :dig => "Click the turf to dig six or eight burrows close together, well away from the gulls. The Safety map shows where."
     :relocate => "Put relocated chicks in empty burrows. Only birds that fledge here will come back here, and they take five years."
     :put_out_decoys(due) => "{due.with_noun("bird is", "birds are")} due, but puffins only land where they see puffins. Put out decoys near your burrows."
     :make_room(wanted, ready) => "About {wanted.with_noun("pair", "pairs")} will want a home, and {ready.with_noun("empty burrow suits", "empty burrows suit")} them. Good ones have a green tick."
     :rescue(pairs) => "{pairs.with_noun("pair is", "pairs are")} about to leave. Look at the burrows marked in red, and give them company, safety or quiet."
     :lay_boardwalk => "The grant won't last. A boardwalk from the jetty brings in more gifts, but keep it three squares from your burrows."
-    :take_in_decoys =>
-      "There are enough real puffins to keep each other company. It's time to take the decoys away."
+    :take_in_decoys => "There are enough real puffins now to keep each other company."
     :hold_steady(summers) => "The decoys are gone. Keep the colony this strong for {summers.with_noun("more summer", "more summers")}."
     :wait => "Now the hard part, which is waiting. Let summer come when you're ready."
     :enjoy =>

@@ -20,6 +20,7 @@ pub const puffin_size = 0.86
 pub fn scenery(game: Game, time: F64) -> List<Figure> {
   [Figure { sprite: sprites.lighthouse, at: lighthouse }]
     + roosts.map(spot => perched_gull(spot, time))
+    + roosts.map(spot => circling_gull(spot, time))
     + game.grounds.all(:decoy).map(decoy)
     + game.grounds.all(:scarecrow).map(spot => scarecrow(spot, time))
 }
@@ -39,6 +40,18 @@ fn perched_gull(spot: Spot, time: F64) -> Figure {
     sprite: sprites.gull,
     at: center(spot).moved(8.0, 6.0),
     facing: glance(number_of(spot), time),
+  }
+}
+
+fn circling_gull(roost: Spot, time: F64) -> Figure {
+  angle = time * 0.45 + F64(number_of(roost))
+  Figure {
+    sprite: sprites.gull_in_flight,
+    at: center(roost).moved(angle.cos_full_range() * 95.0, 46.0 + angle.sin_full_range() * 26.0),
+    lift: 44.0,
+    size: 0.75,
+    facing: if angle.sin_full_range() > 0.0 { -1.0 } else { 1.0 },
+    turn: (time * 1.3).sin_full_range() * 0.12,
   }
 }
 

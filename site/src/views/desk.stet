@@ -11,16 +11,29 @@ import ./report { Report }
 pub view Desk() {
   <aside class="desk">
     <Plan/>
-    <Goal/>
     <div aria-live="polite">
       if session.game.summers.last() is some(summer) {
         <section id="report" class="sheet">
           <h2>"Summer {summer.year}"</h2>
           <Report summer={summer}/>
         </section>
+      } else {
+        <Welcome/>
       }
     </div>
+    <Goal/>
   </aside>
+}
+
+view Welcome() {
+  <section class="sheet">
+    <h2>"Welcome, warden"</h2>
+    <p>
+      "Puffins settle only where they see other puffins, and this island has none. Rear chicks here, "
+      "wait five years, and fool them home with wooden company. You'll have succeeded when you can "
+      "take the decoys away."
+    </p>
+  </section>
 }
 
 view Plan() {
@@ -32,12 +45,14 @@ view Plan() {
     <h2>
       if session.is_summer { "Summer " } else { "Spring " } {session.game.year()}
     </h2>
-    <p id="advice">{@next_step.words()}</p>
-    if @next_step == :take_in_decoys {
-      <button disabled={session.is_summer} on.click={session.take_in_decoys()}>
-        "Take in all the decoys"
-      </button>
-    }
+    <p id="advice">
+      {@next_step.words()}
+      if @next_step == :take_in_decoys {
+        <button class="small" disabled={session.is_summer} on.click={session.take_in_decoys()}>
+          "Take in all the decoys"
+        </button>
+      }
+    </p>
     <p id="outlook"><b>"{@outlook.title}. "</b>{@outlook.advice}</p>
     <div class="boats">
       <span>"Boats"</span>
@@ -54,8 +69,8 @@ view Plan() {
       </div>
     </div>
     <p id="forecast" class="muted">
-      "Expect about {dollars(@visitors * funding.gift_per_visitor)} in gifts, "
-      "and a grant of {dollars(funding.grant(session.game.year()))}."
+      "About {dollars(@visitors * funding.gift_per_visitor)} in gifts "
+      "and a {dollars(funding.grant(session.game.year()))} grant."
     </p>
     // It isn't disabled outright, since it would then lose the keyboard's focus.
     <button class="primary" aria-disabled={session.is_summer} on.click={session.run_summer()}>

@@ -16,7 +16,7 @@ test "the first summer pays what the forecast said, and sends its chicks to sea"
   tab.click("Busy")
 
   // The island is worth 4 and the stroll 2, and busy boats bring 4 people for each, at $4 a head.
-  expect text_of(tab, "#forecast") == "Expect about $96 in gifts, and a grant of $500."
+  expect text_of(tab, "#forecast") == "About $96 in gifts and a $500 grant."
   tab.click("Let summer come")
   tab.click("Skip")
   expect tab.is_visible("24 visitors gave $96. The grant was $500.")

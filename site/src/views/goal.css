@@ -1,4 +1,4 @@
-label { display: grid; grid-template-columns: 1fr auto; gap: 0.15rem; font-size: 0.85rem; font-weight: 400 }
+.measure { display: grid; grid-template-columns: 1fr auto; gap: 0.15rem; font-size: 0.85rem }
 progress { grid-column: 1 / -1; width: 100%; height: 0.35rem }
 
 .ending { text-align: center }

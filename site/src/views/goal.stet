@@ -12,6 +12,7 @@ pub view Goal() {
     if session.game.year_won() is some(year) {
       <h2>"Self-sustaining since {year}"</h2>
     } else {
+      <h2>"The goal"</h2>
       <Measure label="Nesting pairs" value={@census.pairs} needed={pairs_needed}/>
       <Measure label="Island-born nesters" value={@census.natives} needed={natives_needed}/>
       <Measure
@@ -24,11 +25,11 @@ pub view Goal() {
 }
 
 view Measure(label: Str, value: Int, needed: Int) {
-  <label>
+  <div class="measure">
     <span>{label}</span>
     <b>"{value} / {needed}"</b>
-    <progress max={needed} value={value}></progress>
-  </label>
+    <progress aria-label={label} max={needed} value={value}></progress>
+  </div>
 }
 
 pub view Ending(on.close) {

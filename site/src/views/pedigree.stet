@@ -16,8 +16,10 @@ pub view Family(colony: Colony, band: Band) {
   <section id="family" class="sheet" tabindex="-1">
     <h2>"{name_of(band)} " <small class="muted">{band_text(band)}</small></h2>
     <p id="life">{life_story(colony, bird)}</p>
-    <div class="pedigree"><Ancestry colony={colony} band={band} generations={2}/>
-      if not @descendants.is_empty() { <Fan colony={colony} band={band} descendants={@descendants}/> }
+    <div class="pedigree">
+      <Ancestry colony={colony} band={band} generations={2}/> if not @descendants.is_empty() {
+        <Fan colony={colony} band={band} descendants={@descendants}/>
+      }
     </div>
     <h3>{@descendants.size.with_noun("descendant", "descendants")}</h3>
     if not @descendants.is_empty() {
