@@ -1,4 +1,5 @@
 // The page's frame: its header, and the screen that's chosen there.
+import browser
 import widgets/dialog
 import widgets/shortcuts
 import widgets/tabs
@@ -79,7 +80,13 @@ view Header() {
 view Field() {
   <div class="field">
     <div class="stage">
-      <div class="viewport"><IslandCanvas/></div>
+      // On a phone the island is wider than the screen, and starts with its middle showing.
+      <div
+        class="viewport"
+        on.mount={element.scroll_left = (element.scroll_width - element.client_width) / 2}
+      >
+        <IslandCanvas/>
+      </div>
       if session.is_summer { <Caption/> } else { <Inspector/> }
       <Toolbar/>
     </div>

@@ -23,6 +23,14 @@ test "every screen fits a phone" with test_tabs {
   }
 }
 
+test "on a phone, starting a summer brings the island back into view" with test_tabs {
+  tab = player.open_game(warden.played(1, 2))
+  tab.resize(390, 640)
+  tab.click("Let summer come")
+  wait(500ms)
+  expect tab.bounding_box(css("#caption")).y >= 0.0
+}
+
 test "random play never breaks the page" with test_tabs {
   set_time_limit(120s)
   tab = player.open_game(warden.played(1, 7))

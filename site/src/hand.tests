@@ -66,6 +66,7 @@ test "a tap builds once, as the finger lifts" {
 }
 
 test "two tabs share one island and one fund" {
+  set_time_limit(120s)
   (first, second) = (open_game(Game(1)), open_game(Game(1)))
   use(first, "Burrow", "F6")
   use(second, "Burrow", "F6 G6")

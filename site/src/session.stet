@@ -82,6 +82,8 @@ pub fn prefers_stillness() -> Bool {
 task show_summer {
   run while @is_summer
 
+  // On a phone, the button that starts a summer is a long way below the island.
+  Window.scroll_into_view("island")
   length = @latest.summers.last().map(timeline.seconds) else 1.0
   var last_frame = await Window.next_frame()
   while @progress < 1.0 {

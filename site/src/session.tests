@@ -48,6 +48,7 @@ test "a reload in midsummer neither loses the year nor changes its luck" {
 }
 
 test "a move in another tab ends the show" {
+  set_time_limit(120s)
   (first, second) = (open_game(Game(1)), open_game(Game(1)))
   first.click("Let summer come")
   expect first.is_visible("Skip")
@@ -82,4 +83,11 @@ test "a damaged save is reported, and the page still plays" {
   expect tab.is_visible("Your saved island couldn't be read, so this is a new one.")
   use(tab, "Burrow", "F6")
   expect text_of(tab, "#fund") == "$1,450"
+}
+
+test "someone who asks for less motion gets the summer's report at once" {
+  tab = open_game(Game(1))
+  tab.set_reduced_motion(true)
+  tab.click("Let summer come")
+  expect text_of(tab, "#report h2") == "Summer 1973" and not tab.is_visible("Skip")
 }

@@ -67,6 +67,7 @@ pub fn puffling(spot: Spot, time: F64) -> Figure {
     sprite: sprites.puffling,
     at: center(spot).moved(0.0, 14.0),
     lift,
+    size: 1.15,
     facing: glance(n, time),
   }
 }

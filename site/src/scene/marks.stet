@@ -30,7 +30,7 @@ fn outline(brush: Brush, thickness: F64) {
 }
 
 pub fn paint_cursor(brush: Brush, spot: Spot, move: Move?, is_refused: Bool) {
-  tint(brush, spot, if is_refused { "rgb(200 50 40 / 0.3)" } else { "rgb(255 255 255 / 0.3)" })
+  tint(brush, spot, if is_refused { "rgb(20 30 40 / 0.25)" } else { "rgb(255 255 255 / 0.3)" })
   outline(brush, 2.0)
   if is_refused { return }
   some(:build(kind)) = move else return

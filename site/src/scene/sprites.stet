@@ -40,7 +40,7 @@ pub const decoy: List<Layer> = [
 
 pub const puffling: List<Layer> = [
   ("#e0925a", "M-4 .5H0V-2H-3ZM1 .5H5L4-2H1Z"),
-  ("#55565e", "M-9-5Q-10-12-4-14Q-4-20-1-19L0-22 1-19.5 3-21 3-19Q8-17 6-12Q10-3 1-1Q-6 0-9-5Z"),
+  ("#3c3b44", "M-9-5Q-10-12-4-14Q-4-20-1-19L0-22 1-19.5 3-21 3-19Q8-17 6-12Q10-3 1-1Q-6 0-9-5Z"),
   ("#d8d6d2", "M1-9Q7-11 7-6Q6-1 0-1Q-2-5 1-9Z"),
   ("#2b2b30", "M6-16.5 10.5-14.6 6-13.2Z"),
   ("#fff", "M2-15.6A1.4 1.4 0 1 1 2-15.5Z"),

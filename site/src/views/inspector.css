@@ -24,7 +24,12 @@ dl { display: flex; gap: 0.6rem; margin: 0; text-align: center }
 dl div { display: grid }
 dd { margin: 0; font-size: 1.15rem; font-weight: 650 }
 
-/* On a small screen the sky has no room for it, so it goes below the tools. */
 @media (width < 48rem) {
-  #inspector { position: static; order: 1 }
+  #inspector { inset: 0.3rem 0.3rem auto }
+  .square { padding: 0.3rem 0.6rem; font-size: 0.8rem }
+  p { display: block }
+  b { margin-inline-end: 0.4rem; font-size: 0.85rem }
+  dl div { display: flex; align-items: baseline; gap: 0.2rem }
+  dt { font-size: 0.7rem }
+  dd { font-size: 0.9rem }
 }

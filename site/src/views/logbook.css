@@ -11,7 +11,7 @@
 small { font: 0.85rem var(--font-sans) }
 .chart { grid-column: 1 / -1 }
 .scroller { overflow-x: auto }
-svg { display: block; width: 100%; min-width: 42rem }
+svg { display: block; width: 100%; min-width: 34rem }
 rect { fill: #2f7f9c }
 line { stroke: var(--muted-foreground) }
 line.goal { stroke: var(--primary); stroke-dasharray: 5 5 }

@@ -97,6 +97,7 @@ view Fan(colony: Colony, band: Band, descendants: [Descendant]) {
     for twig in @twigs {
       bird = colony.bird(twig.band) else continue
       <circle
+        role="presentation"
         class.ashore={bird.is_ashore()}
         class.at-sea={bird.status == :at_sea}
         cx={twig.to.x}

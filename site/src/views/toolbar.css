@@ -1,4 +1,4 @@
-.tools { display: flex; flex-wrap: wrap; gap: 0.4rem }
+.tools { container-type: inline-size; display: flex; flex-wrap: wrap; gap: 0.4rem }
 
 .tool {
   flex: 1 1 auto;
@@ -30,3 +30,9 @@
 
 .under { display: flex; flex-wrap: wrap; align-items: center; gap: 0.4rem 1rem; min-height: 2.7rem }
 .under p { flex: 1 1 16rem; margin: 0; font-size: 0.88rem; line-height: 1.35 }
+
+@container (width < 55.6rem) {
+  .tool { flex: 1 1 4.8rem; flex-direction: column; gap: 0; padding: 0.25rem 0; font-size: 0.8rem }
+  .tool span { text-align: center }
+  .tool :global(svg), .tool :global(.sprite) { width: 1.5rem; height: 1.5rem }
+}
