@@ -83,7 +83,7 @@ pub fn Colony.new() -> Colony { Colony { year: first_year, birds: [], nests: Map
 
 pub fn Colony.bird(self, band: Band) -> Bird? { @birds.get(band - 1) }
 
-fn Colony.is_single(self, band: Band, sex: Sex) -> Bool {
+pub fn Colony.is_single(self, band: Band, sex: Sex) -> Bool {
   @bird(band) is some(bird) and bird.sex == sex and bird.status == :loafing
 }
 
@@ -102,6 +102,10 @@ pub fn Colony.come_home(edit self, band: Band) -> Bool {
 
 // Moves two single birds into a burrow, unless it already has a pair.
 pub fn Colony.settle(edit self, spot: Spot, pair: Pair) -> Bool {
+  claim result
+    == (not old @nests.has(spot)
+      and old @is_single(pair.female, :female)
+      and old @is_single(pair.male, :male))
   claim if result { @nests.get(spot) == pair } else { identical(self, old self) }
   claim every taken, owners in old @nests { @nests.get(taken) == owners }
 
@@ -132,7 +136,7 @@ pub fn Colony.lose(edit self, band: Band) {
 
 // Bands this year's chicks, at most one from each burrow, and sends them to sea.
 pub fn Colony.end_year(edit self, chicks: Map<Spot, Chick>) {
-  require every _, chick in chicks {
+  proved require every _, chick in chicks {
     if chick.parents is some(pair) { pair.female <= @birds.size and pair.male <= @birds.size }
   }
 

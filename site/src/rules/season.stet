@@ -130,6 +130,11 @@ fn house(
 
   claim every spot, _ in colony.nests { old colony.nests.has(spot) or result == spot }
 
+  // Two single birds aren't left out while a burrow would suit them.
+  claim if old colony.is_single(pair.female, :female) and old colony.is_single(pair.male, :male) {
+    result == land.choose_burrow(fostered)
+  }
+
   spot = try Habitat(grounds, colony.nests, boats).choose_burrow(fostered)
   if colony.settle(spot, pair) { spot } else { none }
 }
