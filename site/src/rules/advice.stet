@@ -7,7 +7,7 @@ import ./survey
 
 pub type Advice =
   | dig
-  | relocate
+  | relocate(leaving: Int)
   | put_out_decoys(due: Int)
   | make_room(wanted: Int, ready: Int)
   | rescue(pairs: Int)
@@ -33,7 +33,7 @@ pub fn advise(state: Game) -> Advice {
   stock = state.colony.birds.count(bird => bird.status is not :gone(_))
   if state.grounds.count(:burrow) == 0 { return :dig }
   if stock < healthy_stock and state.fostered.is_empty() and state.fund >= game.chick_price {
-    return :relocate
+    return :relocate(homes_wanted(state))
   }
 
   if state.grounds.count(:boardwalk) == 0 and state.fund >= grounds.Kind.boardwalk.price {
@@ -49,18 +49,24 @@ fn trouble(state: Game) -> Advice? {
   if unhappy > 0 { return :rescue(unhappy) }
 
   (due, census) = (state.colony.due_in(state.year()), state.census())
-  chance = season.homing_chance(census.decoys, census.pairs)
   if due > 0 and census.decoys + census.pairs < 4 { return :put_out_decoys(due) }
 
-  singles = state.colony.birds.count(bird => bird.status == :loafing)
-  (wanted, ready) = ((singles + due * chance / 100) / 2, survey.vacancies(state).size)
+  (wanted, ready) = (homes_wanted(state), survey.vacancies(state).size)
   if wanted > ready and not census.is_thriving() { :make_room(wanted, ready) } else { none }
+}
+
+// Roughly how many new pairs this summer will bring.
+fn homes_wanted(state: Game) -> Int {
+  chance = season.homing_chance(state.grounds.count(:decoy), state.colony.nests.size)
+  singles = state.colony.birds.count(bird => bird.status == :loafing)
+  (singles * 100 + state.colony.due_in(state.year()) * chance + 100) / 200
 }
 
 pub fn Advice.words(self) -> Text {
   match self {
     :dig => "Click the turf to dig six or eight burrows close together, well away from the gulls. The Safety map shows where."
-    :relocate => "Put relocated chicks in empty burrows. Only birds that fledge here will come back here, and they take five years."
+    :relocate(leaving) if leaving > 0 => "The colony could use more relocated chicks, but leave {leaving.with_noun("ticked burrow", "ticked burrows")} empty for the birds that are coming home."
+    :relocate(_) => "Put relocated chicks in empty burrows. Only birds that fledge here will come back here, and they take five years."
     :put_out_decoys(due) => "{due.with_noun("bird is", "birds are")} due, but puffins only land where they see puffins. Put out decoys near your burrows."
     :make_room(wanted, ready) => "About {wanted.with_noun("pair", "pairs")} will want a home, and {ready.with_noun("empty burrow suits", "empty burrows suit")} them. Good ones have a green tick."
     :rescue(pairs) => "{pairs.with_noun("pair is", "pairs are")} about to leave. Look at the burrows marked in red, and give them company, safety or quiet."

@@ -5,7 +5,7 @@ test "a new warden is led through burrows, chicks, a boardwalk and decoys" {
   var state = Game(1)
   expect advise(state) == :dig
   for name in ["G7", "G8", "H8", "F7", "F8", "G9"] { state.play(:build(:burrow), at(name)) }
-  expect advise(state) == :relocate
+  expect advise(state) == :relocate(0)
   for spot in state.grounds.all(:burrow) { state.play(:relocate_chick, spot) }
   expect advise(state) == :lay_boardwalk
   state.play(:build(:boardwalk), at("C8"))
@@ -30,4 +30,15 @@ test "a thriving colony is told to lose its decoys, and then to hold on" {
   expect advise(state) == :hold_steady(3)
   state.run_summer()
   expect advise(state) == :hold_steady(2)
+}
+
+test "a newcomer who only follows the advice wins in the end" {
+  set_time_limit(120s)
+  var state = Game(each(1, 2, 3, 4, 5, 6))
+  while state.year_won() is none and state.summers.size < 40 {
+    warden.follow_advice(edit state)
+    state.run_summer()
+  }
+
+  expect state.year_won() is not none
 }

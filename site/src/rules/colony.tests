@@ -35,3 +35,10 @@ test "a saved register that breaks a rule isn't read" {
   expect json.try_decode<Colony>(saved.replace(`"band":2`, `"band":1`)) is none
   expect json.try_decode<Colony>(saved.replace(`"returned":1978`, `"returned":1977`)) is none
 }
+
+test "birds at sea are counted under the year they're due, and late ones under this year" {
+  expect [1977, 1978, 1979].map(year => founders(1977).due_in(year)) == [0, 4, 0]
+  var late = founders(1979)
+  _ = late.come_home(1)
+  expect [1978, 1979, 1980].map(year => late.due_in(year)) == [0, 3, 0]
+}

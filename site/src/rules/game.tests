@@ -63,7 +63,7 @@ test "without decoys, chicks fledge but never come home" {
   expect game.colony.birds.size > 5 and game.colony.birds.all(bird => bird.returned is none)
 }
 
-type Step = act(Move, Spot) | sail(Boats) | follow_advice | wait
+type Step = act(Move, Spot) | sail(Boats) | plan_well | wait
 
 test "the summers' reports add up to the register and the fund" (seed: u32, steps: [Step; 24]) {
   set_time_limit(120s)
@@ -72,7 +72,7 @@ test "the summers' reports add up to the register and the fund" (seed: u32, step
     match step {
       :act(move, spot) => game.play(move, spot) catch _ { continue }
       :sail(boats) => game.set_boats(boats)
-      :follow_advice => warden.prepare(edit game)
+      :plan_well => warden.prepare(edit game)
       :wait => {
         before = copy game
         game.run_summer()

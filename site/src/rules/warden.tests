@@ -1,4 +1,5 @@
 // A warden who plays by rules of thumb, so that tests can reach the middle and the end of a game.
+import ./advice { advise }
 import ./game { Game, Move }
 import ./grounds
 import ./helpers { at }
@@ -59,4 +60,28 @@ pub fn played(seed: u32, years: Int) -> Game {
   }
 
   state
+}
+
+// Does just what the page's advice says, as a newcomer would, for as long as that changes anything.
+pub fn follow_advice(edit state: Game) {
+  loop {
+    before = copy state
+    match advise(state) {
+      :dig => keep_empty(edit state, 7)
+      :relocate(leaving) => {
+        keep_empty(edit state, 7)
+        burrows = empty_burrows(state)
+        for spot in burrows[min(leaving, burrows.size)..] {
+          _ = try_move(edit state, :relocate_chick, spot)
+        }
+      }
+      :lay_boardwalk => build_all(edit state, :boardwalk, "C8 C7 D8")
+      :put_out_decoys(_) | :rescue(_) => build_all(edit state, :decoy, "E6 E9 J8 H4")
+      :make_room(_, _) => _ = dig(edit state)
+      :take_in_decoys => for spot in state.grounds.all(:decoy) { state.play(:take_away, spot) }
+      else => return
+    }
+
+    if state == before { return }
+  }
 }
