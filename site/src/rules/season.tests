@@ -68,3 +68,10 @@ test "chicks fledge about as often as the page says" {
   fates = List.filled_by(2000, _ => draw_fate(risks(rating, :lean), edit rng))
   expect 760 < fates.count(fate => fate == :fledged) < 890
 }
+
+test "winter is hardest on the old, and then on birds with no burrow" {
+  single = all_home().birds[0]
+  nester = Bird { ..single, status: :nesting(at("E5")) }
+  expect [winter_risk(nester, 1997), winter_risk(single, 1997), winter_risk(nester, 1998)]
+    == [4, 20, 30]
+}

@@ -84,7 +84,7 @@ fn paint_spring(brush: Brush, game: Game, time: F64) {
 
 fn paint_summer(brush: Brush, game: Game, time: F64) {
   progress = session.progress
-  rafts.paint(brush, game.colony, time, from: if progress < timeline.landing + 0.1 { 0 } else { 1 })
+  rafts.paint(brush, game.colony, time, taken_off: progress > timeline.landing + 0.1)
   works.paint_flat(brush, game.grounds)
   players = pageant.figures(game, session.latest, progress, time)
   figure.paint_all(brush, cast.scenery(game, time) + players)

@@ -2,6 +2,7 @@ import test_tabs
 import ../player { color_at, open_game, text_of, use }
 import ../rules/colony
 import ../rules/game { Game }
+import ../rules/story
 import ../rules/warden
 import ../scene/cast
 import ../scene/layout
@@ -35,4 +36,12 @@ test "a nesting pair is drawn at its burrow" {
     expect plumage.any(color => color.b > 220 or (color.g < 40 and color.b > 35))
     expect (layout.spot_under(feet).map(spot => colony.Status.nesting(spot))) == bird.status
   }
+}
+
+test "the count at sea leaves out the birds that are gone" {
+  state = warden.played(1, 12)
+  fledged = state.summers.sum(past => story.met(past, :fledged))
+  accounted_for = state.summers.sum(past => past.returned.size + past.given_up.size)
+  expect state.summers.any(past => not past.given_up.is_empty())
+  expect text_of(open_game(state), ".tally dd") == "1985|16|{fledged - accounted_for}|$2,332"
 }

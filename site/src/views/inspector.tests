@@ -1,6 +1,7 @@
 import test_tabs
 import ../player { color_near, open_game, point_to, text_of, use }
 import ../rules/game { Game }
+import ../rules/warden
 
 with test_tabs
 
@@ -31,4 +32,21 @@ test "the safety map tints safe squares blue, and those by the gulls orange" {
   tab.click("Safety")
   (safe, risky) = (color_near(tab, "E7", 15.0, 12.0), color_near(tab, "G3", 15.0, 12.0))
   expect safe.b > safe.r and risky.r > risky.g
+}
+
+test "a pair's odds count hunger, and a pair that will leave is marked in red" {
+  set_time_limit(120s)
+  tab = open_game(warden.played(1, 6))
+  point_to(tab, "G8")
+
+  // Among boulders gulls take 8%, and then hunger takes 8% of the rest.
+  expect tab.is_visible("Their egg's chance of fledging is 84%.")
+  expect color_near(tab, "G8", -6.0, -16.0).g > 60 or color_near(tab, "G8", -6.0, -16.0).r < 150
+
+  use(tab, "Take away", "F6 I7 H9 G5 E8 F8")
+  use(tab, "Boardwalk", "E8 F8")
+  tab.click("Busy")
+  badge = color_near(tab, "G8", -6.0, -16.0)
+  expect badge.r > 150 and badge.g < 60
+  expect text_of(tab, "#advice").starts_with("2 pairs are about to leave.")
 }
