@@ -6,6 +6,7 @@ import widgets/tabs
 import widgets/toasts
 import widgets/tooltips
 import ./hand
+import ./rules/game
 import ./scene/canvas { IslandCanvas }
 import ./scene/sprites
 import ./screen { Screen }
@@ -21,7 +22,11 @@ import ./views/register { Register }
 import ./views/toolbar { Toolbar }
 
 // A colony takes a long time to build, so nothing throws one away without asking.
-claim before session.start_over() { dialog.confirm returned true }
+claim before session.start_over() { dialog.confirm("Start a new island?") returned true }
+claim never uses game.Game.new except [session.start_over, session.saved]
+
+// The only other way to change what's saved is to take a step in the same game.
+claim never uses Storage.set except [session.start_over, session.save_step]
 
 view Page() {
   var listener = shortcuts.Listener()

@@ -31,11 +31,23 @@ pub fn close_ending() { @ending_seen = @game.seed }
 
 fn new_seed() -> u32 { u32(Random.below(1_000_000_000)) }
 
+type Step = play(Move, Spot) | set_boats(Boats) | run_summer
+
 // A move that the rules refuse changes nothing.
-pub fn play(move: Move, spot: Spot) {
-  if not @is_summer {
-    @saved.change(it => it.play(move, spot) catch _ {})
+fn take_step(edit state: Game, step: Step) {
+  claim state.carries_on_from(old state)
+
+  match step {
+    :play(move, spot) => state.play(move, spot) catch _ {}
+    :set_boats(boats) => state.set_boats(boats)
+    :run_summer => state.run_summer()
   }
+}
+
+fn save_step(step: Step) { @saved.change(it => take_step(edit it, step)) }
+
+pub fn play(move: Move, spot: Spot) {
+  if not @is_summer { save_step(:play(move, spot)) }
 }
 
 pub fn take_in_decoys() {
@@ -43,14 +55,14 @@ pub fn take_in_decoys() {
 }
 
 pub fn set_boats(boats: Boats) {
-  if not @is_summer { @saved.change(it => it.set_boats(boats)) }
+  if not @is_summer { save_step(:set_boats(boats)) }
 }
 
 pub fn run_summer() {
   if @is_summer { return }
   if not prefers_stillness() { @last_spring = @latest }
   @progress = 0.0
-  @saved.change(it => it.run_summer())
+  save_step(:run_summer)
 }
 
 pub action ask_to_start_over() {

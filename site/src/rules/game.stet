@@ -32,8 +32,18 @@ pub type Game {
   claim @fostered.size <= chicks_a_year
   // Only a summer changes the birds, so its claims below cover the whole game.
   claim every method except [run_summer] { identical(@colony, old @colony) }
+  claim every method { @carries_on_from(old self) }
 
 pub Game is Json
+
+// It's the same island, with every band still on its bird and every page still in the logbook.
+pub spec fn Game.carries_on_from(self, earlier: Game) -> Bool {
+  @seed == earlier.seed
+    and @colony.year >= earlier.colony.year
+    and colony.keeps_bands(earlier.colony.birds, @colony.birds)
+    and @summers.size >= earlier.summers.size
+    and identical(@summers[..earlier.summers.size], earlier.summers[..])
+}
 
 pub fn Game.new(seed: u32) -> Game {
   Game {
