@@ -50,6 +50,10 @@ pub type Colony {
       not bird.is_ashore()
     }
   }
+  // A bird that has come home never goes back to being a youngster at sea.
+  claim every bird in @birds {
+    if bird.status == :at_sea { bird.returned is none }
+  }
   // A burrow's pair is a female and a male who live there, and so nowhere else.
   claim every spot, pair in @nests {
     lives_at(@birds, pair.female, :female, spot) and lives_at(@birds, pair.male, :male, spot)
@@ -63,6 +67,7 @@ pub type Colony {
     if bird.parents is some(pair) { pair.female < bird.band and pair.male < bird.band }
   }
   claim every method { keeps_bands(old @birds, @birds) }
+  claim every method { keeps_histories(old @birds, @birds) }
   // Chicks are banded only as a year ends, so `end_year` has the last word on how many there are.
   claim every method except [end_year] { @year == old @year and @birds.size == old @birds.size }
 
@@ -76,6 +81,14 @@ fn lives_at(birds: [Bird], band: Band, sex: Sex, spot: Spot) -> Bool {
 pub spec fn keeps_bands(before: [Bird], after: [Bird]) -> Bool {
   before.size <= after.size and every i, bird in before {
     after[i] == Bird { ..bird, returned: after[i].returned, status: after[i].status }
+  }
+}
+
+// A bird that's gone stays gone, as of the same year, and a year of return is never rewritten.
+pub spec fn keeps_histories(before: [Bird], after: [Bird]) -> Bool {
+  before.size <= after.size and every i, bird in before {
+    (if bird.status is :gone(_) { after[i] == bird })
+      and (if bird.returned is not none { after[i].returned == bird.returned })
   }
 }
 

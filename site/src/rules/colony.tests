@@ -29,11 +29,25 @@ test "a lost bird frees its burrow and its mate, but not its band" {
   expect colony.birds[3].status == :gone(1978)
 }
 
+test "a bird that's gone can't come home, settle or be lost again" {
+  var colony = founders(1978)
+  _ = colony.come_home(2)
+  _ = colony.come_home(3)
+  for band in [1, 3] { colony.lose(band) }
+  colony.end_year(Map())
+
+  expect not colony.come_home(1) and not colony.come_home(3)
+  expect not colony.settle(at("E5"), Pair { female: 3, male: 2 })
+  colony.lose(3)
+  expect colony.birds[2].status == :gone(1978) and colony.birds[2].returned == 1978
+}
+
 test "a saved register that breaks a rule isn't read" {
   saved = json.encode(all_home())
   expect json.try_decode<Colony>(saved) == all_home()
   expect json.try_decode<Colony>(saved.replace(`"band":2`, `"band":1`)) is none
   expect json.try_decode<Colony>(saved.replace(`"returned":1978`, `"returned":1977`)) is none
+  expect json.try_decode<Colony>(saved.replace(`"loafing"`, `"at_sea"`)) is none
 }
 
 test "birds at sea are counted under the year they're due, and late ones under this year" {

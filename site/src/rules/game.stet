@@ -36,11 +36,12 @@ pub type Game {
 
 pub Game is Json
 
-// It's the same island, with every band still on its bird and every page still in the logbook.
+// It's the same island, and nothing that's written in its register or its logbook has been undone.
 pub spec fn Game.carries_on_from(self, earlier: Game) -> Bool {
   @seed == earlier.seed
     and @colony.year >= earlier.colony.year
     and colony.keeps_bands(earlier.colony.birds, @colony.birds)
+    and colony.keeps_histories(earlier.colony.birds, @colony.birds)
     and @summers.size >= earlier.summers.size
     and identical(@summers[..earlier.summers.size], earlier.summers[..])
 }

@@ -1,7 +1,7 @@
 // What the birds do in a year: who survives the winter, who comes home, who pairs up, and what
 // becomes of each egg. All chances are in percent.
 import random { Rng }
-import ./colony { Band, Bird, Chick, Colony, Pair, Sex, keeps_bands }
+import ./colony { Band, Bird, Chick, Colony, Pair, Sex, keeps_bands, keeps_histories }
 import ./grounds { Grounds }
 import ./habitat { Boats, Habitat, Rating }
 import ./island { Spot }
@@ -27,11 +27,12 @@ pub data Brood { parents: Pair?, fate: Fate }
 
 fn happens(edit rng: Rng, percent: Int) -> Bool { rng.below(100) < percent }
 
-// It's still the same year, and no band has been issued or moved.
+// It's still the same year, no band has been issued or moved, and no history rewritten.
 spec fn same_register(before: Colony, after: Colony) -> Bool {
   after.year == before.year
     and after.birds.size == before.birds.size
     and keeps_bands(before.birds, after.birds)
+    and keeps_histories(before.birds, after.birds)
 }
 
 spec fn nobody_settled(before: Colony, after: Colony) -> Bool {
