@@ -14,7 +14,76 @@ pub table Kind | label: Str  | price: Int {
 pub data Fixture { kind: Kind, built: Year, joins: Spot? = none }
 
 pub type Grounds { pub readonly fixtures: Map<Spot, Fixture> }
+  // Nothing stands in the sea, or on a roost, the lighthouse or the jetty. No burrow is in bare
+  // rock.
+  claim every spot, fixture in @fixtures { has_footing(fixture.kind, spot) }
+  // Each stretch of boardwalk joins the jetty or another stretch, edge to edge.
+  claim every spot, fixture in @fixtures {
+    if fixture.joins is some(next) {
+      fixture.kind == :boardwalk and spot.touches(next) and is_walkway(@fixtures, next)
+    } else {
+      fixture.kind != :boardwalk
+    }
+  }
+  // Following those joins ends at the jetty, and never goes round in a ring.
+  // allow(slow-guard): the island has only 160 squares.
+  claim every spot, fixture in @fixtures {
+    if fixture.kind == :boardwalk { reaches_jetty(@fixtures, spot) }
+  }
+
 pub Grounds is Json
+
+pub spec fn has_footing(kind: Kind, spot: Spot) -> Bool {
+  spot.terrain() is :turf | :boulders or (spot.terrain() == :rock and kind != :burrow)
+}
+
+spec fn is_walkway(fixtures: Map<Spot, Fixture>, spot: Spot) -> Bool {
+  spot == jetty or (fixtures.get(spot) is some(fixture) and fixture.kind == :boardwalk)
+}
+
+// A walker who follows the joins from here gets to the jetty, without crossing any square twice.
+spec fn leads_to_jetty(uncrossed: SpecMap<Spot, Fixture>, spot: Spot) -> Bool {
+  decreases uncrossed.size()
+
+  if spot == jetty { return true }
+  next = uncrossed.get(spot)?.joins else return false
+  leads_to_jetty(uncrossed.without(spot), next)
+}
+
+// This is ordinary code so that a saved game can be checked as it's read.
+fn reaches_jetty(fixtures: Map<Spot, Fixture>, spot: Spot) -> Bool {
+  claim result == leads_to_jetty(SpecMap.of(fixtures), spot)
+  claim terminates
+
+  var uncrossed = copy fixtures, here = spot
+  while here != jetty {
+    invariant leads_to_jetty(SpecMap.of(uncrossed), here)
+      == leads_to_jetty(SpecMap.of(fixtures), spot)
+    decreases uncrossed.size
+
+    spec (before, left) = (SpecMap.of(uncrossed), here)
+    here = uncrossed.swap_remove(here)?.joins else return false
+    proof walk_survives(before.without(left), SpecMap.of(uncrossed), here)
+    proof walk_survives(SpecMap.of(uncrossed), before.without(left), here)
+  }
+
+  true
+}
+
+// A walk isn't spoiled by new things, or by the loss of others that nothing joins.
+proof fn walk_survives(before: SpecMap<Spot, Fixture>, after: SpecMap<Spot, Fixture>, spot: Spot) {
+  require after.get(spot) == before.get(spot) or not before.has(spot)
+  require every _, fixture in before {
+    if fixture.joins is some(next) and before.has(next) { after.get(next) == before.get(next) }
+  }
+
+  decreases before.size()
+  claim if leads_to_jetty(before, spot) { leads_to_jetty(after, spot) }
+
+  if before.get(spot)?.joins is some(next) {
+    walk_survives(before.without(spot), after.without(spot), next)
+  }
+}
 
 pub table Refusal | message: Str {
   wrong_ground    | "That can't go on this ground."
@@ -44,6 +113,9 @@ pub fn Grounds.holds(self, spot: Spot, kind: Kind) -> Bool {
 
 // The squares that hold this kind of thing, in reading order.
 pub fn Grounds.all(self, kind: Kind) -> List<Spot> {
+  claim every spot: Spot { result.has(spot) == @holds(spot, kind) }
+
+  prove every spot: Spot { island.spots.has(spot) } by { island.is_listed(spot) }
   island.spots.filter(spot => @holds(spot, kind))
 }
 
@@ -55,7 +127,26 @@ fn Grounds.walkway_beside(self, spot: Spot) -> Spot? {
   spot.sides().first_where(side => side == jetty or @holds(side, :boardwalk))
 }
 
+pub spec fn Grounds.has_room_for(self, kind: Kind, spot: Spot) -> Bool {
+  not @fixtures.has(spot)
+    and has_footing(kind, spot)
+    and (kind != :boardwalk
+      or any side: Spot { spot.touches(side) and is_walkway(@fixtures, side) })
+}
+
+pub spec fn Grounds.can_spare(self, spot: Spot) -> Bool {
+  @fixtures.has(spot) and every _, fixture in @fixtures { fixture.joins != spot }
+}
+
+pub spec fn Grounds.differs_only_at(self, spot: Spot, earlier: Grounds) -> Bool {
+  every other: Spot {
+    other == spot or @fixtures.get(other) == earlier.fixtures.get(other)
+  }
+}
+
 pub fn Grounds.objection_to_adding(self, kind: Kind, spot: Spot) -> Refusal? {
+  claim (result is none) == @has_room_for(kind, spot)
+
   if @fixtures.has(spot) { return :taken }
   if kind == :burrow and spot.terrain() == :rock { return :too_hard }
   if not can_stand(kind, spot.terrain()) { return :wrong_ground }
@@ -64,20 +155,46 @@ pub fn Grounds.objection_to_adding(self, kind: Kind, spot: Spot) -> Refusal? {
 }
 
 pub fn Grounds.objection_to_removing(self, spot: Spot) -> Refusal? {
+  claim (result is none) == @can_spare(spot)
+
   if not @fixtures.has(spot) { return :nothing_there }
   if @fixtures.any((_, fixture) => fixture.joins == spot) { return :strands_walkers }
   none
 }
 
 pub fn Grounds.add(edit self, kind: Kind, spot: Spot, year: Year) {
+  claim succeeds == old @has_room_for(kind, spot)
+  claim if fails { identical(self, old self) }
+  claim if succeeds { @holds(spot, kind) and @fixtures[spot].built == year }
+  claim @differs_only_at(spot, old self)
+
   if @objection_to_adding(kind, spot) is some(refusal) { fail refusal }
   joins = if kind == :boardwalk { @walkway_beside(spot) } else { none }
+  spec before = SpecMap.of(@fixtures)
   @fixtures[spot] = Fixture { kind, built: year, joins }
+  spec after = SpecMap.of(@fixtures)
+  proof if joins is some(next) { walk_survives(before, after.without(spot), next) }
+  prove every other, fixture in @fixtures {
+    if fixture.kind == :boardwalk and other != spot { leads_to_jetty(after, other) }
+  } by {
+    walk_survives(before, after, other)
+  }
 }
 
 pub fn Grounds.remove(edit self, spot: Spot) {
+  claim succeeds == old @can_spare(spot)
+  claim if fails { identical(self, old self) } else { not @fixtures.has(spot) }
+  claim @differs_only_at(spot, old self)
+
   if @objection_to_removing(spot) is some(refusal) { fail refusal }
+  spec before = SpecMap.of(@fixtures)
   _ = @fixtures.swap_remove(spot)
+  spec after = SpecMap.of(@fixtures)
+  prove every other, fixture in @fixtures {
+    if fixture.kind == :boardwalk { leads_to_jetty(after, other) }
+  } by {
+    walk_survives(before, after, other)
+  }
 }
 
 // The squares that a visitor crosses to get from the jetty to this one.

@@ -22,3 +22,61 @@ test "a boardwalk grows from the jetty, and is taken up from its far end" {
   grounds.remove(at("C7"))
   expect grounds.remove(at("C7")) fails Refusal.nothing_there
 }
+
+// Reads a save that has just these things, each with the square that it joins.
+fn read_saved(things: [(Str, Kind, Str)]) -> Grounds? {
+  var fixtures = Map<Spot, Fixture>()
+  for (name, kind, next) in things {
+    fixtures[at(name)] = Fixture {
+      kind,
+      built: 1973,
+      joins: if next == "" { none } else { at(next) },
+    }
+  }
+
+  json.try_decode<Grounds>(json.encode(Unchecked { fixtures }))
+}
+
+data Unchecked { fixtures: Map<Spot, Fixture> }
+Unchecked is Json
+
+test "a save isn't read if something in it stands on the wrong ground" {
+  expect read_saved([("A5", Kind.decoy, ""), ("G7", Kind.burrow, "")]) is not none
+  expect read_saved([("A5", Kind.burrow, "")]) is none
+  expect read_saved([(each("A1", "G1", "D3", "B8"), each(Kind.decoy, Kind.scarecrow), "")]) is none
+}
+
+test "a save is read only if all of its boardwalk reaches the jetty" {
+  walk = Kind.boardwalk
+
+  // Taking something away reorders the rest, so a stretch may be listed before the one it joins.
+  expect read_saved([("D8", walk, "C8"), ("C8", walk, "B8")]) is not none
+
+  expect read_saved([("C8", walk, "")]) is none
+  expect read_saved([("D8", walk, "B8")]) is none
+  expect read_saved([("D8", walk, "C8")]) is none
+  expect read_saved([("D8", walk, "C8"), ("C8", Kind.decoy, "B8")]) is none
+  expect read_saved([("C8", walk, "B8"), ("F6", walk, "G6"), ("G6", walk, "F6")]) is none
+}
+
+// Each step lays or takes up a stretch near the jetty, where they soon meet and branch.
+test "a visitor can walk to every stretch, however the boardwalk was laid" (steps: [u8; 60]) {
+  near = ["C8", "C7", "D8", "D7", "B7", "C6", "D6", "C9"].map(name => at(name))
+  var grounds = Grounds()
+  for step in steps {
+    spot = near[step % 8]
+    if step < 192 {
+      grounds.add(:boardwalk, spot, 1973) catch _ {}
+    } else {
+      grounds.remove(spot) catch _ {}
+    }
+
+    for end in grounds.all(:boardwalk) {
+      route = grounds.route_to(end)
+      expect route.first() == jetty and route.last() == end
+      expect every i in 1..route.size { route[i - 1].sides().has(route[i]) }
+    }
+  }
+
+  expect json.try_decode<Grounds>(json.encode(grounds)) == grounds
+}

@@ -47,6 +47,38 @@ table terrain_for(mark: u8) -> Terrain {
 pub const spots: List<Spot> =
   List.filled_by(columns * rows, i => Spot { column: i % columns, row: i / columns })
 
+// A proof can't see into a constant list, so the build works this out.
+const is_complete: Bool = lists_every_square(spots)
+
+fn lists_every_square(listed: [Spot]) -> Bool {
+  claim if result {
+    every spot: Spot { listed.has(spot) }
+  }
+
+  for row in 0..rows {
+    invariant every spot: Spot {
+      if spot.row < row { listed.has(spot) }
+    }
+
+    for column in 0..columns {
+      invariant every spot: Spot {
+        if spot.row == row and spot.column < column { listed.has(spot) }
+      }
+
+      if not listed.has(Spot { column, row }) { return false }
+    }
+  }
+
+  true
+}
+
+pub proof fn is_listed(spot: Spot) {
+  claim spots.has(spot)
+
+  prove is_complete
+  prove lists_every_square(spots)
+}
+
 pub const roosts: List<Spot> = spots.filter(spot => spot.terrain() == :roost)
 pub const jetty = Spot { column: 1, row: 7 }
 
@@ -65,8 +97,15 @@ pub fn Spot.distance(self, other: Spot) -> Int {
   max((@column - other.column).abs(), (@row - other.row).abs())
 }
 
+pub spec fn Spot.touches(self, other: Spot) -> Bool {
+  (@column == other.column and (@row - other.row).abs() == 1)
+    or (@row == other.row and (@column - other.column).abs() == 1)
+}
+
 // The squares that share an edge with this one.
 pub fn Spot.sides(self) -> List<Spot> {
+  claim every other: Spot { result.has(other) == @touches(other) }
+
   [(-1, 0), (0, 1), (0, -1), (1, 0)].filter_map(
     ((across, down)) => spot_at(@column + across, @row + down)
   )
