@@ -60,7 +60,12 @@ pub fn Game.new(seed: u32) -> Game {
 
 pub fn Game.year(self) -> colony.Year { @colony.year }
 pub fn Game.habitat(self) -> Habitat { Habitat(@grounds, @colony.nests, @boats) }
-pub fn Game.set_boats(edit self, boats: Boats) { @boats = boats }
+
+pub fn Game.set_boats(edit self, boats: Boats) {
+  claim identical(self, Game { ..old self, boats })
+
+  @boats = boats
+}
 
 // What a move takes from the fund. It's negative for a refund.
 pub fn Game.cost(self, move: Move, spot: Spot) -> Int {
@@ -78,7 +83,29 @@ fn Game.refund(self, spot: Spot) -> Int {
   if fixture.built == @year() { fixture.kind.price } else { 0 }
 }
 
+// What the rules allow, if there's money for it.
+spec fn Game.allows(self, move: Move, spot: Spot) -> Bool {
+  has_pair = @colony.nests.has(spot)
+  match move {
+    :build(kind) => @grounds.has_room_for(kind, spot)
+    :relocate_chick => @grounds.holds(spot, :burrow)
+      and not has_pair
+      and not @fostered.has(spot)
+      and @fostered.size < 10
+    :take_away => not has_pair and (@fostered.has(spot) or @grounds.can_spare(spot))
+  }
+}
+
+// What the warden would get back by taking away all of this spring's purchases on a square.
+spec fn Game.refundable(self, spot: Spot) -> Int {
+  fixture = @grounds.fixtures.get(spot) else return 0
+  (if fixture.built == @colony.year { fixture.kind.price } else { 0 })
+    + (if @fostered.has(spot) { chick_price } else { 0 })
+}
+
 pub fn Game.objection(self, move: Move, spot: Spot) -> Refusal? {
+  claim (result is none) == (@allows(move, spot) and @cost(move, spot) <= @fund)
+
   objection = match move {
     :build(kind) => @grounds.objection_to_adding(kind, spot)
     :relocate_chick => @objection_to_chick(spot)
@@ -101,6 +128,27 @@ pub fn Game.play(edit self, move: Move, spot: Spot) {
   claim fails == (old @objection(move, spot) is not none)
   claim if fails { identical(self, old self) } else { @fund == old @fund - old @cost(move, spot) }
   claim if old @cost(move, spot) > old @fund { fails }
+
+  // It does what was paid for. Taking away takes a burrow's chick first, and leaves the burrow.
+  claim if succeeds {
+    match move {
+      :build(kind) => @grounds.holds(spot, kind) and identical(@fostered, old @fostered)
+      :relocate_chick => @fostered.has(spot) and identical(@grounds, old @grounds)
+      :take_away if old @fostered.has(spot) =>
+        not @fostered.has(spot) and identical(@grounds, old @grounds)
+      :take_away => not @grounds.fixtures.has(spot) and identical(@fostered, old @fostered)
+    }
+  }
+
+  // It does nothing else.
+  claim identical(self, Game { ..old self, grounds: @grounds, fostered: @fostered, fund: @fund })
+  claim @grounds.differs_only_at(spot, old @grounds)
+  claim every other: Spot {
+    other == spot or @fostered.has(other) == old @fostered.has(other)
+  }
+
+  // Buying things and taking them back can neither make money nor lose it.
+  claim @fund + @refundable(spot) == old @fund + old @refundable(spot)
 
   if @objection(move, spot) is some(refusal) { fail refusal }
   price = @cost(move, spot)

@@ -27,6 +27,17 @@ test "the permit allows ten chicks, and the fund can be spent to its last dollar
   expect game.play(:build(:decoy), at("G4")) fails Refusal.too_dear
 }
 
+test "each thing has its price, and goes back for it in the same spring" {
+  (kind, price) =
+    each((Kind.decoy, 40), (Kind.burrow, 50), (Kind.boardwalk, 30), (Kind.scarecrow, 150))
+  var game = Game(1)
+  game.play(:build(:boardwalk), at("C8"))
+  game.play(:build(kind), at("D8"))
+  expect game.fund == 1470 - price and game.grounds.holds(at("D8"), kind)
+  game.play(:take_away, at("D8"))
+  expect game.fund == 1470
+}
+
 test "last year's things go back for nothing" {
   var game = Game(1)
   game.play(:build(:decoy), at("A6"))
