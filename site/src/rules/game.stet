@@ -1,7 +1,7 @@
 // A whole game, and the moves that the warden can make in it.
 import json { Json }
 import random { Rng }
-import ./colony { Colony }
+import ./colony { Colony, first_year }
 import ./funding { Dollars }
 import ./grounds { Grounds, Kind, Refusal }
 import ./habitat { Boats, Habitat }
@@ -30,8 +30,13 @@ pub type Game {
     @grounds.holds(spot, :burrow) and not @colony.nests.has(spot)
   }
   claim @fostered.size <= chicks_a_year
-  // Only a summer changes the birds, so its claims below cover the whole game.
-  claim every method except [run_summer] { identical(@colony, old @colony) }
+  // The logbook has a page for every year so far, in order, so its neighbors are summers in a row.
+  claim @summers.size == @colony.year - first_year
+  claim every i, past in @summers { past.year - first_year == i }
+  // Only a summer changes the birds or the logbook, so its claims below cover the whole game.
+  claim every method except [run_summer] {
+    identical(@colony, old @colony) and identical(@summers, old @summers)
+  }
   claim every method { @carries_on_from(old self) }
 
 pub Game is Json
@@ -181,7 +186,17 @@ pub fn Game.has_reached(self, milestone: Milestone) -> Bool {
   @summers.any(past => past.milestones.has(milestone))
 }
 
-pub fn Game.year_won(self) -> Int? { @summers[try summer.winning_summer(@summers)].year }
+pub fn Game.year_won(self) -> Int? {
+  claim result == summer.winning_summer(@summers).map(position => first_year + position)
+
+  @summers[try summer.winning_summer(@summers)].year
+}
+
+spec fn Game.last_report(self) -> Summer {
+  require not @summers.is_empty()
+
+  @summers[@summers.size - 1]
+}
 
 // Plays out the year, and leaves the game at the next spring.
 pub fn Game.run_summer(edit self) {
@@ -200,6 +215,33 @@ pub fn Game.run_summer(edit self) {
       }
   }
 
+  // What the warden built and chose is still there next spring.
+  claim identical(@grounds, old @grounds) and @boats == old @boats and @fostered.is_empty()
+
+  // The logbook gets one new page, for this year and the outlook that was forecast.
+  claim identical(@summers, old @summers + [@last_report()])
+  claim @last_report().year == old @colony.year and @last_report().outlook == old @outlook()
+
+  // The counts that the win is read from are true.
+  claim @last_report().census == Census {
+    pairs: @colony.nests.size,
+    natives: @colony.birds.count(bird => bird.status is :nesting(_) and bird.parents is not none),
+    decoys: @grounds.fixtures.count((_, fixture) => fixture.kind == :decoy),
+  }
+
+  // Each milestone is paid for in the first summer that reaches it, and never again.
+  claim every goal: Milestone {
+    @last_report().milestones.count(listed => listed == goal)
+      == if @last_report().reaches(goal) and not old @has_reached(goal) { 1 } else { 0 }
+  }
+
+  // The fund gains just what the page says that it did.
+  claim @last_report().visitors == funding.visitors(@habitat(), old @outlook())
+  claim @last_report().donations == @last_report().visitors * funding.gift_per_visitor
+  claim @last_report().grant == funding.grant(old @colony.year)
+  claim @fund
+    == old @fund + @last_report().grant + @last_report().donations + @last_report().awards()
+
   (year, outlook) = (@year(), @outlook())
   var rng = @luck(1)
   lost = season.pass_winter(edit @colony, edit rng)
@@ -211,7 +253,7 @@ pub fn Game.run_summer(edit self) {
 
   broods = season.raise_broods(@colony.nests, @fostered, @habitat(), outlook, edit rng)
   visitors = funding.visitors(@habitat(), outlook)
-  report = Summer {
+  var report = Summer {
     year,
     outlook,
     lost,
@@ -227,14 +269,9 @@ pub fn Game.run_summer(edit self) {
     grant: funding.grant(year),
   }
 
+  report.milestones = Milestone.all.filter(goal => report.reaches(goal) and not @has_reached(goal))
   @colony.end_year(season.fledglings(broods, edit rng))
   @fostered = Set()
-  @file(report)
-}
-
-// Adds any new milestones to a summer's report, and banks its income.
-fn Game.file(edit self, take report: Summer) {
-  report.milestones = Milestone.all.filter(goal => report.reaches(goal) and not @has_reached(goal))
   @fund += report.income()
   @summers.push(report)
 }

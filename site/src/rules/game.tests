@@ -74,6 +74,13 @@ test "without decoys, chicks fledge but never come home" {
   expect game.colony.birds.size > 5 and game.colony.birds.all(bird => bird.returned is none)
 }
 
+test "a save isn't read if its logbook skips or repeats a year" {
+  saved = json.encode(warden.played(1, 3))
+  expect json.try_decode<Game>(saved) is not none
+  expect json.try_decode<Game>(saved.replace(`"year":1974`, `"year":1973`)) is none
+  expect json.try_decode<Game>(saved.replace(`"year":1976`, `"year":1977`)) is none
+}
+
 type Step = act(Move, Spot) | sail(Boats) | plan_well | wait
 
 test "the summers' reports add up to the register and the fund" (seed: u32, steps: [Step; 24]) {

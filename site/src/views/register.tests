@@ -9,7 +9,10 @@ import ../rules/warden
 with test_tabs
 
 fn open_dynasty() -> BrowserTab {
-  saved = json.encode(Game(1)).replace(json.encode(Game(1).colony), json.encode(dynasty()))
+  // A save needs a page of the logbook for each of its years.
+  var idle = Game(1)
+  while idle.year() < dynasty().year { idle.run_summer() }
+  saved = json.encode(idle).replace(json.encode(idle.colony), json.encode(dynasty()))
   tab = open_game(json.try_decode<Game>(saved) else panic("the dynasty isn't a legal game"))
   tab.click("Register")
   tab
