@@ -222,6 +222,17 @@ pub fn Game.run_summer(edit self) {
   claim identical(@summers, old @summers + [@last_report()])
   claim @last_report().year == old @colony.year and @last_report().outlook == old @outlook()
 
+  // It says who came home, who was lost and who was given up, and names each of them once.
+  claim every i, bird in old @colony.birds { @last_report().is_true_of(bird, @colony.birds[i]) }
+  claim season.is_roll(@last_report().returned, old @colony)
+  claim season.is_roll(@last_report().lost, old @colony)
+  claim season.is_roll(@last_report().given_up, old @colony)
+
+  // No bird lands on an island that has no puffins to see.
+  claim if @last_report().census.decoys == 0 and old @colony.nests.is_empty() {
+    @last_report().returned.is_empty()
+  }
+
   // The counts that the win is read from are true.
   claim @last_report().census == Census {
     pairs: @colony.nests.size,
@@ -245,6 +256,10 @@ pub fn Game.run_summer(edit self) {
   (year, outlook) = (@year(), @outlook())
   var rng = @luck(1)
   lost = season.pass_winter(edit @colony, edit rng)
+  prove if old @colony.nests.is_empty() { @colony.nests.is_empty() } by {
+    if @colony.nests.size > 0 { prove @colony.nests.has(@colony.nests.keys()[0]) }
+  }
+
   returned = season.call_home(edit @colony, @grounds.count(:decoy), edit rng)
   given_up = season.give_up_hope(edit @colony)
   leavers = season.abandon_burrows(edit @colony, @grounds, @boats)

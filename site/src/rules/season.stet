@@ -39,14 +39,46 @@ spec fn nobody_settled(before: Colony, after: Colony) -> Bool {
   same_register(before, after) and every spot, _ in after.nests { before.nests.has(spot) }
 }
 
+// Nothing has happened to this bird, unless it has moved into a burrow or out of one.
+pub spec fn is_unscathed(before: Bird, after: Bird) -> Bool {
+  after.returned == before.returned
+    and if before.is_ashore() { after.is_ashore() } else { after.status == before.status }
+}
+
+// These are bands from the register, in order, and so none is there twice.
+pub spec fn is_roll(bands: [Band], colony: Colony) -> Bool {
+  (every band in bands { band <= colony.birds.size })
+    and every i in 1..bands.size { bands[i - 1] < bands[i] }
+}
+
 // Returns the birds that had come ashore, but weren't seen again this spring.
 pub fn pass_winter(edit colony: Colony, edit rng: Rng) -> List<Band> {
   claim nobody_settled(old colony, colony)
+  claim is_roll(result, colony)
+  claim every i, was in old colony.birds {
+    if result.has(was.band) {
+      was.is_ashore() and colony.birds[i] == Bird { ..was, status: :gone(colony.year) }
+    } else {
+      is_unscathed(was, colony.birds[i])
+    }
+  }
 
   lost = colony.birds.filter(
     bird => bird.is_ashore() and happens(edit rng, winter_risk(bird, colony.year))
   )
-  for bird in lost { colony.lose(bird.band) }
+  prove every bird in lost { colony.bird(bird.band) == bird and bird.is_ashore() }
+  for done, bird in lost {
+    invariant every i, was in old colony.birds {
+      if lost[..done].has(was) {
+        colony.birds[i] == Bird { ..was, status: :gone(colony.year) }
+      } else {
+        is_unscathed(was, colony.birds[i])
+      }
+    }
+
+    colony.lose(bird.band)
+  }
+
   lost.map(bird => bird.band)
 }
 
@@ -62,6 +94,18 @@ pub fn homing_chance(decoys: Int, pairs: Int) -> Int {
 // Returns the birds that came home. One that's late is half as likely to.
 pub fn call_home(edit colony: Colony, decoys: Int, edit rng: Rng) -> List<Band> {
   claim nobody_settled(old colony, colony)
+  claim is_roll(result, colony)
+  claim every i, was in old colony.birds {
+    if result.has(was.band) {
+      was.status == :at_sea
+        and colony.birds[i] == Bird { ..was, returned: colony.year, status: :loafing }
+    } else {
+      colony.birds[i] == was
+    }
+  }
+
+  // No bird lands on an empty island.
+  claim if decoys == 0 and old colony.nests.is_empty() { result.is_empty() }
 
   chance = homing_chance(decoys, colony.nests.size)
   var home = List<Band>()
@@ -76,17 +120,35 @@ pub fn call_home(edit colony: Colony, decoys: Int, edit rng: Rng) -> List<Band> 
 // Returns the birds whose last chance to come home has passed.
 pub fn give_up_hope(edit colony: Colony) -> List<Band> {
   claim nobody_settled(old colony, colony)
+  claim is_roll(result, colony)
+  claim every i, was in old colony.birds {
+    if was.status == :at_sea and was.fledged + 7 <= colony.year {
+      result.has(was.band) and colony.birds[i] == Bird { ..was, status: :gone(colony.year) }
+    } else {
+      not result.has(was.band) and colony.birds[i] == was
+    }
+  }
 
   overdue = colony.birds.filter(
     bird => bird.status == :at_sea and bird.due() + years_of_grace <= colony.year
   )
-  for bird in overdue { colony.lose(bird.band) }
+  prove every bird in overdue { colony.bird(bird.band) == bird and bird.status == :at_sea }
+  for done, bird in overdue {
+    invariant every i, was in old colony.birds {
+      colony.birds[i]
+        == if overdue[..done].has(was) { Bird { ..was, status: :gone(colony.year) } } else { was }
+    }
+
+    colony.lose(bird.band)
+  }
+
   overdue.map(bird => bird.band)
 }
 
 // Returns the pairs that found their burrows too lonely, unsafe or noisy, and left them.
 pub fn abandon_burrows(edit colony: Colony, grounds: Grounds, boats: Boats) -> Map<Spot, Pair> {
   claim nobody_settled(old colony, colony)
+  claim every i, was in old colony.birds { is_unscathed(was, colony.birds[i]) }
 
   land = Habitat(grounds, colony.nests, boats)
   var unhappy = copy colony.nests
@@ -149,6 +211,7 @@ pub fn house_all(
   fostered: Set<Spot>,
 ) -> List<Spot> {
   claim same_register(old colony, colony)
+  claim every i, was in old colony.birds { is_unscathed(was, colony.birds[i]) }
   claim every spot, _ in colony.nests {
     old colony.nests.has(spot) or (grounds.holds(spot, :burrow) and not fostered.has(spot))
   }

@@ -1,5 +1,5 @@
 // The record of one summer, and what a run of them adds up to.
-import ./colony { Band, Year }
+import ./colony { Band, Bird, Year }
 import ./funding { Dollars }
 import ./island { Spot }
 import ./season { Brood, Outlook }
@@ -43,6 +43,24 @@ pub fn Summer.reaches(self, milestone: Milestone) -> Bool {
     :ten_pairs => @census.pairs >= 10
     :first_native => @census.natives > 0
   }
+}
+
+// The report names a bird if, and only if, it came home or went this year. One that's still at sea
+// two years after it was due is given up, and no other is.
+pub spec fn Summer.is_true_of(self, before: Bird, after: Bird) -> Bool {
+  (is_home, is_lost, is_given_up) =
+    (@returned.has(before.band), @lost.has(before.band), @given_up.has(before.band))
+  after.returned == (if is_home { some(@year) } else { before.returned })
+    and (if is_lost or is_given_up {
+      after.status == :gone(@year)
+    } else if is_home or before.is_ashore() {
+      after.is_ashore()
+    } else {
+      after.status == before.status
+    })
+    and (if is_home { before.status == :at_sea })
+    and (if is_lost { before.is_ashore() })
+    and is_given_up == (before.status == :at_sea and not is_home and before.fledged + 7 <= @year)
 }
 
 pub fn Summer.awards(self) -> Int { @milestones.sum(milestone => milestone.award) }
