@@ -233,6 +233,12 @@ pub fn Game.run_summer(edit self) {
     @last_report().returned.is_empty()
   }
 
+  // Each new pair took the best burrow that was left, as the warden's own boats and works made it.
+  claim @habitat().was_settled_in_turn(@last_report().settled, old @fostered)
+
+  // No pair was turned away while a burrow would have suited it.
+  claim if @last_report().homeless > 0 { @habitat().choose_burrow(old @fostered) is none }
+
   // The counts that the win is read from are true.
   claim @last_report().census == Census {
     pairs: @colony.nests.size,

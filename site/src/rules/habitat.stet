@@ -36,6 +36,14 @@ pub data Habitat {
 }
 
 pub fn Habitat.new(grounds: Grounds, nests: Map<Spot, Pair>, boats: Boats) -> Habitat {
+  claim result.boats == boats and result.nests == nests.keys()
+  claim every spot: Spot {
+    result.burrows.has(spot) == grounds.holds(spot, :burrow)
+      and result.decoys.has(spot) == grounds.holds(spot, :decoy)
+      and result.scarecrows.has(spot) == grounds.holds(spot, :scarecrow)
+      and result.walkways.has(spot) == (spot == jetty or grounds.holds(spot, :boardwalk))
+  }
+
   Habitat {
     burrows: grounds.all(:burrow),
     decoys: grounds.all(:decoy),
@@ -113,4 +121,34 @@ pub fn Habitat.choose_burrow(self, fostered: Set<Spot>) -> Spot? {
 
   inviting = @burrows.filter(spot => @is_free(spot, fostered) and @rate(spot).invites())
   inviting.max_by(spot => @rate(spot).appeal())
+}
+
+// The island as it was when only this many of its pairs had settled.
+pub spec fn Habitat.with_first(self, pairs: Int) -> Habitat {
+  require 0 <= pairs <= @nests.size
+
+  Habitat { ..self, nests: @nests[..pairs] }
+}
+
+// The newest pairs are in `settled`, and each took the best burrow that was left on its turn.
+pub spec fn Habitat.was_settled_in_turn(self, settled: [Spot], fostered: Set<Spot>) -> Bool {
+  stayed = @nests.size - settled.size
+  stayed >= 0 and @nests[stayed..] == settled and every turn in stayed..@nests.size {
+    @with_first(turn).choose_burrow(fostered) == @nests[turn]
+  }
+}
+
+pub proof fn takes_next_turn(
+  before: Habitat,
+  after: Habitat,
+  settled: [Spot],
+  spot: Spot,
+  fostered: Set<Spot>,
+) {
+  require before.was_settled_in_turn(settled, fostered) and before.choose_burrow(fostered) == spot
+  require after == Habitat { ..before, nests: after.nests } and after.nests == before.nests + [spot]
+  claim after.was_settled_in_turn(settled + [spot], fostered)
+
+  prove every turn in 0..=before.nests.size { after.with_first(turn) == before.with_first(turn) }
+  prove before.with_first(before.nests.size) == before
 }

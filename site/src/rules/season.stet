@@ -145,10 +145,22 @@ pub fn give_up_hope(edit colony: Colony) -> List<Band> {
   overdue.map(bird => bird.band)
 }
 
+// Each is a female and a male with no burrow, and no bird is in two of them.
+spec fn are_seeking(pairs: [Pair], colony: Colony) -> Bool {
+  every i, pair in pairs {
+    colony.is_single(pair.female, :female)
+      and colony.is_single(pair.male, :male)
+      and every earlier in 0..i {
+        pairs[earlier].female != pair.female and pairs[earlier].male != pair.male
+      }
+  }
+}
+
 // Returns the pairs that found their burrows too lonely, unsafe or noisy, and left them.
 pub fn abandon_burrows(edit colony: Colony, grounds: Grounds, boats: Boats) -> Map<Spot, Pair> {
   claim nobody_settled(old colony, colony)
   claim every i, was in old colony.birds { is_unscathed(was, colony.birds[i]) }
+  claim are_seeking(result.values(), colony)
 
   land = Habitat(grounds, colony.nests, boats)
   var unhappy = copy colony.nests
@@ -159,16 +171,52 @@ pub fn abandon_burrows(edit colony: Colony, grounds: Grounds, boats: Boats) -> M
 
 // Pairs up the single birds, oldest first, apart from `couples`, who stay together.
 pub fn court(colony: Colony, couples: [Pair]) -> List<Pair> {
+  claim are_seeking(result, colony)
+  claim every pair in result {
+    every couple in couples { not couple.has(pair.female) and not couple.has(pair.male) }
+  }
+
   singles = colony.birds.filter(
     bird => bird.status == :loafing and not couples.any(pair => pair.has(bird.band))
   )
+  females = singles.filter(bird => bird.sex == :female)
   var males = singles.filter(bird => bird.sex == :male), pairs = List<Pair>()
-  for female in singles.filter(bird => bird.sex == :female) {
+  prove every bird in singles { is_unattached(bird.band, bird.sex, colony, couples) }
+  prove are_in_order(singles)
+  prove are_in_order(females)
+  for done, female in females {
+    invariant are_in_order(males)
+    invariant every male in males { is_unattached(male.band, :male, colony, couples) }
+    invariant every pair in pairs {
+      is_unattached(pair.female, :female, colony, couples)
+        and is_unattached(pair.male, :male, colony, couples)
+    }
+
+    invariant every pair in pairs {
+      every i in done..females.size { females[i].band != pair.female }
+    }
+
+    invariant every pair in pairs {
+      every male in males { male.band != pair.male }
+    }
+
+    invariant are_seeking(pairs, colony)
+
     position = males.find_where(male => not are_close_kin(female, male)) else continue
     pairs.push(Pair { female: female.band, male: males.remove(position).band })
   }
 
   pairs
+}
+
+spec fn is_unattached(band: Band, sex: Sex, colony: Colony, couples: [Pair]) -> Bool {
+  colony.is_single(band, sex) and every couple in couples { not couple.has(band) }
+}
+
+spec fn are_in_order(birds: [Bird]) -> Bool {
+  every later in 0..birds.size {
+    every earlier in 0..later { birds[earlier].band < birds[later].band }
+  }
 }
 
 fn are_close_kin(a: Bird, b: Bird) -> Bool {
@@ -198,6 +246,20 @@ fn house(
     result == land.choose_burrow(fostered)
   }
 
+  // They're the newest pair, and no other bird has moved.
+  claim if result is some(spot) {
+    colony.nests.keys() == old colony.nests.keys() + [spot] and colony.nests.get(spot) == pair
+  } else {
+    identical(colony, old colony)
+  }
+
+  claim every i, was in old colony.birds {
+    if pair.has(was.band) { is_unscathed(was, colony.birds[i]) } else { colony.birds[i] == was }
+  }
+
+  claim every spot, owners in old colony.nests { colony.nests.get(spot) == owners }
+  claim same_register(old colony, colony)
+
   spot = try Habitat(grounds, colony.nests, boats).choose_burrow(fostered)
   if colony.settle(spot, pair) { spot } else { none }
 }
@@ -210,6 +272,16 @@ pub fn house_all(
   boats: Boats,
   fostered: Set<Spot>,
 ) -> List<Spot> {
+  proved require are_seeking(pairs, colony)
+
+  claim Habitat(grounds, colony.nests, boats).was_settled_in_turn(result, fostered)
+  claim result.size <= pairs.size and every i, spot in result { colony.nests.get(spot) == pairs[i] }
+  claim if result.size < pairs.size {
+    Habitat(grounds, colony.nests, boats).choose_burrow(fostered) is none
+  }
+
+  claim colony.nests.keys() == old colony.nests.keys() + result
+  claim every spot, pair in old colony.nests { colony.nests.get(spot) == pair }
   claim same_register(old colony, colony)
   claim every i, was in old colony.birds { is_unscathed(was, colony.birds[i]) }
   claim every spot, _ in colony.nests {
@@ -217,8 +289,27 @@ pub fn house_all(
   }
 
   var settled = List<Spot>()
-  for pair in pairs {
+  for turn, pair in pairs {
+    invariant settled.size == turn and colony.nests.keys() == old colony.nests.keys() + settled
+    invariant same_register(old colony, colony)
+    invariant every i, was in old colony.birds { is_unscathed(was, colony.birds[i]) }
+    invariant every spot, owners in old colony.nests { colony.nests.get(spot) == owners }
+    invariant every i, spot in settled { colony.nests.get(spot) == pairs[i] }
+    invariant every i in turn..pairs.size {
+      colony.is_single(pairs[i].female, :female) and colony.is_single(pairs[i].male, :male)
+    }
+
+    invariant Habitat(grounds, colony.nests, boats).was_settled_in_turn(settled, fostered)
+
+    spec before = Habitat(grounds, colony.nests, boats)
     spot = house(edit colony, pair, grounds, boats, fostered) else break
+    proof habitat.takes_next_turn(
+      before,
+      Habitat(grounds, colony.nests, boats),
+      settled,
+      spot,
+      fostered,
+    )
     settled.push(spot)
   }
 
