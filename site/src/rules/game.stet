@@ -236,8 +236,28 @@ pub fn Game.run_summer(edit self) {
   // Each new pair took the best burrow that was left, as the warden's own boats and works made it.
   claim @habitat().was_settled_in_turn(@last_report().settled, old @fostered)
 
-  // No pair was turned away while a burrow would have suited it.
-  claim if @last_report().homeless > 0 { @habitat().choose_burrow(old @fostered) is none }
+  // Every other pair is the one that was there before.
+  claim every spot, pair in @colony.nests {
+    @last_report().settled.has(spot) or old @colony.nests.get(spot) == pair
+  }
+
+  // No pair loses its burrow, unless the page says that it left, or that one of the two was lost.
+  claim every spot, pair in old @colony.nests {
+    @colony.nests.get(spot) == pair
+      or @last_report().abandoned.has(spot)
+      or @last_report().lost.has(pair.female)
+      or @last_report().lost.has(pair.male)
+  }
+
+  claim before season.find_homes(_, works, landings, _) {
+    identical(works, old @grounds) and landings == old @boats
+  }
+
+  // While a burrow would suit them, no pair is turned away, and no two birds that could pair are
+  // left standing about.
+  claim if @habitat().choose_burrow(old @fostered) is not none {
+    @last_report().homeless == 0 and season.are_all_paired(@colony.birds)
+  }
 
   // The counts that the win is read from are true.
   claim @last_report().census == Census {
@@ -268,9 +288,7 @@ pub fn Game.run_summer(edit self) {
 
   returned = season.call_home(edit @colony, @grounds.count(:decoy), edit rng)
   given_up = season.give_up_hope(edit @colony)
-  leavers = season.abandon_burrows(edit @colony, @grounds, @boats)
-  seekers = leavers.values() + season.court(@colony, leavers.values())
-  settled = season.house_all(edit @colony, seekers, @grounds, @boats, @fostered)
+  moves = season.find_homes(edit @colony, @grounds, @boats, @fostered)
 
   broods = season.raise_broods(@colony.nests, @fostered, @habitat(), outlook, edit rng)
   visitors = funding.visitors(@habitat(), outlook)
@@ -280,9 +298,9 @@ pub fn Game.run_summer(edit self) {
     lost,
     returned,
     given_up,
-    abandoned: leavers.keys(),
-    settled,
-    homeless: seekers.size - settled.size,
+    abandoned: moves.abandoned,
+    settled: moves.settled,
+    homeless: moves.homeless,
     broods,
     census: @census(),
     visitors,

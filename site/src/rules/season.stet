@@ -36,7 +36,8 @@ spec fn same_register(before: Colony, after: Colony) -> Bool {
 }
 
 spec fn nobody_settled(before: Colony, after: Colony) -> Bool {
-  same_register(before, after) and every spot, _ in after.nests { before.nests.has(spot) }
+  same_register(before, after)
+    and every spot, pair in after.nests { before.nests.get(spot) == pair }
 }
 
 // Nothing has happened to this bird, unless it has moved into a burrow or out of one.
@@ -63,6 +64,10 @@ pub fn pass_winter(edit colony: Colony, edit rng: Rng) -> List<Band> {
     }
   }
 
+  claim every spot, pair in old colony.nests {
+    colony.nests.get(spot) == pair or result.has(pair.female) or result.has(pair.male)
+  }
+
   lost = colony.birds.filter(
     bird => bird.is_ashore() and happens(edit rng, winter_risk(bird, colony.year))
   )
@@ -74,6 +79,10 @@ pub fn pass_winter(edit colony: Colony, edit rng: Rng) -> List<Band> {
       } else {
         is_unscathed(was, colony.birds[i])
       }
+    }
+
+    invariant every spot, pair in old colony.nests {
+      colony.nests.get(spot) == pair or lost[..done].any(other => pair.has(other.band))
     }
 
     colony.lose(bird.band)
@@ -93,7 +102,7 @@ pub fn homing_chance(decoys: Int, pairs: Int) -> Int {
 
 // Returns the birds that came home. One that's late is half as likely to.
 pub fn call_home(edit colony: Colony, decoys: Int, edit rng: Rng) -> List<Band> {
-  claim nobody_settled(old colony, colony)
+  claim nobody_settled(old colony, colony) and identical(colony.nests, old colony.nests)
   claim is_roll(result, colony)
   claim every i, was in old colony.birds {
     if result.has(was.band) {
@@ -119,7 +128,7 @@ pub fn call_home(edit colony: Colony, decoys: Int, edit rng: Rng) -> List<Band> 
 
 // Returns the birds whose last chance to come home has passed.
 pub fn give_up_hope(edit colony: Colony) -> List<Band> {
-  claim nobody_settled(old colony, colony)
+  claim nobody_settled(old colony, colony) and identical(colony.nests, old colony.nests)
   claim is_roll(result, colony)
   claim every i, was in old colony.birds {
     if was.status == :at_sea and was.fledged + 7 <= colony.year {
@@ -157,23 +166,55 @@ spec fn are_seeking(pairs: [Pair], colony: Colony) -> Bool {
 }
 
 // Returns the pairs that found their burrows too lonely, unsafe or noisy, and left them.
-pub fn abandon_burrows(edit colony: Colony, grounds: Grounds, boats: Boats) -> Map<Spot, Pair> {
+fn abandon_burrows(edit colony: Colony, grounds: Grounds, boats: Boats) -> Map<Spot, Pair> {
   claim nobody_settled(old colony, colony)
   claim every i, was in old colony.birds { is_unscathed(was, colony.birds[i]) }
   claim are_seeking(result.values(), colony)
+  claim every spot: Spot {
+    if Habitat(grounds, old colony.nests, boats).rate(spot).holds() {
+      colony.nests.get(spot) == old colony.nests.get(spot) and not result.has(spot)
+    } else {
+      result.get(spot) == old colony.nests.get(spot) and not colony.nests.has(spot)
+    }
+  }
 
   land = Habitat(grounds, colony.nests, boats)
   var unhappy = copy colony.nests
   unhappy.retain((spot, _) => not land.rate(spot).holds())
-  for spot, _ in unhappy { colony.vacate(spot) }
+  for spot, _ in unhappy {
+    invariant every home: Spot {
+      colony.nests.get(home)
+        == if unhappy.has(home) and not _rest.has(home) { none } else { old colony.nests.get(home) }
+    }
+
+    invariant every home, pair in unhappy {
+      _rest.has(home)
+        or (colony.is_single(pair.female, :female) and colony.is_single(pair.male, :male))
+    }
+
+    colony.vacate(spot)
+  }
+
   unhappy
 }
 
 // Pairs up the single birds, oldest first, apart from `couples`, who stay together.
-pub fn court(colony: Colony, couples: [Pair]) -> List<Pair> {
+fn court(colony: Colony, couples: [Pair]) -> List<Pair> {
   claim are_seeking(result, colony)
   claim every pair in result {
     every couple in couples { not couple.has(pair.female) and not couple.has(pair.male) }
+  }
+
+  claim every pair in result {
+    not are_close_kin(colony.birds[pair.female - 1], colony.birds[pair.male - 1])
+  }
+
+  claim every female in colony.birds {
+    every male in colony.birds {
+      if could_pair(female, male) {
+        (couples + result).any(pair => pair.has(female.band) or pair.has(male.band))
+      }
+    }
   }
 
   singles = colony.birds.filter(
@@ -201,12 +242,32 @@ pub fn court(colony: Colony, couples: [Pair]) -> List<Pair> {
     }
 
     invariant are_seeking(pairs, colony)
+    invariant every pair in pairs {
+      not are_close_kin(colony.birds[pair.female - 1], colony.birds[pair.male - 1])
+    }
+
+    invariant every male in singles {
+      male.sex == :female or males.has(male) or pairs.any(pair => pair.male == male.band)
+    }
+
+    invariant every i in 0..done {
+      pairs.any(pair => pair.female == females[i].band)
+        or every male in males { are_close_kin(females[i], male) }
+    }
 
     position = males.find_where(male => not are_close_kin(female, male)) else continue
     pairs.push(Pair { female: female.band, male: males.remove(position).band })
   }
 
   pairs
+}
+
+spec fn could_pair(female: Bird, male: Bird) -> Bool {
+  female.sex == :female
+    and male.sex == :male
+    and female.status == :loafing
+    and male.status == :loafing
+    and not are_close_kin(female, male)
 }
 
 spec fn is_unattached(band: Band, sex: Sex, colony: Colony, couples: [Pair]) -> Bool {
@@ -265,7 +326,7 @@ fn house(
 }
 
 // Houses pairs in turn until the good burrows run out, and returns the burrows that they took.
-pub fn house_all(
+fn house_all(
   edit colony: Colony,
   pairs: [Pair],
   grounds: Grounds,
@@ -281,12 +342,18 @@ pub fn house_all(
   }
 
   claim colony.nests.keys() == old colony.nests.keys() + result
+  claim every i, was in old colony.birds {
+    if colony.birds[i].status == :loafing { colony.birds[i] == was }
+  }
+
   claim every spot, pair in old colony.nests { colony.nests.get(spot) == pair }
   claim same_register(old colony, colony)
   claim every i, was in old colony.birds { is_unscathed(was, colony.birds[i]) }
   claim every spot, _ in colony.nests {
     old colony.nests.has(spot) or (grounds.holds(spot, :burrow) and not fostered.has(spot))
   }
+
+  claim every spot in result { not old colony.nests.has(spot) }
 
   var settled = List<Spot>()
   for turn, pair in pairs {
@@ -314,6 +381,59 @@ pub fn house_all(
   }
 
   settled
+}
+
+pub data Moves { abandoned: List<Spot>, settled: List<Spot>, homeless: Size }
+
+// Unhappy pairs leave their burrows, and have first pick of the rest. Then new pairs take their
+// turns.
+pub fn find_homes(
+  edit colony: Colony,
+  grounds: Grounds,
+  boats: Boats,
+  fostered: Set<Spot>,
+) -> Moves {
+  claim same_register(old colony, colony)
+  claim every i, was in old colony.birds { is_unscathed(was, colony.birds[i]) }
+  claim every spot: Spot {
+    result.abandoned.has(spot)
+      == (old colony.nests.has(spot)
+        and not Habitat(grounds, old colony.nests, boats).rate(spot).holds())
+  }
+
+  claim every spot, pair in old colony.nests {
+    result.abandoned.has(spot) or colony.nests.get(spot) == pair
+  }
+
+  claim every spot, pair in colony.nests {
+    if result.settled.has(spot) {
+      grounds.holds(spot, :burrow) and not fostered.has(spot)
+    } else {
+      old colony.nests.get(spot) == pair
+    }
+  }
+
+  claim Habitat(grounds, colony.nests, boats).was_settled_in_turn(result.settled, fostered)
+  claim if Habitat(grounds, colony.nests, boats).choose_burrow(fostered) is not none {
+    result.homeless == 0 and are_all_paired(colony.birds)
+  }
+
+  leavers = abandon_burrows(edit colony, grounds, boats)
+  seekers = leavers.values() + court(colony, leavers.values())
+  settled = house_all(edit colony, seekers, grounds, boats, fostered)
+  prove every i in 0..settled.size {
+    colony.birds[seekers[i].female - 1].status != :loafing
+      and colony.birds[seekers[i].male - 1].status != :loafing
+  }
+
+  Moves { abandoned: leavers.keys(), homeless: seekers.size - settled.size, settled }
+}
+
+// No two birds that could make a pair are left standing about.
+pub spec fn are_all_paired(birds: [Bird]) -> Bool {
+  every female in birds {
+    every male in birds { not could_pair(female, male) }
+  }
 }
 
 // Each pair lays one egg, and each relocated chick takes its chances beside them.
