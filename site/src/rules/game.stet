@@ -6,7 +6,7 @@ import ./funding { Dollars }
 import ./grounds { Grounds, Kind, Refusal }
 import ./habitat { Boats, Habitat }
 import ./island { Spot }
-import ./season { Outlook }
+import ./season { Brood, Outlook }
 import ./summer { Census, Milestone, Summer }
 
 pub const chick_price = 80
@@ -259,6 +259,31 @@ pub fn Game.run_summer(edit self) {
     @last_report().homeless == 0 and season.are_all_paired(@colony.birds)
   }
 
+  // Every pair and every relocated chick has one brood, and just those that fledge are banded.
+  claim every spot: Spot {
+    @last_report().broods.has(spot) == (@colony.nests.has(spot) or old @fostered.has(spot))
+  }
+
+  claim @colony.birds.size
+    == banded + @last_report().broods.count((_, brood) => brood.fate == :fledged)
+  claim every i in banded..@colony.birds.size {
+    chick = @colony.birds[i]
+    chick.fledged == old @colony.year
+      and chick.status == :at_sea
+      and @last_report().broods.get(chick.birthplace)
+        == Brood { parents: chick.parents, fate: :fledged }
+  }
+
+  // Their fates are drawn once, for the island as it stands and the outlook that was forecast.
+  claim season.raise_broods.calls.size == 1
+  claim every season.raise_broods(_, _, land, weather, _) returned drawn {
+    land == @habitat() and weather == old @outlook() and identical(drawn, @last_report().broods)
+  }
+
+  claim every spot, brood in @last_report().broods {
+    season.is_possible(brood, @habitat().rate(spot), old @outlook())
+  }
+
   // The counts that the win is read from are true.
   claim @last_report().census == Census {
     pairs: @colony.nests.size,
@@ -309,7 +334,12 @@ pub fn Game.run_summer(edit self) {
   }
 
   report.milestones = Milestone.all.filter(goal => report.reaches(goal) and not @has_reached(goal))
-  @colony.end_year(season.fledglings(broods, edit rng))
+  chicks = season.fledglings(broods, edit rng)
+  prove every spot, chick in chicks {
+    if chick.parents is some(pair) { @colony.nests.get(spot) == pair }
+  }
+
+  @colony.end_year(chicks)
   @fostered = Set()
   @fund += report.income()
   @summers.push(report)

@@ -449,9 +449,22 @@ pub fn raise_broods(
   }
 
   claim every spot, pair in nests { result.get(spot) is some(brood) and brood.parents == pair }
+  claim every spot in fostered { result.has(spot) }
+
+  // Each fate is drawn with the risks of its own burrow, in this year's outlook.
+  claim every spot, brood in result {
+    any draw_fate(odds, _) returned fate {
+      odds == risks(land.rate(spot), outlook, is_hand_fed: brood.parents is none)
+        and fate == brood.fate
+    }
+  }
+
+  claim every spot, brood in result { is_possible(brood, land.rate(spot), outlook) }
 
   var broods = Map<Spot, Brood>()
   for spot in fostered {
+    invariant every home, brood in broods { is_possible(brood, land.rate(home), outlook) }
+
     broods[spot] = Brood {
       parents: none,
       fate: draw_fate(risks(land.rate(spot), outlook, is_hand_fed: true), edit rng),
@@ -459,6 +472,8 @@ pub fn raise_broods(
   }
 
   for spot, pair in nests {
+    invariant every home, brood in broods { is_possible(brood, land.rate(home), outlook) }
+
     broods[spot] = Brood {
       parents: pair,
       fate: draw_fate(risks(land.rate(spot), outlook), edit rng),
@@ -466,6 +481,16 @@ pub fn raise_broods(
   }
 
   broods
+}
+
+// No chick is lost to a danger that the page said wasn't there.
+pub spec fn is_possible(brood: Brood, rating: Rating, outlook: Outlook) -> Bool {
+  match brood.fate {
+    :fledged => true
+    :taken => rating.safety < 10
+    :deserted => rating.disturbance > 0
+    :starved => brood.parents is not none and outlook != :rich
+  }
 }
 
 pub data Risks { gulls: Int, fright: Int, hunger: Int }
@@ -484,6 +509,13 @@ pub fn Risks.chance_to_fledge(self) -> Int {
 }
 
 fn draw_fate(risks: Risks, edit rng: Rng) -> Fate {
+  claim match result {
+    :fledged => true
+    :taken => risks.gulls > 0
+    :deserted => risks.fright > 0
+    :starved => risks.hunger > 0
+  }
+
   if happens(edit rng, risks.fright) { return :deserted }
   if happens(edit rng, risks.gulls) { return :taken }
   if happens(edit rng, risks.hunger) { return :starved }
@@ -496,8 +528,14 @@ pub fn fledglings(broods: Map<Spot, Brood>, edit rng: Rng) -> Map<Spot, Chick> {
     broods.get(spot) == Brood { parents: chick.parents, fate: :fledged }
   }
 
+  claim result.size == broods.count((_, brood) => brood.fate == :fledged)
+
   var chicks = Map<Spot, Chick>(), is_female = happens(edit rng, 50)
   for spot, brood in broods {
+    invariant every done, _ in chicks { not _rest.has(done) }
+    invariant chicks.size + _rest.entry_list().count(entry => entry.value.fate == :fledged)
+      == broods.count((_, other) => other.fate == :fledged)
+
     if brood.fate != :fledged { continue }
     chicks[spot] = Chick {
       sex: if is_female { Sex.female } else { Sex.male },
