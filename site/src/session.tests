@@ -1,6 +1,8 @@
+import json
 import test_tabs { css, wait }
 import ./player { open_game, saved_game, text_of, use }
 import ./rules/game { Game }
+import ./rules/helpers { at }
 import ./rules/warden
 
 with test_tabs
@@ -83,6 +85,20 @@ test "a damaged save is reported, and the page still plays" {
   expect tab.is_visible("Your saved island couldn't be read, so this is a new one.")
   use(tab, "Burrow", "F6")
   expect text_of(tab, "#fund") == "$1,450"
+}
+
+test "a save that breaks a rule is reported, and is set aside at the next move" {
+  var state = Game(1)
+  state.play(:build(:decoy), at("A6"))
+  in_the_sea = json.encode(state).replace(json.encode(at("A6")), json.encode(at("A1")))
+  tab = open_game(state)
+  expect text_of(tab, "#fund") == "$1,460"
+
+  tab.store(:local, "puffins", in_the_sea)
+  tab.reload()
+  expect tab.is_visible("Your saved island couldn't be read, so this is a new one.")
+  use(tab, "Burrow", "F6")
+  expect text_of(tab, "#fund") == "$1,450" and tab.stored(:local, "puffins.unread") == in_the_sea
 }
 
 test "someone who asks for less motion gets the summer's report at once" {

@@ -74,6 +74,21 @@ test "without decoys, chicks fledge but never come home" {
   expect game.colony.birds.size > 5 and game.colony.birds.all(bird => bird.returned is none)
 }
 
+test "the first summer is fair, and later ones are fair three times in eight" {
+  var outlooks = List<Outlook>()
+  for seed in 0..800 {
+    var game = Game(u32(seed))
+    expect game.outlook() == :fair
+    game.run_summer()
+    outlooks.push(game.outlook())
+  }
+
+  for outlook in Outlook.all {
+    seen = outlooks.count(other => other == outlook)
+    expect if outlook == :fair { 260 < seen < 340 } else { 70 < seen < 130 }
+  }
+}
+
 test "a save isn't read if its logbook skips or repeats a year" {
   saved = json.encode(warden.played(1, 3))
   expect json.try_decode<Game>(saved) is not none

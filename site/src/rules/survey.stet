@@ -35,12 +35,24 @@ fn reading(spot: Spot, rating: Rating, lens: Lens) -> Reading? {
 
 // The empty burrows that a pair would take.
 pub fn vacancies(game: Game) -> List<Spot> {
+  claim every spot: Spot {
+    result.has(spot)
+      == (game.grounds.holds(spot, :burrow)
+        and not game.colony.nests.has(spot)
+        and not game.fostered.has(spot)
+        and game.habitat().rate(spot).invites())
+  }
+
   land = game.habitat()
   land.burrows.filter(spot => land.is_free(spot, game.fostered) and land.rate(spot).invites())
 }
 
 // The burrows whose pairs will leave, unless something changes.
 pub fn unhappy_homes(game: Game) -> List<Spot> {
+  claim every spot: Spot {
+    result.has(spot) == (game.colony.nests.has(spot) and not game.habitat().rate(spot).holds())
+  }
+
   land = game.habitat()
   land.nests.filter(spot => not land.rate(spot).holds())
 }

@@ -27,3 +27,22 @@ test "a lens gives a figure for each square of turf, and the plain one gives non
   expect readings(state, :safety).has(Reading { spot: at("G2"), value: 1, is_good: false })
   expect readings(state, :appeal).has(Reading { spot: at("G7"), value: 8, is_good: false })
 }
+
+test "each lens shows its own figure" {
+  var state = Game(1)
+  state.play(:build(:decoy), at("E7"))
+  state.set_boats(:busy)
+  shown = [Lens.company, Lens.safety, Lens.disturbance, Lens.appeal].flat_map(
+    lens => readings(state, lens).filter(one => one.spot == at("D7"))
+  )
+  expect shown.map(one => (one.value, one.is_good))
+    == [(2, true), (6, true), (5, false), (3, false)]
+}
+
+test "an egg's odds are those of the year that's forecast" {
+  // G8 is among boulders and out of earshot, so gulls take 8% in a year that isn't theirs.
+  (years, outlook, odds) = each((9, season.Outlook.gulls, 77), (12, season.Outlook.lean, 55))
+  state = warden.played(1, years)
+  expect state.outlook() == outlook
+  expect verdict(state, at("G8")) == "Their egg's chance of fledging is {odds}%."
+}

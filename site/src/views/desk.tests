@@ -25,6 +25,23 @@ test "the first summer pays what the forecast said, and sends its chicks to sea"
   expect text_of(tab, ".tally dd") == "1974|0|2|$1,806"
 }
 
+test "the forecast is for the coming summer's outlook, and for the boats that were chosen" {
+  var state = Game(1)
+  state.run_summer()
+  tab = open_game(state)
+  expect text_of(tab, "#outlook") == "The newspapers call. Twice as many people want to visit."
+
+  // The island and its jetty are worth 5, and the newspapers double the crowd.
+  for (boats, gifts) in [("Busy", 160), ("Closed", 0), ("Cautious", 80)] {
+    tab.click(boats)
+    expect text_of(tab, "#forecast") == "About ${gifts} in gifts and a $500 grant."
+  }
+
+  tab.click("Let summer come")
+  tab.click("Skip")
+  expect tab.is_visible("20 visitors gave $80. The grant was $500.")
+}
+
 test "a nesting pair is drawn at its burrow" {
   state = warden.played(1, 8)
   tab = open_game(state)

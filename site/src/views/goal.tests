@@ -33,6 +33,8 @@ test "three summers without decoys win the game, which can then go on" {
   tab.click("Stay on as warden")
   pass_summer(tab)
   expect tab.is_visible("Self-sustaining since 1990")
+  tab.reload()
+  expect tab.is_visible("Self-sustaining since 1990") and not tab.is_visible("The puffins are back")
 }
 
 test "a single decoy keeps the count at zero" {
