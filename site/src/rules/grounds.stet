@@ -64,7 +64,6 @@ fn reaches_jetty(fixtures: Map<Spot, Fixture>, spot: Spot) -> Bool {
     spec (before, left) = (SpecMap.of(uncrossed), here)
     here = uncrossed.swap_remove(here)?.joins else return false
     proof walk_survives(before.without(left), SpecMap.of(uncrossed), here)
-    proof walk_survives(SpecMap.of(uncrossed), before.without(left), here)
   }
 
   true

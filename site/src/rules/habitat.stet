@@ -148,7 +148,4 @@ pub proof fn takes_next_turn(
   require before.was_settled_in_turn(settled, fostered) and before.choose_burrow(fostered) == spot
   require after == Habitat { ..before, nests: after.nests } and after.nests == before.nests + [spot]
   claim after.was_settled_in_turn(settled + [spot], fostered)
-
-  prove every turn in 0..=before.nests.size { after.with_first(turn) == before.with_first(turn) }
-  prove before.with_first(before.nests.size) == before
 }

@@ -61,10 +61,6 @@ fn lists_every_square(listed: [Spot]) -> Bool {
     }
 
     for column in 0..columns {
-      invariant every spot: Spot {
-        if spot.row == row and spot.column < column { listed.has(spot) }
-      }
-
       if not listed.has(Spot { column, row }) { return false }
     }
   }

@@ -228,10 +228,6 @@ fn court(colony: Colony, couples: [Pair]) -> List<Pair> {
   for done, female in females {
     invariant are_in_order(males)
     invariant every male in males { is_unattached(male.band, :male, colony, couples) }
-    invariant every pair in pairs {
-      is_unattached(pair.female, :female, colony, couples)
-        and is_unattached(pair.male, :male, colony, couples)
-    }
 
     invariant every pair in pairs {
       every i in done..females.size { females[i].band != pair.female }
