@@ -5,6 +5,7 @@ import ./colony { Colony, first_year }
 import ./funding { Dollars }
 import ./grounds { Grounds, Kind, Refusal }
 import ./habitat { Boats, Habitat }
+import ./homes
 import ./island { Spot }
 import ./season { Brood, Outlook }
 import ./summer { Census, Milestone, Summer }
@@ -30,7 +31,8 @@ pub type Game {
     @grounds.holds(spot, :burrow) and not @colony.nests.has(spot)
   }
   claim @fostered.size <= chicks_a_year
-  // The logbook has a page for every year so far, in order, so its neighbors are summers in a row.
+  // The logbook has a report for every year so far, in order, so neighbors in it are summers in a
+  // row.
   claim @summers.size == @colony.year - first_year
   claim every i, past in @summers { past.year - first_year == i }
   // Only a summer changes the birds or the logbook, so its claims below cover the whole game.
@@ -218,7 +220,7 @@ pub fn Game.run_summer(edit self) {
   // What the warden built and chose is still there next spring.
   claim identical(@grounds, old @grounds) and @boats == old @boats and @fostered.is_empty()
 
-  // The logbook gets one new page, for this year and the outlook that was forecast.
+  // The logbook gets one new report, for this year and the outlook that was forecast.
   claim identical(@summers, old @summers + [@last_report()])
   claim @last_report().year == old @colony.year and @last_report().outlook == old @outlook()
 
@@ -241,7 +243,7 @@ pub fn Game.run_summer(edit self) {
     @last_report().settled.has(spot) or old @colony.nests.get(spot) == pair
   }
 
-  // No pair loses its burrow, unless the page says that it left, or that one of the two was lost.
+  // No pair loses its burrow, unless the report says that it left, or that one of the two was lost.
   claim every spot, pair in old @colony.nests {
     @colony.nests.get(spot) == pair
       or @last_report().abandoned.has(spot)
@@ -249,14 +251,15 @@ pub fn Game.run_summer(edit self) {
       or @last_report().lost.has(pair.male)
   }
 
-  claim before season.find_homes(_, works, landings, _) {
+  // Whether a pair leaves is judged by the warden's own boats and works too.
+  claim before homes.find_homes(_, works, landings, _) {
     identical(works, old @grounds) and landings == old @boats
   }
 
   // While a burrow would suit them, no pair is turned away, and no two birds that could pair are
   // left standing about.
   claim if @habitat().choose_burrow(old @fostered) is not none {
-    @last_report().homeless == 0 and season.are_all_paired(@colony.birds)
+    @last_report().homeless == 0 and homes.are_all_paired(@colony.birds)
   }
 
   // Every pair and every relocated chick has one brood, and just those that fledge are banded.
@@ -297,7 +300,7 @@ pub fn Game.run_summer(edit self) {
       == if @last_report().reaches(goal) and not old @has_reached(goal) { 1 } else { 0 }
   }
 
-  // The fund gains just what the page says that it did.
+  // The fund gains just what the report says that it did.
   claim @last_report().visitors == funding.visitors(@habitat(), old @outlook())
   claim @last_report().donations == @last_report().visitors * funding.gift_per_visitor
   claim @last_report().grant == funding.grant(old @colony.year)
@@ -313,7 +316,7 @@ pub fn Game.run_summer(edit self) {
 
   returned = season.call_home(edit @colony, @grounds.count(:decoy), edit rng)
   given_up = season.give_up_hope(edit @colony)
-  moves = season.find_homes(edit @colony, @grounds, @boats, @fostered)
+  moves = homes.find_homes(edit @colony, @grounds, @boats, @fostered)
 
   broods = season.raise_broods(@colony.nests, @fostered, @habitat(), outlook, edit rng)
   visitors = funding.visitors(@habitat(), outlook)
