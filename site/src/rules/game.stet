@@ -256,6 +256,9 @@ pub fn Game.run_summer(edit self) {
     identical(works, old @grounds) and landings == old @boats
   }
 
+  claim homes.find_homes.calls.size == 1
+  claim every homes.find_homes returned moved { @last_report().abandoned == moved.abandoned }
+
   // While a burrow would suit them, no pair is turned away, and no two birds that could pair are
   // left standing about.
   claim if @habitat().choose_burrow(old @fostered) is not none {
@@ -297,7 +300,12 @@ pub fn Game.run_summer(edit self) {
   // Each milestone is paid for in the first summer that reaches it, and never again.
   claim every goal: Milestone {
     @last_report().milestones.count(listed => listed == goal)
-      == if @last_report().reaches(goal) and not old @has_reached(goal) { 1 } else { 0 }
+      == if @last_report().reaches(goal)
+          and not old @summers.any(past => past.milestones.has(goal)) {
+            1
+          } else {
+            0
+          }
   }
 
   // The fund gains just what the report says that it did.

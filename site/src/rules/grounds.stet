@@ -164,7 +164,10 @@ pub fn Grounds.objection_to_removing(self, spot: Spot) -> Refusal? {
 pub fn Grounds.add(edit self, kind: Kind, spot: Spot, year: Year) {
   claim succeeds == old @has_room_for(kind, spot)
   claim if fails { identical(self, old self) }
-  claim if succeeds { @holds(spot, kind) and @fixtures[spot].built == year }
+  claim if succeeds {
+    @fixtures.get(spot) is some(added) and added.kind == kind and added.built == year
+  }
+
   claim @differs_only_at(spot, old self)
 
   if @objection_to_adding(kind, spot) is some(refusal) { fail refusal }
