@@ -15,18 +15,24 @@ Stet's pages are experimental. This one has been tried only in Chromium.
 
 ## The rules that it keeps
 
-These are proved:
+These are proved, for every move and for the summer that the page runs. Each says where its proof stops.
 
 - **Band numbers are never reused.** No two birds share a band, and a band stays on its bird after the bird is gone.
-- **No bird returns before its time.** None is ashore until five years after it fledged.
-- **A burrow holds one pair,** a female and a male, who live nowhere else. No third bird or relocated chick shares it, and it can't be filled in under them.
-- **A pair lays at most one egg a year.** A year's broods are one to a burrow, and no burrow fledges two chicks in a year. Each chick is the nesting pair's own, or was relocated there.
-- **Puffins settle only where they see puffins, and take the best free burrow.** The step that houses a pair picks a free burrow with a decoy or a pair within two squares, and no free burrow that's good enough has more appeal. It doesn't turn a pair away while there is one. Measuring distance, scoring appeal and deciding what's good enough are only tested.
-- **The fund is never overdrawn by a move.** A move costs just what the game says, and a refused one changes nothing. The prices, refunds and income are only tested.
-- **The game is won by the first three summers in a row** whose counts meet the goal with no decoys. Taking those counts is only tested.
-- **The page asks before it starts a new island.**
+- **No bird returns before its time.** None is ashore until five years after it fledged, and none lands on an island with no decoy and no pair. One that's still at sea two years after it was due is given up.
+- **A bird that's gone stays gone,** and a year of return never changes.
+- **A burrow holds one pair,** a female and a male, who live nowhere else. No third bird or relocated chick shares it, and it can't be filled in under them. They keep it until one of them is lost, or they find it no longer good enough.
+- **A pair lays at most one egg a year.** Every pair and every relocated chick has one brood, and just those that fledge are banded. Each chick is the nesting pair's own, or was relocated there.
+- **A brood's fate is drawn for its own burrow, in the year's outlook.** None starves in a rich year or when it's fed by hand, and none is lost to gulls where safety is 10, or to disturbance where there's none. How large the risks are, and that the dice follow them, is only tested.
+- **Puffins settle only where they see puffins, and take the best free burrow.** Each pair in turn takes a free burrow with a decoy or a pair within two squares, and no free burrow that's good enough has more appeal, given the warden's boats and works. While there's such a burrow, no pair is turned away, and no single female and male are left out unless they're close kin. Measuring distance, scoring appeal, deciding what's good enough, telling who is kin and the order of the turns are only tested.
+- **A thing stands on ground that can take it, and every boardwalk reaches the jetty,** edge to edge. Reading the ground off the chart, and the route that visitors are drawn on, are only tested.
+- **A move does what was paid for, and nothing else.** It's accepted just when the rules allow it and the fund can pay, it changes one square, and a refused one changes nothing. Taking back this spring's purchase returns just what it cost, and an older one returns nothing. The prices themselves are only tested.
+- **A summer adds one report to the logbook, and leaves the earlier ones alone.** The report has the right year and outlook, and true counts of pairs, island-born nesters and decoys. It names just the birds that came home, were lost or were given up, and every burrow that was newly settled. The fund gains what it says, and no milestone is paid twice. How many pairs it calls homeless, what earns a milestone, and the size of grants, gifts and awards are only tested.
+- **The game is won by the first three summers in a row** whose counts meet the goal with no decoys. The running count and the ending that the page shows are only tested.
+- **The page asks before it replaces an island.** It writes to the browser's storage in just two places. One starts over, and only after a yes. The other takes a step, which keeps the seed, the register's history and the logbook. The one line that hands that step to storage is only tested, and these proofs assume Stet's experimental model of a page.
 
-The rest is only tested: the chances of coming home and of fledging, who pairs with whom, when a pair leaves, where things can be built, the advice, the family trees, saving, and all that the page shows. Two scripted wardens play whole games to check that it can be won, and one of them only follows the page's advice. Page tests read back the figures and lists, and a few of the canvas's pixels. The rest of the artwork was checked by eye.
+A saved game is **checked as it's read,** against the rules that one moment can show: bands, return times, one pair to a burrow, ground, boardwalks, and a report for each year. That can't tell whether an edited save's past really happened.
+
+The rest is **only tested**: the chances of coming home and of surviving a winter, who pairs with whom, the outlooks, the advice, the family trees, saving, and all that the page shows. rules/model.tests has a plain version of a whole summer, and compares every bird, score and dollar with it, in generated games and in two long ones. Two scripted wardens play whole games to check that it can be won, and one of them only follows the page's advice. Page tests read back the figures and lists, and a few of the canvas's pixels. The rest of the artwork was checked by eye.
 
 ## Where the brief was silent
 
@@ -35,13 +41,13 @@ The rest is only tested: the chances of coming home and of fledging, who pairs w
 - Scarecrows were added, so that the warden has a say in safety as well as in company and disturbance.
 - You can't lose. The grant falls to $100 a year and stays there, so a failed colony can be started again, slowly.
 - A year's luck is fixed by the game's seed, so reloading doesn't change it.
-- Tabs share one game. If a saved game can't be read, or breaks the register's rules, the page says so and starts a new one.
+- Tabs share one game. If a saved game can't be read, or fails the checks above, the page says so and starts a new one without asking. The old text is kept in the browser, under `puffins.unread`.
 
 ## The code
 
 It's all in site/src.
 
-- **rules/** has the game, with no vars or views. Start with colony.stet, which has the register and its claims, and then game.stet.
+- **rules/** has the game, with no vars or views. Start with colony.stet, which has the register and its claims, and then game.stet, whose claims on `play` and `run_summer` say what a move and a summer do.
 - **scene/** draws the canvas. A summer is decided and saved first, and pageant.stet then acts it out.
 - **views/** has the rest of the page, and session.stet, hand.stet, lens.stet and screen.stet have its state.
 
