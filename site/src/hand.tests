@@ -38,6 +38,19 @@ test "a fast drag lays an unbroken boardwalk, and stops when the button is let g
   expect text_of(tab, "#fund") == "$1,380"
 }
 
+test "a fast, slanting drag takes away what's under it, and not what's off to one side" {
+  var state = Game(1)
+  for name in ["H4", "H6"] { state.play(:build(:scarecrow), at(name)) }
+  state.run_summer()
+  tab = open_game(state)
+  tab.click("Take away")
+  point_to(tab, "D4")
+  tab.pointer_down()
+  point_to(tab, "L8")
+  tab.pointer_up()
+  expect saved_game(tab).grounds.all(:scarecrow) == [at("H4")]
+}
+
 test "changing tools ends a drag" {
   tab = open_game(Game(1))
   point_to(tab, "E5")
