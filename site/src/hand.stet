@@ -2,6 +2,7 @@
 import widgets/toasts
 import ./rules/game { Move }
 import ./rules/island { Spot, spot_at }
+import ./scene/layout { Point, spot_under }
 import ./screen
 import ./session
 
@@ -21,7 +22,8 @@ const middle = Spot { column: 6, row: 5 }
 pub var tool = Tool.burrow
 pub var cursor: Spot? = none
 
-var is_dragging = false
+// Where the pointer was last seen, while it's dragging.
+var dragged_to: Point? = none
 
 pub live objection = if @tool.move is some(move) and @cursor is some(spot) {
   session.game.objection(move, spot)
@@ -33,35 +35,33 @@ pub live is_refused = @objection is not none
 
 pub fn pick_up(chosen: Tool) {
   @tool = chosen
-  @is_dragging = false
+  release()
 }
 
-pub fn press(square: Spot?) {
+pub fn press(point: Point) {
   // A finger's first tap on a pair only shows their square, as a mouse does by pointing at it.
-  if @tool == :look and @cursor != square { return move_to(square) }
-  @cursor = square
-  @is_dragging = true
+  if @tool == :look and @cursor != spot_under(point) { return move_to(point) }
+  (@cursor, @dragged_to) = (spot_under(point), point)
   use_tool_or_explain()
 }
 
-pub fn release() { @is_dragging = false }
+pub fn release() { @dragged_to = none }
 
-fn put_away() { (@cursor, @is_dragging) = (none, false) }
+pub fn put_away() { (@cursor, @dragged_to) = (none, none) }
 
 // A drag uses the tool on every square that it crosses, however fast the pointer goes, and passes
 // quietly over those where the tool can't be used.
-pub fn move_to(square: Spot?) {
-  if not @is_dragging or @cursor is none or square is none {
-    @cursor = square
-    return
+pub fn move_to(point: Point) {
+  if @dragged_to is some(from) {
+    for square in layout.squares_entered(from, point) {
+      @cursor = square
+      use_tool()
+    }
+
+    @dragged_to = point
   }
 
-  goal = square else return
-  while @cursor is some(here) and here != goal {
-    @cursor =
-      here.sides().min_by(side => (side.column - goal.column).pow(2) + (side.row - goal.row).pow(2))
-    use_tool()
-  }
+  @cursor = spot_under(point)
 }
 
 // Returns false for a key that means nothing here.

@@ -4,8 +4,8 @@ import test_tabs { BrowserTab, css }
 import ./player { canvas, color_near, on_screen, open_game, point_to, saved_game, text_of, use }
 import ./rules/game { Game }
 import ./rules/helpers { at }
-import ./rules/island { Spot, spots }
-import ./scene/layout { Point, center, corner }
+import ./rules/island { spots }
+import ./scene/layout { Point, center }
 
 with test_tabs
 
@@ -54,17 +54,6 @@ test "a fast, slanting drag takes away what's under it, and not what's off to on
   expect saved_game(tab).grounds.all(:scarecrow) == [at("H4")]
 }
 
-// Whether a straight line goes through a square that has been grown by `margin` on every side.
-fn goes_through(from: Point, to: Point, spot: Spot, margin: F64) -> Bool {
-  (near, far) = (corner(spot.column, spot.row), corner(spot.column + 1, spot.row + 1))
-  for step in 0..=1000 {
-    Point { x, y } = from.toward(to, F64(step) / 1000.0)
-    if near.x - margin < x < far.x + margin and near.y - margin < y < far.y + margin { return true }
-  }
-
-  false
-}
-
 fn drag(tab: BrowserTab, from: Point, to: Point) {
   (start, end) = (on_screen(tab, from), on_screen(tab, to))
   tab.point_at(canvas, start.x, start.y)
@@ -73,12 +62,12 @@ fn drag(tab: BrowserTab, from: Point, to: Point) {
   tab.pointer_up()
 }
 
-test "any straight drag builds on just the squares that it goes through" (seed: u32) {
+test "any straight drag builds on just the squares that it goes through" {
   set_time_limit(120s)
-  var rng = random.new(seed)
+  var rng = random.new(1)
   tab = open_game(Game(1))
   tab.click("Decoy")
-  for _ in 0..6 {
+  for _ in 0..24 {
     [from, to] = List.filled_by(2, _ => Point {
       x: 20.0 + rng.float() * (layout.width - 40.0),
       y: 20.0 + rng.float() * (layout.height - 40.0),
@@ -90,8 +79,8 @@ test "any straight drag builds on just the squares that it goes through" (seed: 
 
     // A pointer's place is rounded to a pixel, so a graze of the very corner may go either way.
     for spot in spots.filter(spot => Game(1).objection(:build(:decoy), spot) is none) {
-      expect goes_through(from, to, spot, 2.0) or not built.has(spot)
-      expect built.has(spot) or not goes_through(from, to, spot, -2.0)
+      expect player.goes_through(from, to, spot, 2.0) or not built.has(spot)
+      expect built.has(spot) or not player.goes_through(from, to, spot, -2.0)
     }
   }
 }

@@ -3,7 +3,8 @@ import json
 import test_tabs { BrowserTab, css, open_tab, wait }
 import ./rules/game { Game }
 import ./rules/helpers { at }
-import ./scene/layout { Point, center }
+import ./rules/island { Spot }
+import ./scene/layout { Point, center, corner }
 
 pub const canvas = css("#island")
 
@@ -27,6 +28,17 @@ pub fn on_screen(tab: BrowserTab, point: Point) -> Point {
 pub fn point_to(tab: BrowserTab, square: Str) {
   Point { x, y } = on_screen(tab, center(at(square)))
   tab.point_at(canvas, x, y)
+}
+
+// Whether a straight line goes through a square that has been grown by `margin` on every side.
+pub fn goes_through(from: Point, to: Point, spot: Spot, margin: F64) -> Bool {
+  (near, far) = (corner(spot.column, spot.row), corner(spot.column + 1, spot.row + 1))
+  for step in 0..=1000 {
+    Point { x, y } = from.toward(to, F64(step) / 1000.0)
+    if near.x - margin < x < far.x + margin and near.y - margin < y < far.y + margin { return true }
+  }
+
+  false
 }
 
 // Takes a tool, and clicks some squares, as in "F6 G6".

@@ -3,7 +3,6 @@ import browser
 import ../hand
 import ../lens
 import ../rules/game { Game }
-import ../rules/island { Spot }
 import ../session
 import ../timeline
 import ./brush { Brush }
@@ -24,23 +23,23 @@ pub view IslandCanvas() {
     role="application"
     aria-label="The island. The arrow keys choose a square, and Enter uses the tool there."
     on.mount={await animate(element)}
-    on.pointerdown={if event.button == 0 and not event.touch { hand.press(square_under(event)) }}
-    on.pointermove={if not event.touch { hand.move_to(square_under(event)) }}
+    on.pointerdown={if event.button == 0 and not event.touch { hand.press(point_under(event)) }}
+    on.pointermove={if not event.touch { hand.move_to(point_under(event)) }}
     on.pointerup={
       // A finger acts as it lifts, so that a swipe can scroll the page without building anything.
-      if event.touch { hand.press(square_under(event)) }
+      if event.touch { hand.press(point_under(event)) }
       hand.release()
     }
-    on.pointerleave={if not event.touch { hand.move_to(none) }}
+    on.pointerleave={if not event.touch { hand.put_away() }}
     on.pointercancel={hand.release()}
     on.blur={hand.release()}
     on.keydown={if hand.hear_key(event.key) { event.prevent_default() }}
   ></canvas>
 }
 
-fn square_under(event: PointerEvent) -> Spot? {
+fn point_under(event: PointerEvent) -> Point {
   scale = width / event.width
-  layout.spot_under(Point { x: event.x * scale, y: event.y * scale })
+  Point { x: event.x * scale, y: event.y * scale }
 }
 
 fn animate(canvas: HTMLCanvasElement) {

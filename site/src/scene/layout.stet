@@ -28,10 +28,41 @@ pub fn center(spot: Spot) -> Point {
   corner(spot.column, spot.row).moved(square_width / 2.0, square_depth / 2.0)
 }
 
+// The same point, measured in squares from the chart's top left corner.
+fn on_grid(point: Point) -> Point {
+  Point { x: (point.x - grid_left) / square_width, y: (point.y - grid_top) / square_depth }
+}
+
 pub fn spot_under(point: Point) -> Spot? {
-  column = try ((point.x - grid_left) / square_width).floor().to_int()
-  row = try ((point.y - grid_top) / square_depth).floor().to_int()
-  spot_at(column, row)
+  Point { x, y } = on_grid(point)
+  spot_at(try x.floor().to_int(), try y.floor().to_int())
+}
+
+// The squares that a straight line goes into, in order. It always goes from one to the next by an
+// edge, even at a corner, so that a boardwalk can follow it.
+pub fn squares_entered(from: Point, to: Point) -> List<Spot> {
+  (start, end) = (on_grid(from), on_grid(to))
+  var column = whole(start.x), row = whole(start.y), entered = List<Spot>()
+  for _ in 0..(whole(end.x) - column).abs() + (whole(end.y) - row).abs() {
+    if way_out(column, start.x, end.x) < way_out(row, start.y, end.y) {
+      column += if end.x > start.x { 1 } else { -1 }
+    } else {
+      row += if end.y > start.y { 1 } else { -1 }
+    }
+
+    if spot_at(column, row) is some(spot) { entered.push(spot) }
+  }
+
+  entered
+}
+
+fn whole(squares: F64) -> Int { squares.floor().to_int() else panic("a point isn't finite") }
+
+// How far along a line, from 0 to 1, it leaves a column or a row. It's more if it ends there.
+fn way_out(strip: Int, start: F64, end: F64) -> F64 {
+  if strip == whole(end) { return 2.0 }
+  edge = F64(if end > start { strip + 1 } else { strip })
+  (edge - start) / (end - start)
 }
 
 // A number from 0 to 1 that looks random, but is the same in every frame.
