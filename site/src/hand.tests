@@ -85,6 +85,25 @@ test "any straight drag builds on just the squares that it goes through" {
   }
 }
 
+// Holds the button down on F6 while something happens, and lets go a pixel from the same place in
+// the window, as a hand does.
+fn click_during(tab: BrowserTab, upset: fn()) {
+  (before, point) = (tab.bounding_box(canvas), on_screen(tab, center(at("F6"))))
+  tab.point_at(canvas, point.x, point.y)
+  tab.pointer_down()
+  upset()
+  after = tab.bounding_box(canvas)
+  tab.point_at(canvas, point.x + before.x - after.x + 1.0, point.y + before.y - after.y)
+  tab.pointer_up()
+}
+
+test "the first click after a damaged save digs one burrow, though the warning above it goes" {
+  tab = open_game(Game(1))
+  tab.store(:local, "puffins", `{"seed":`)
+  click_during(tab, () => {})
+  expect saved_game(tab).grounds.all(:burrow) == [at("F6")]
+}
+
 test "changing tools ends a drag" {
   tab = open_game(Game(1))
   point_to(tab, "E5")
