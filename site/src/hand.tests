@@ -104,6 +104,39 @@ test "the first click after a damaged save digs one burrow, though the warning a
   expect saved_game(tab).grounds.all(:burrow) == [at("F6")]
 }
 
+type Upset = scrolling | widening | narrowing
+
+test "a click is one move, whatever shifts the island under the pointer" {
+  set_time_limit(120s)
+  tab = open_game(Game(1))
+  tab.resize(1280, 640)
+  before = tab.bounding_box(canvas)
+  match each(Upset.scrolling, Upset.widening, Upset.narrowing) {
+    :scrolling => click_during(tab, () => tab.scroll_by(canvas, 0.0, 60.0))
+    :widening => click_during(tab, () => tab.resize(1500, 640))
+    :narrowing => click_during(tab, () => tab.resize(700, 640))
+  }
+
+  expect tab.bounding_box(canvas) != before
+  expect saved_game(tab).grounds.all(:burrow) == [at("F6")]
+}
+
+test "spending money doesn't shift the island, at widths where the header only just fits" {
+  set_time_limit(120s)
+  var poorer = Game(1)
+  for name in ["D4", "E4", "F4", "G4"] { poorer.play(:build(:scarecrow), at(name)) }
+  tab = open_game(Game(1))
+  for width in 760..=880 by 10 {
+    tab.resize(width, 800)
+    [with_1500, with_900] = [Game(1), poorer].map(state => {
+      tab.store(:local, "puffins", json.encode(state))
+      tab.bounding_box(canvas)
+    })[..] else panic("there should be two")
+
+    expect with_900 == with_1500
+  }
+}
+
 test "changing tools ends a drag" {
   tab = open_game(Game(1))
   point_to(tab, "E5")
