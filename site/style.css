@@ -48,6 +48,9 @@ h2, h3 { font-family: var(--font-heading) }
 .tally dt { color: #a9c9d6; font-size: 0.75rem }
 .tally dd { margin: 0; font-size: 1.2rem; font-weight: 650; font-variant-numeric: tabular-nums }
 
+/* The header mustn't wrap and unwrap as money is spent, since the island would jump. */
+#fund { min-width: 7ch }
+
 /* The island is as wide as it can be while it and its tools still fit the window's height. */
 .field {
   display: grid;

@@ -1,5 +1,6 @@
 // The canvas that shows the island, and the loop that redraws it.
 import browser
+import page
 import ../hand
 import ../lens
 import ../rules/game { Game }
@@ -17,14 +18,28 @@ import ./sea
 import ./works
 
 pub view IslandCanvas() {
+  // Where the island was in the window when the button went down.
+  var pressed_box: page.Rect? = none
+
+  fn press(event: PointerEvent) {
+    @pressed_box = page.rect("#island")
+    hand.press(point_under(event))
+  }
+
+  // If the island has shifted under the pointer, the squares in between weren't dragged over.
+  fn follow(event: PointerEvent) {
+    if page.rect("#island") != @pressed_box { hand.release() }
+    hand.move_to(point_under(event))
+  }
+
   <canvas
     id="island"
     tabindex="0"
     role="application"
     aria-label="The island. The arrow keys choose a square, and Enter uses the tool there."
     on.mount={await animate(element)}
-    on.pointerdown={if event.button == 0 and not event.touch { hand.press(point_under(event)) }}
-    on.pointermove={if not event.touch { hand.move_to(point_under(event)) }}
+    on.pointerdown={if event.button == 0 and not event.touch { press(event) }}
+    on.pointermove={if not event.touch { follow(event) }}
     on.pointerup={
       // A finger acts as it lifts, so that a swipe can scroll the page without building anything.
       if event.touch { hand.press(point_under(event)) }
