@@ -4,8 +4,8 @@ import test_tabs { BrowserTab, css }
 import ./player { canvas, color_near, on_screen, open_game, point_to, saved_game, text_of, use }
 import ./rules/game { Game }
 import ./rules/helpers { at }
-import ./rules/island { spots }
-import ./scene/layout { Point, center }
+import ./rules/island { Spot, spots }
+import ./scene/layout { Point, center, corner }
 
 with test_tabs
 
@@ -153,6 +153,25 @@ test "the keyboard alone can dig a burrow and put a chick in it" {
   for key in ["left", "left", "enter", "3", "enter"] { tab.press(key) }
   expect saved_game(tab).fostered.has(at("F6"))
   expect tab.is_visible("$80 · 9 left")
+}
+
+// Whether all of a square is inside both the island's frame and a window of this height.
+fn is_in_view(tab: BrowserTab, spot: Spot, window_height: Int) -> Bool {
+  (picture, frame) = (tab.bounding_box(canvas), tab.bounding_box(css(".viewport")))
+  near = on_screen(tab, corner(spot.column, spot.row)).moved(picture.x, picture.y)
+  far = on_screen(tab, corner(spot.column + 1, spot.row + 1)).moved(picture.x, picture.y)
+  frame.x <= near.x
+    and far.x <= frame.x + frame.width
+    and 0.0 <= near.y
+    and far.y <= F64(window_height)
+}
+
+test "in a narrow window, the keyboard can see the east end of the island" {
+  tab = open_game(Game(1))
+  tab.resize(390, 800)
+  tab.focus(canvas)
+  for _ in 0..9 { tab.press("right") }
+  expect text_of(tab, "#inspector small") == "O6" and is_in_view(tab, at("O6"), 800)
 }
 
 test "a tap builds once, as the finger lifts" {
