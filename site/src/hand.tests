@@ -174,6 +174,20 @@ test "in a narrow window, the keyboard can see the east end of the island" {
   expect text_of(tab, "#inspector small") == "O6" and is_in_view(tab, at("O6"), 800)
 }
 
+test "wherever the keys take the cursor, it's in view" {
+  set_time_limit(120s)
+  (width, height) = each((320, 256), (390, 800), (1280, 320))
+  tab = open_game(Game(1))
+  tab.resize(width, height)
+  tab.focus(canvas)
+  for (key, presses) in [("left", 7), ("up", 5), ("right", 15), ("down", 9), ("left", 15)] {
+    for _ in 0..presses {
+      tab.press(key)
+      expect is_in_view(tab, at(text_of(tab, "#inspector small")), height)
+    }
+  }
+}
+
 test "a tap builds once, as the finger lifts" {
   tab = open_game(Game(1))
   point = on_screen(tab, center(at("F6")))
