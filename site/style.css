@@ -63,11 +63,12 @@ h2, h3 { font-family: var(--font-heading) }
 
 .stage { position: relative; display: grid; grid-template-columns: minmax(0, 1fr); gap: 0.55rem }
 .viewport { overflow-x: auto; border-radius: 14px; background: #3f86a0 }
+.picture { position: relative; min-width: 40rem }
+#surroundings { position: absolute; pointer-events: none }
 
 #island {
   display: block;
   width: 100%;
-  min-width: 40rem;
   aspect-ratio: 1120 / 700;
   cursor: pointer;
   outline-offset: -3px;

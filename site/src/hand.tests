@@ -174,6 +174,19 @@ test "in a narrow window, the keyboard can see the east end of the island" {
   expect text_of(tab, "#inspector small") == "O6" and is_in_view(tab, at("O6"), 800)
 }
 
+test "a resting mouse doesn't take the cursor back as the keys scroll the island" {
+  tab = open_game(Game(1))
+  tab.resize(390, 800)
+  point_to(tab, "G6")
+  tab.focus(canvas)
+  for _ in 0..8 {
+    tab.press("right")
+    test_tabs.wait(250ms)
+  }
+
+  expect text_of(tab, "#inspector small") == "O6"
+}
+
 test "wherever the keys take the cursor, it's in view" {
   set_time_limit(120s)
   (width, height) = each((320, 256), (390, 800), (1280, 320))

@@ -4,6 +4,7 @@ import page
 import ../hand
 import ../lens
 import ../rules/game { Game }
+import ../rules/island { Spot }
 import ../session
 import ../timeline
 import ./brush { Brush }
@@ -32,24 +33,47 @@ pub view IslandCanvas() {
     hand.move_to(point_under(event))
   }
 
-  <canvas
-    id="island"
-    tabindex="0"
-    role="application"
-    aria-label="The island. The arrow keys choose a square, and Enter uses the tool there."
-    on.mount={await animate(element)}
-    on.pointerdown={if event.button == 0 and not event.touch { press(event) }}
-    on.pointermove={if not event.touch { follow(event) }}
-    on.pointerup={
-      // A finger acts as it lifts, so that a swipe can scroll the page without building anything.
-      if event.touch { hand.press(point_under(event)) }
-      hand.release()
-    }
-    on.pointerleave={if not event.touch { hand.put_away() }}
-    on.pointercancel={hand.release()}
-    on.blur={hand.release()}
-    on.keydown={if hand.hear_key(event.key) { event.prevent_default() }}
-  ></canvas>
+  // The keys that would scroll move the cursor instead, so the page has to scroll after it.
+  fn hear_key(event: KeyEvent) {
+    if not hand.hear_key(event.key) { return }
+    event.prevent_default()
+    Window.scroll_into_view("surroundings")
+  }
+
+  <div class="picture">
+    <canvas
+      id="island"
+      tabindex="0"
+      role="application"
+      aria-label="The island. The arrow keys choose a square, and Enter uses the tool there."
+      on.mount={await animate(element)}
+      on.pointerdown={if event.button == 0 and not event.touch { press(event) }}
+      on.pointermove={if not event.touch { follow(event) }}
+      on.pointerup={
+        // A finger acts as it lifts, so that a swipe can scroll the page without building anything.
+        if event.touch { hand.press(point_under(event)) }
+        hand.release()
+      }
+      on.pointerleave={if not event.touch { hand.put_away() }}
+      on.pointercancel={hand.release()}
+      on.blur={hand.release()}
+      on.keydown={hear_key(event)}
+    ></canvas>
+    if hand.cursor is some(spot) { <Surroundings spot={spot}/> }
+  </div>
+}
+
+// An unseen box over a square and its eight neighbors, to scroll to.
+view Surroundings(spot: Spot) {
+  top_left = layout.corner(spot.column - 1, spot.row - 1)
+
+  <div
+    id="surroundings"
+    style.left="{top_left.x / width * 100.0}%"
+    style.top="{top_left.y / height * 100.0}%"
+    style.width="{3.0 * layout.square_width / width * 100.0}%"
+    style.height="{3.0 * layout.square_depth / height * 100.0}%"
+  ></div>
 }
 
 fn point_under(event: PointerEvent) -> Point {
