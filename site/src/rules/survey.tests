@@ -35,6 +35,41 @@ test "a burrow isn't ticked for the company of a pair that's leaving" {
   expect vacancies(state).is_empty()
 }
 
+// These colonies are young, since that's when one pair's leaving matters most to its neighbors.
+test "the ticks and the warnings come true, unless the winter takes a nesting bird" (
+  seed: u8,
+  kept_decoys: [Bool; 8],
+  boats: habitat.Boats,
+  boardwalk: u8,
+) {
+  set_time_limit(120s)
+  var state = warden.played(seed, 6 + seed % 2)
+  for i, spot in state.grounds.all(:decoy) {
+    if not kept_decoys[i] { state.play(:take_away, spot) }
+  }
+
+  for name in ["D7", "E7", "E8", "E9"][..boardwalk % 5] {
+    state.play(:build(:boardwalk), at(name)) catch _ {}
+  }
+
+  state.set_boats(boats)
+  (ticked, warned) = (vacancies(state), unhappy_homes(state))
+  appealing = readings(state, :appeal).filter(one => one.is_good).map(one => one.spot)
+  for spot in state.grounds.all(:burrow).filter(spot => not state.colony.nests.has(spot)) {
+    expect (verdict(state, spot) == "A pair would nest here.") == ticked.has(spot)
+    expect appealing.has(spot) == ticked.has(spot)
+  }
+
+  nesters = state.colony.nests.values().flat_map(pair => [pair.female, pair.male])
+  state.run_summer()
+  report = state.summers[state.summers.size - 1]
+  if nesters.any(band => report.lost.has(band)) { return }
+
+  expect report.abandoned == warned
+  if report.homeless > 0 { expect ticked.all(spot => report.settled.has(spot)) }
+  if report.settled.first() is some(first) { expect ticked.has(first) }
+}
+
 test "a lens gives a figure for each square of turf, and the plain one gives none" {
   state = Game(1)
   expect readings(state, :plain).is_empty()
