@@ -1,6 +1,6 @@
 // What the warden can tell about a square in spring, before the birds have made up their minds.
 import ./game { Game }
-import ./habitat { Rating, appeal_to_settle, appeal_to_stay }
+import ./habitat { Habitat, Rating, appeal_to_settle, appeal_to_stay }
 import ./island { Spot, spots }
 import ./names { name_of }
 import ./season
@@ -17,10 +17,28 @@ pub data Reading { spot: Spot, value: Int, is_good: Bool }
 
 pub fn can_be_dug(spot: Spot) -> Bool { spot.terrain() is :turf | :boulders }
 
+// The island as a new pair will find it, once the unhappy pairs have left.
+fn prospect(game: Game) -> Habitat {
+  claim result == Habitat { ..game.habitat(), nests: result.nests }
+  claim every spot: Spot {
+    result.nests.has(spot) == (game.colony.nests.has(spot) and game.habitat().rate(spot).holds())
+  }
+
+  land = game.habitat()
+  Habitat { ..land, nests: land.nests.filter(spot => land.rate(spot).holds()) }
+}
+
+// A square as its own pair will judge it, or as a new pair will if it has none.
+pub fn rate(game: Game, spot: Spot) -> Rating { rate_in(game.habitat(), prospect(game), spot) }
+
+fn rate_in(land: Habitat, coming: Habitat, spot: Spot) -> Rating {
+  if land.nests.has(spot) { land.rate(spot) } else { coming.rate(spot) }
+}
+
 // One figure for each square that could hold a burrow.
 pub fn readings(game: Game, lens: Lens) -> List<Reading> {
-  land = game.habitat()
-  spots.filter(can_be_dug).filter_map(spot => reading(spot, land.rate(spot), lens))
+  (land, coming) = (game.habitat(), prospect(game))
+  spots.filter(can_be_dug).filter_map(spot => reading(spot, rate_in(land, coming, spot), lens))
 }
 
 fn reading(spot: Spot, rating: Rating, lens: Lens) -> Reading? {
@@ -40,11 +58,11 @@ pub fn vacancies(game: Game) -> List<Spot> {
       == (game.grounds.holds(spot, :burrow)
         and not game.colony.nests.has(spot)
         and not game.fostered.has(spot)
-        and game.habitat().rate(spot).invites())
+        and prospect(game).rate(spot).invites())
   }
 
-  land = game.habitat()
-  land.burrows.filter(spot => land.is_free(spot, game.fostered) and land.rate(spot).invites())
+  (land, coming) = (game.habitat(), prospect(game))
+  land.burrows.filter(spot => land.is_free(spot, game.fostered) and coming.rate(spot).invites())
 }
 
 // The burrows whose pairs will leave, unless something changes.
@@ -68,7 +86,7 @@ pub fn title(game: Game, spot: Spot) -> Text {
 }
 
 pub fn verdict(game: Game, spot: Spot) -> Text {
-  rating = game.habitat().rate(spot)
+  rating = rate(game, spot)
   is_fostered = game.fostered.has(spot)
   chance = season.risks(rating, game.outlook(), is_hand_fed: is_fostered).chance_to_fledge()
   if is_fostered { return "Its chance of fledging is {chance}%." }

@@ -21,15 +21,9 @@ test "the pairs that are warned about do leave" {
   expect warned.all(spot => not state.colony.nests.has(spot))
 }
 
-// Its one pair has no company, and is about to leave.
-fn lonely_island() -> Game {
+test "a burrow isn't ticked for the company of a pair that's leaving" {
   var state = warden.played(2, 6)
   for spot in state.grounds.all(:decoy) { state.play(:take_away, spot) }
-  state
-}
-
-test "a burrow isn't ticked for the company of a pair that's leaving" {
-  state = lonely_island()
   expect state.colony.nests.size == 1 and unhappy_homes(state).size == 1
   expect verdict(state, at("H7")) == "No pair will nest out of sight of others."
   expect vacancies(state).is_empty()

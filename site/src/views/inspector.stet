@@ -11,7 +11,7 @@ pub view Inspector() {
 }
 
 view Square(spot: Spot) {
-  live rating = session.game.habitat().rate(spot)
+  live rating = survey.rate(session.game, spot)
 
   <div class="square">
     <p>

@@ -27,6 +27,14 @@ test "a square's figures follow what's built around it" {
   expect tab.is_visible("Its chance of fledging is 84%.")
 }
 
+test "a pair that's leaving isn't counted as company for an empty burrow" {
+  var state = warden.played(2, 6)
+  for spot in state.grounds.all(:decoy) { state.play(:take_away, spot) }
+  tab = open_game(state)
+  point_to(tab, "H7")
+  expect text_of(tab, "#inspector dd") == "0|6|0|6"
+}
+
 test "the safety map tints safe squares blue, and those by the gulls orange" {
   tab = open_game(Game(1))
   tab.click("Safety")
