@@ -76,3 +76,10 @@ test "a bird can be found by its band as it's printed" {
   test_tabs.wait(1s)
   expect text_of(tab, "tbody button") == "Nell"
 }
+
+test "the register still shows a family after another tab starts a smaller colony" {
+  tab = open_dynasty()
+  tab.click(css("tbody button", text: "Thrift"))
+  tab.store(:local, "puffins", json.encode(warden.played(2, 1)))
+  expect tab.count(css("tbody tr")) == 8 and text_of(tab, "#family h2") == "Pip #001"
+}
