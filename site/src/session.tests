@@ -107,3 +107,26 @@ test "someone who asks for less motion gets the summer's report at once" {
   tab.click("Let summer come")
   expect text_of(tab, "#report h2") == "Summer 1973" and not tab.is_visible("Skip")
 }
+
+// All that each screen shows.
+fn tour(tab: test_tabs.BrowserTab) -> List<Text> {
+  ["Island", "Register", "Logbook", "Guide"].map(name => {
+    tab.click(css("[role=tab]", text: name))
+    text_of(tab, ".page > header, main, [aria-current=true]")
+  })
+}
+
+test "a tab that hears of a new island shows just what it would after a reload" {
+  set_time_limit(120s)
+  tab = open_game(warden.played(1, 18))
+  tab.click("Stay on as warden")
+  tab.click("Register")
+  tab.click(css(".fan circle:last-of-type"))
+  tab.click(css("[role=tab]", text: "Island"))
+  tab.click("Let summer come")
+
+  tab.store(:local, "puffins", json.encode(warden.played(2, each(0, 1, 7))))
+  shown = tour(tab)
+  tab.reload()
+  expect shown == tour(tab)
+}
