@@ -8,10 +8,10 @@ import ../scene/sprites
 import ../screen
 import ./parts { Sprite }
 
-pub view Family(colony: Colony, band: Band) {
-  live descendants = family.descendants(colony, band)
+pub view Family(colony: Colony, bird: Bird) {
+  live descendants = family.descendants(colony, bird.band)
 
-  bird = colony.bird(band) else return
+  band = bird.band
 
   <section id="family" class="sheet" tabindex="-1">
     <h2>"{name_of(band)} " <small class="muted">{band_text(band)}</small></h2>

@@ -36,19 +36,22 @@ fn entries(colony: Colony) -> List<Entry> {
 }
 
 pub view Register() {
-  if session.game.colony.birds.is_empty() {
+  // The chosen band may be from an island that another tab has since replaced.
+  live chosen = session.game.colony.bird(screen.band else 1) else session.game.colony.bird(1)
+
+  if @chosen is some(bird) {
+    <div class="spread">
+      <Entries chosen={bird.band}/>
+      <Family colony={session.game.colony} bird={bird}/>
+    </div>
+  } else {
     <Blank layers={sprites.puffling} frame="-14 -25 28 28" title="No bands yet">
       "Each chick gets a numbered band as it leaves for the sea, and a line here for good."
     </Blank>
-  } else {
-    <div class="spread">
-      <Entries/>
-      <Family colony={session.game.colony} band={screen.band else 1}/>
-    </div>
   }
 }
 
-view Entries() {
+view Entries(chosen: Band) {
   live columns = [
     data_table.column("band", "Band"),
     data_table.column("name", "Name"),
@@ -66,7 +69,7 @@ view Entries() {
         match field {
           "name" => <button
             class="link"
-            aria-current={(screen.band else 1) == entry.number}
+            aria-current={chosen == entry.number}
             on.click={screen.look_up(entry.number)}
           >
             {entry.name}
