@@ -130,3 +130,10 @@ test "a tab that hears of a new island shows just what it would after a reload" 
   tab.reload()
   expect shown == tour(tab)
 }
+
+test "a double click passes one summer, even with no show to wait for" {
+  tab = open_game(Game(1))
+  tab.set_reduced_motion(true)
+  tab.double_click("Let summer come")
+  expect saved_game(tab).year() == 1974
+}
