@@ -137,3 +137,26 @@ test "a double click passes one summer, even with no show to wait for" {
   tab.double_click("Let summer come")
   expect saved_game(tab).year() == 1974
 }
+
+test "a double click on any button that changes the game does what one click does" {
+  set_time_limit(120s)
+  state = warden.played(1, 15)
+  tab = open_game(state)
+  tab.set_reduced_motion(each(false, true))
+  for (screen_name, button) in [
+    ("Island", "Busy"),
+    ("Island", "Take in all the decoys"),
+    ("Island", "Let summer come"),
+    ("Guide", "Start a new island"),
+  ] {
+    [once, twice] = [false, true].map(is_double => {
+      tab.store(:local, "puffins", json.encode(state))
+      tab.reload()
+      tab.click(css("[role=tab]", text: screen_name))
+      if is_double { tab.double_click(button) } else { tab.click(button) }
+      tab.stored(:local, "puffins")
+    })[..] else panic("there should be two")
+
+    expect once == twice
+  }
+}
