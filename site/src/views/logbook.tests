@@ -22,3 +22,16 @@ test "the chart has each year's pairs, and the newest entry comes first" {
   expect height.is_near(40.8, 0.001)
   expect tab.texts(css("article h2"))[0] == "1980 A fair summer"
 }
+
+fn open_logbook(years: Int) -> test_tabs.BrowserTab {
+  var state = Game(1)
+  for _ in 0..years { state.run_summer() }
+  tab = open_game(state)
+  tab.click("Logbook")
+  tab
+}
+
+test "the chart's first year isn't cut off in a long game" {
+  tab = open_logbook(60)
+  expect tab.bounding_box(css(".year", text: "1973")).x >= tab.bounding_box(css("svg[role=img]")).x
+}
