@@ -35,3 +35,15 @@ test "the chart's first year isn't cut off in a long game" {
   tab = open_logbook(60)
   expect tab.bounding_box(css(".year", text: "1973")).x >= tab.bounding_box(css("svg[role=img]")).x
 }
+
+test "however long the game, every label is inside the chart, and no two years overlap" {
+  set_time_limit(120s)
+  tab = open_logbook(each(1, 25, 26, 49, 101))
+  chart = tab.bounding_box(css("svg[role=img]"))
+  for label in tab.bounding_boxes(css("svg[role=img] text")) {
+    expect chart.x <= label.x and label.x + label.width <= chart.x + chart.width
+  }
+
+  years = tab.bounding_boxes(css(".year"))
+  for i in 1..years.size { expect not years[i - 1].overlaps(years[i]) }
+}
