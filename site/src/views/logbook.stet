@@ -8,6 +8,9 @@ import ./report { Report }
 const plot_width = 900.0
 const plot_height = 170.0
 
+// A year's label may be wider than its bar.
+const margin = 18.0
+
 // The chart has room for this many years before its bars get thinner.
 const fewest_years = 20
 
@@ -39,7 +42,7 @@ view Chart(summers: [Summer]) {
   goal = plot_height - F64(pairs_needed) * scale
 
   <svg
-    viewBox="0 -22 {plot_width} {plot_height + 46.0}"
+    viewBox="{-margin} -22 {plot_width + 2.0 * margin} {plot_height + 46.0}"
     role="img"
     aria-label="Nesting pairs in each year, as listed below"
   >
