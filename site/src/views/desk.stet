@@ -74,7 +74,11 @@ view Plan() {
     </p>
     // It isn't disabled outright, since it would then lose the keyboard's focus. A double click
     // counts once, even for someone who has turned the show off.
-    <button class="primary" aria-disabled={session.is_summer} on.click={if event.click_count < 2 { session.run_summer() }}>
+    <button
+      class="primary"
+      aria-disabled={session.is_summer}
+      on.click={if event.click_count < 2 { session.run_summer() }}
+    >
       <Icon name={icons.sun}/>"Let summer come"
     </button>
   </section>
