@@ -313,7 +313,10 @@ pub fn Game.run_summer(edit self) {
   claim @last_report().donations == @last_report().visitors * funding.gift_per_visitor
   claim @last_report().grant == funding.grant(old @colony.year)
   claim @fund
-    == old @fund + @last_report().grant + @last_report().donations + @last_report().awards()
+    == old @fund
+      + @last_report().grant
+      + @last_report().donations
+      + @last_report().milestones.sum(goal => goal.award)
 
   (year, outlook) = (@year(), @outlook())
   var rng = @luck(1)
