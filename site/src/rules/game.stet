@@ -230,10 +230,12 @@ pub fn Game.run_summer(edit self) {
   claim season.is_roll(@last_report().lost, old @colony)
   claim season.is_roll(@last_report().given_up, old @colony)
 
-  // No bird lands on an island that has no puffins to see.
-  claim if @last_report().census.decoys == 0 and old @colony.nests.is_empty() {
-    @last_report().returned.is_empty()
-  }
+  // No bird lands unless there's a decoy to see, or a pair that came through the winter.
+  claim @last_report().returned.is_empty()
+    or @last_report().census.decoys > 0
+    or any _, pair in old @colony.nests {
+      not @last_report().lost.has(pair.female) and not @last_report().lost.has(pair.male)
+    }
 
   // Each new pair took the best burrow that was left, as the warden's own boats and works made it.
   claim @habitat().was_settled_in_turn(@last_report().settled, old @fostered)
@@ -321,7 +323,9 @@ pub fn Game.run_summer(edit self) {
   (year, outlook) = (@year(), @outlook())
   var rng = @luck(1)
   lost = season.pass_winter(edit @colony, edit rng)
-  prove if old @colony.nests.is_empty() { @colony.nests.is_empty() } by {
+  prove @colony.nests.is_empty() or any _, pair in old @colony.nests {
+    not lost.has(pair.female) and not lost.has(pair.male)
+  } by {
     if @colony.nests.size > 0 { prove @colony.nests.has(@colony.nests.keys()[0]) }
   }
 
