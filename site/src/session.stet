@@ -37,6 +37,12 @@ type Step = play(Move, Spot) | set_boats(Boats) | run_summer
 fn take_step(edit state: Game, step: Step) {
   claim state.carries_on_from(old state)
 
+  // It's the step that was asked for, taken once.
+  claim state.year() == old state.year() + if step == :run_summer { 1 } else { 0 }
+  claim state.boats == if step is :set_boats(boats) { boats } else { old state.boats }
+  claim Game.play.calls.size == if step is :play(_, _) { 1 } else { 0 }
+  claim before Game.play(_, move, spot) { step == :play(move, spot) }
+
   match step {
     :play(move, spot) => state.play(move, spot) catch _ {}
     :set_boats(boats) => state.set_boats(boats)
