@@ -23,6 +23,13 @@ test "every screen fits a phone" with test_tabs {
   }
 }
 
+test "the choice of map fits the narrowest phone" with test_tabs {
+  tab = open_tab("/")
+  tab.resize(320, 640)
+  button = tab.bounding_box("Appeal")
+  expect button.x + button.width <= 320.0
+}
+
 test "on a phone, starting a summer brings the island back into view" with test_tabs {
   tab = player.open_game(warden.played(1, 2))
   tab.resize(390, 640)
