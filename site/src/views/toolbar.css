@@ -30,6 +30,7 @@
 
 .under { display: flex; flex-wrap: wrap; align-items: center; gap: 0.4rem 1rem; min-height: 2.7rem }
 .under p { flex: 1 1 16rem; margin: 0; font-size: 0.88rem; line-height: 1.35 }
+.under .segmented { display: flex; flex-wrap: wrap; max-width: 100% }
 
 @container (width < 55.6rem) {
   .tool { flex: 1 1 4.8rem; flex-direction: column; gap: 0; padding: 0.25rem 0; font-size: 0.8rem }
