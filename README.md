@@ -18,7 +18,7 @@ Stet's pages are experimental. This one has been tried only in Chromium.
 These are proved, for every move and for the summer that the page runs. Each says where its proof stops.
 
 - **Band numbers are never reused.** No two birds share a band, and a band stays on its bird after the bird is gone.
-- **No bird returns before its time.** None is ashore until five years after it fledged, and none lands on an island with no decoy and no pair. One that's still at sea two years after it was due is given up.
+- **No bird returns before its time.** None is ashore until five years after it fledged, and none lands unless there's a decoy, or a pair that came through the winter. One that's still at sea two years after it was due is given up.
 - **A bird that's gone stays gone,** and a year of return never changes.
 - **A burrow holds one pair,** a female and a male, who live nowhere else. No third bird or relocated chick shares it, and it can't be filled in under them. They keep it until one of them is lost, or they find it no longer good enough.
 - **A pair lays at most one egg a year.** Every pair and every relocated chick has one brood, and just those that fledge are banded. Each chick is the nesting pair's own, or was relocated there.
@@ -28,20 +28,29 @@ These are proved, for every move and for the summer that the page runs. Each say
 - **A move does what was paid for, and nothing else.** It's accepted just when the rules allow it and the fund can pay, it changes one square, and a refused one changes nothing. Taking back this spring's purchase returns just what it cost, and an older one returns nothing. The prices themselves are only tested.
 - **A summer adds one report to the logbook, and leaves the earlier ones alone.** The report has the right year and outlook, and true counts of pairs, island-born nesters and decoys. It names just the birds that came home, were lost or were given up, and every burrow that was newly settled. The fund gains what it says, and no milestone is paid twice. How many pairs it calls homeless, what earns a milestone, and the size of grants, gifts and awards are only tested.
 - **The game is won by the first three summers in a row** whose counts meet the goal with no decoys. The running count and the ending that the page shows are only tested.
-- **The page asks before it replaces an island.** It writes to the browser's storage in just two places. One starts over, and only after a yes. The other takes a step, which keeps the seed, the register's history and the logbook. The one line that hands that step to storage is only tested, and these proofs assume Stet's experimental model of a page.
+- **The page asks before it replaces an island that it can read.** It writes to the browser's storage in just two places. One starts over, and only after a yes. The other takes the step that it's given, once, and keeps the seed, the register's history and the logbook. Turning a click, a drag or a key into a step is only tested, as is the one line that hands it to storage, and these proofs assume Stet's experimental model of a page.
 
 A saved game is **checked as it's read,** against the rules that one moment can show: bands, return times, one pair to a burrow, ground, boardwalks, and a report for each year. That can't tell whether an edited save's past really happened.
 
-The rest is **only tested**: the chances of coming home and of surviving a winter, who pairs with whom, the outlooks, the advice, the family trees, saving, and all that the page shows. rules/model.tests has a plain version of a whole summer, and compares every bird, score and dollar with it, in generated games and in two long ones. Two scripted wardens play whole games to check that it can be won, and one of them only follows the page's advice. Page tests read back the figures and lists, and a few of the canvas's pixels. The rest of the artwork was checked by eye.
+The rest is **only tested**: the chances of coming home and of surviving a winter, who pairs with whom, the outlooks, the advice, the family trees, saving, and all that the page shows. rules/model.tests has a plain version of a whole summer, and compares every bird, score and dollar with it, in generated games and in two long ones. Two scripted wardens play whole games to check that it can be won, and one of them only follows the page's advice. The map's ticks and warnings are compared with the summers that follow them. Page tests read back the figures and lists, and a few of the canvas's pixels. The rest of the artwork was checked by eye.
 
 ## Where the brief was silent
 
 - Five years is the earliest return. A bird that doesn't come then gets two more years, at half the chance.
 - A chick is banded when it fledges, so one that's refunded or lost uses no number.
 - Scarecrows were added, so that the warden has a say in safety as well as in company and disturbance.
+- Close kin are a parent and its chick, or two birds that share a parent. Any others may pair.
+- The figures and the tick on an empty square leave out the company of pairs that are about to leave. They can't foresee the winter's losses.
 - You can't lose. The grant falls to $100 a year and stays there, so a failed colony can be started again, slowly.
 - A year's luck is fixed by the game's seed, so reloading doesn't change it.
-- Tabs share one game. If a saved game can't be read, or fails the checks above, the page says so and starts a new one without asking. The old text is kept in the browser, under `puffins.unread`.
+- Tabs share one game. If a saved game can't be read, or fails the checks above, the page says so and starts a new one without asking. The old text is kept in the browser, under `puffins.unread`, and a later one under `puffins.unread.2`. If there's no room for that copy, the new game isn't saved.
+
+## Open questions
+
+- **Should the page ask before it sets aside a save that it can't read?** Today its warning goes at the first move, and the old text can be reached only with the browser's developer tools. It could wait for a yes, and offer that text as a download.
+- **Should a save outlast a crash of the browser?** It's in ordinary local storage, where a browser that's killed can lose its last minute, and so a summer or two. Stet's `:unsent` area would keep them, but existing games would have to be moved there.
+- **Should single birds ashore draw others home?** Today only decoys and nesting pairs do, so an island with neither counts as empty, however many birds are on its rocks.
+- **Does a game need to last for centuries?** A full island's save grows by about 14 KB a year, and all of it is written at every move. Moves are noticeably slower by the hundredth year, and a browser's 5 MB would run out after about 350, when the page says that it can't save. Old years could be kept apart.
 
 ## The code
 
