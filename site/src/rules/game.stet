@@ -323,6 +323,7 @@ pub fn Game.run_summer(edit self) {
   (year, outlook) = (@year(), @outlook())
   var rng = @luck(1)
   lost = season.pass_winter(edit @colony, edit rng)
+  prove every spot in @fostered { not @colony.nests.has(spot) }
   prove @colony.nests.is_empty() or any _, pair in old @colony.nests {
     not lost.has(pair.female) and not lost.has(pair.male)
   } by {
