@@ -13,6 +13,14 @@ Click or drag on the island to use a tool, or use the keys 1 to 7, the arrows an
 
 Stet's pages are experimental. This one has been tried only in Chromium.
 
+## Storms and walls
+
+- **The first storm comes in 1983,** and each later one two or three years after the last, also after a win. The seed fixes their years and winds. An island that was saved before there were storms gets its first in 1983, or the year after its current spring if that's later.
+- **Its path is the half of the island that faces its wind:** rows 1–5 for north, rows 6–10 for south, columns A–H for west and I–P for east. It strikes after the winter's losses and before any bird comes home, and wrecks every burrow, decoy and scarecrow there that has no shelter, with no refund. Boardwalks and walls stand.
+- **A square has shelter** if it's boulders, or a wall stands one to three squares straight upwind. A wall costs $150. The eight squares around it lose 2 safety, once however many walls they touch.
+- **A storm kills no banded bird.** Pairs whose burrows are wrecked choose again ahead of all others, in reading order, and lay no egg that summer. A relocated chick in a wrecked burrow is lost, unbanded.
+- **The page warns of it** in the spring before and in its own, and marks what it would wreck. In its own spring the ticks, red warnings, figures, chances and expected gifts allow for that.
+
 ## The rules that it keeps
 
 These are proved, for every move and for the summer that the page runs. Each says where its proof stops.
@@ -41,16 +49,21 @@ The rest is **only tested**: the chances of coming home and of surviving a winte
 - Scarecrows were added, so that the warden has a say in safety as well as in company and disturbance.
 - Close kin are a parent and its chick, or two birds that share a parent. Any others may pair.
 - The figures and the tick on an empty square leave out the company of pairs that are about to leave. They can't foresee the winter's losses.
+- A pair that a storm drove out has no nest while the young birds are coming home, so it draws none of them. The other pairs decide whether to stay before it has chosen again, so it's no company for them either.
+- Expected gifts count a driven-out pair at the burrow that it would move to, if the winter takes nobody.
+- A summer whose storm wrecks the last decoy counts as one without decoys.
+- The advice calls a pair threatened if the storm would wreck its burrow, or the company or safety that keeps it there.
+- With no storm announced, the wall tool shows the shelter for all four winds. A finger can't hover, so its first tap shows the shelter, and a second builds the wall.
 - You can't lose. The grant falls to $100 a year and stays there, so a failed colony can be started again, slowly.
 - A year's luck is fixed by the game's seed, so reloading doesn't change it.
 - Tabs share one game. If a saved game can't be read, or fails the checks above, the page says so and starts a new one without asking. The old text is kept in the browser, under `puffins.unread`, and a later one under `puffins.unread.2`. If there's no room for that copy, the new game isn't saved.
 
-## Open questions
+## Limits
 
-- **Should the page ask before it sets aside a save that it can't read?** Today its warning goes at the first move, and the old text can be reached only with the browser's developer tools. It could wait for a yes, and offer that text as a download.
-- **Should a save outlast a crash of the browser?** It's in ordinary local storage, where a browser that's killed can lose its last minute, and so a summer or two. Stet's `:unsent` area would keep them, but existing games would have to be moved there.
-- **Should single birds ashore draw others home?** Today only decoys and nesting pairs do, so an island with neither counts as empty, however many birds are on its rocks.
-- **Does a game need to last for centuries?** A full island's save grows by about 14 KB a year, and all of it is written at every move. Moves are noticeably slower by the hundredth year, and a browser's 5 MB would run out after about 350, when the page says that it can't save. Old years could be kept apart.
+- **An unreadable save is set aside without asking.** The warning goes at the first move, and the old text can be reached only with the browser's developer tools.
+- **A crash of the browser may lose the last minute,** and so a summer or two.
+- **Single birds draw nobody home.** An island with no decoy and no nesting pair counts as empty, however many birds are on its rocks.
+- **Centuries of play may be slow.** A full island's save grows by about 14 KB a year, and all of it is written at every move. Moves are noticeably slower by the hundredth year, and a browser's 5 MB would run out after about 350, when the page says that it can't save.
 
 ## The code
 
