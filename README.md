@@ -2,9 +2,9 @@
 
 A game in a web page. You're the warden of an empty island, with a small fund and birds that take five years to decide whether to come home.
 
-Each spring you dig burrows, relocate chicks, set out decoys and scarecrows, lay boardwalk and choose how many boats may land. Then you watch the summer play out. You've succeeded when 25 pairs, with 15 island-born birds among them, nest for three summers running with no decoys. That takes about twenty years, and you can stay on afterward.
+Each spring you dig burrows, relocate chicks, set out decoys and scarecrows, build walls, lay boardwalk and choose how many boats may land. Then you watch the summer play out. You've succeeded when 25 pairs, with 15 island-born birds among them, nest for three summers running with no decoys. That takes about twenty years, and you can stay on afterward.
 
-Click or drag on the island to use a tool, or use the keys 1 to 7, the arrows and Enter. The **Register** has every banded bird and its family tree, the **Logbook** has every summer, and the **Guide** has the rules. The game is saved in the browser after each move.
+Click or drag on the island to use a tool, or use the keys 1 to 8, the arrows and Enter. The **Register** has every banded bird and its family tree, the **Logbook** has every summer, and the **Guide** has the rules. The game is saved in the browser after each move.
 
     stet run --watch    # serves it at http://127.0.0.1:8080
     stet test           # needs Node 22.15 or later, and Chromium

@@ -31,6 +31,15 @@ test "the choice of map fits the narrowest phone" with test_tabs {
   expect button.x + button.width <= 320.0
 }
 
+test "the eight tools share one row, on any screen wider than a tablet's" with test_tabs {
+  set_time_limit(120s)
+  tab = player.open_game(warden.played(1, 0))
+  for width in [800, 910, 1024, 1275, 1366, 1920] {
+    tab.resize(width, 900)
+    expect tab.bounding_box("Wall").y == tab.bounding_box("Look").y
+  }
+}
+
 test "on a phone, starting a summer brings the island back into view" with test_tabs {
   tab = player.open_game(warden.played(1, 2))
   tab.resize(390, 640)

@@ -14,6 +14,7 @@ pub table Tool | label: Str  | move: Move? {
   boardwalk    | "Boardwalk" | :build(:boardwalk)
   scarecrow    | "Scarecrow" | :build(:scarecrow)
   remove       | "Take away" | :take_away
+  wall         | "Wall"      | :build(:wall)
 }
 
 // The keyboard's cursor starts in the middle of the turf.

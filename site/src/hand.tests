@@ -41,6 +41,21 @@ test "a fast drag lays an unbroken boardwalk, and stops when the button is let g
   expect text_of(tab, "#fund") == "$1,380"
 }
 
+test "key 8 builds walls along a drag, and key 7 still takes them back" {
+  tab = open_game(Game(1))
+  tab.focus(canvas)
+  tab.press("8")
+  drag(tab, center(at("D5")), center(at("D7")))
+  expect saved_game(tab).grounds.all(:wall) == ["D5", "D6", "D7"].map(name => at(name))
+  expect text_of(tab, "#fund") == "$1,050"
+  stone = color_near(tab, "D6", 19.0, 0.0)
+  expect stone.b > stone.r
+
+  tab.press("7")
+  tab.press("enter")
+  expect text_of(tab, "#fund") == "$1,200"
+}
+
 test "a fast, slanting drag takes away what's under it, and not what's off to one side" {
   var state = Game(1)
   for name in ["H4", "H6"] { state.play(:build(:scarecrow), at(name)) }

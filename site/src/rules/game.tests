@@ -28,8 +28,13 @@ test "the permit allows ten chicks, and the fund can be spent to its last dollar
 }
 
 test "each thing has its price, and goes back for it in the same spring" {
-  (kind, price) =
-    each((Kind.decoy, 40), (Kind.burrow, 50), (Kind.boardwalk, 30), (Kind.scarecrow, 150))
+  (kind, price) = each(
+    (Kind.decoy, 40),
+    (Kind.burrow, 50),
+    (Kind.boardwalk, 30),
+    (Kind.scarecrow, 150),
+    (Kind.wall, 150),
+  )
   var game = Game(1)
   game.play(:build(:boardwalk), at("C8"))
   game.play(:build(kind), at("D8"))

@@ -8,6 +8,7 @@ pub table Kind | label: Str  | price: Int {
   burrow       | "Burrow"    | 50
   boardwalk    | "Boardwalk" | 30
   scarecrow    | "Scarecrow" | 150
+  wall         | "Wall"      | 150
 }
 
 // A boardwalk grows from the jetty like a tree, and `joins` is the square one step closer to it.

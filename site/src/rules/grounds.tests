@@ -11,6 +11,13 @@ test "each thing needs its own kind of ground, and a square to itself" {
   expect grounds.all(:decoy) == [at("A5")] and grounds.count(:burrow) == 1
 }
 
+test "a wall goes on empty turf, boulders or rock" {
+  var grounds = Grounds()
+  for name in ["F6", "G7", "A5"] { grounds.add(:wall, at(name), 1973) }
+  expect grounds.add(:wall, at("F6"), 1973) fails Refusal.taken
+  expect grounds.add(:wall, at(each("A1", "G1", "D3", "B8")), 1973) fails Refusal.wrong_ground
+}
+
 test "a boardwalk grows from the jetty, and is taken up from its far end" {
   var grounds = Grounds()
   expect grounds.add(:boardwalk, at("C7"), 1973) fails Refusal.adrift

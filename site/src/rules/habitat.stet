@@ -30,6 +30,7 @@ pub data Habitat {
   burrows: List<Spot>,
   decoys: List<Spot>,
   scarecrows: List<Spot>,
+  walls: List<Spot>,
   walkways: List<Spot>,
   nests: List<Spot>,
   boats: Boats,
@@ -41,6 +42,7 @@ pub fn Habitat.new(grounds: Grounds, nests: Map<Spot, Pair>, boats: Boats) -> Ha
     result.burrows.has(spot) == grounds.holds(spot, :burrow)
       and result.decoys.has(spot) == grounds.holds(spot, :decoy)
       and result.scarecrows.has(spot) == grounds.holds(spot, :scarecrow)
+      and result.walls.has(spot) == grounds.holds(spot, :wall)
       and result.walkways.has(spot) == (spot == jetty or grounds.holds(spot, :boardwalk))
   }
 
@@ -48,6 +50,7 @@ pub fn Habitat.new(grounds: Grounds, nests: Map<Spot, Pair>, boats: Boats) -> Ha
     burrows: grounds.all(:burrow),
     decoys: grounds.all(:decoy),
     scarecrows: grounds.all(:scarecrow),
+    walls: grounds.all(:wall),
     walkways: grounds.all(:boardwalk) + [jetty],
     nests: nests.keys(),
     boats,
@@ -80,7 +83,8 @@ fn Habitat.safety(self, spot: Spot) -> Score {
   gulls = max(6 - nearest(roosts, spot), 0)
   cover = if spot.terrain() == :boulders { 2 } else { 0 }
   guard = if nearest(@scarecrows, spot) <= sight { 3 } else { 0 }
-  (6 - gulls + cover + guard).clamp(0, 10)
+  perch = if count_within(@walls, spot, 1) > 0 { 2 } else { 0 }
+  (6 - gulls + cover + guard - perch).clamp(0, 10)
 }
 
 fn Habitat.disturbance(self, spot: Spot) -> Score {

@@ -16,6 +16,17 @@ test "gulls take safety away, and boulders and scarecrows give it back" {
   expect guarded.rate(at("K6")) == Rating { company: 0, safety: 6, disturbance: 2 }
 }
 
+test "walls cost their neighbors 2 safety, once, before it's kept within 0 to 10" {
+  expect ["", "G6", "G6 I5", "F6", "H6"].map(
+    walls => Habitat { ..bare, walls: squares(walls) }.rate(at("H6")).safety
+  ) == [5, 3, 3, 5, 5]
+
+  guarded = Habitat { ..bare, scarecrows: squares("E7") }
+  expect guarded.rate(at("G7")).safety == 10
+  expect Habitat { ..guarded, walls: squares("H7") }.rate(at("G7")).safety == 9
+  expect Habitat { ..bare, walls: squares("H2") }.rate(at("G2")).safety == 0
+}
+
 test "disturbance falls off with distance from the boardwalk" (case: Boats) {
   habitat = Habitat { ..bare, walkways: squares("C6"), boats: case }
   heard = squares("D6 E6 F6 G6").map(spot => Int(habitat.rate(spot).disturbance))

@@ -65,6 +65,7 @@ fn Model.rate(self, spot: Spot) -> Rating {
   for roost in roosts { safety = min(safety, apart(spot, roost)) }
   if spot.terrain() == :boulders { safety += 2 }
   if @has_near(:scarecrow, spot, 2) { safety += 3 }
+  if @things.any((other, thing) => thing == :wall and apart(spot, other) == 1) { safety -= 2 }
 
   for (boats, reach, noise) in [
     (Boats.cautious, 2, 2),
@@ -78,7 +79,11 @@ fn Model.rate(self, spot: Spot) -> Rating {
   }
 
   if @has_near(:scarecrow, spot, 1) { disturbance += 2 }
-  Rating { company: min(company, 10), safety: min(safety, 10), disturbance: min(disturbance, 10) }
+  Rating {
+    company: min(company, 10),
+    safety: max(min(safety, 10), 0),
+    disturbance: min(disturbance, 10),
+  }
 }
 
 // A burrow with no company has no appeal at all.

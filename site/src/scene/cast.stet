@@ -23,6 +23,11 @@ pub fn scenery(game: Game, time: F64) -> List<Figure> {
     + roosts.map(spot => circling_gull(spot, time))
     + game.grounds.all(:decoy).map(decoy)
     + game.grounds.all(:scarecrow).map(spot => scarecrow(spot, time))
+    + game.grounds.all(:wall).map(wall)
+}
+
+fn wall(spot: Spot) -> Figure {
+  Figure { sprite: sprites.wall, at: center(spot).moved(0.0, 12.0) }
 }
 
 fn decoy(spot: Spot) -> Figure {

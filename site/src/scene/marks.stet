@@ -39,7 +39,7 @@ pub fn paint_cursor(brush: Brush, spot: Spot, move: Move?, is_refused: Bool) {
     outline(brush, 1.0)
   }
 
-  drop = if kind is :decoy | :scarecrow { 12.0 } else { 0.0 }
+  drop = if kind is :decoy | :scarecrow | :wall { 12.0 } else { 0.0 }
   brush.place(
     center(spot).moved(0.0, drop),
     () => brush.sprite(works.sprite_for(kind)),

@@ -64,6 +64,15 @@ pub const scarecrow: List<Layer> = [
   ("#3a2c1c", "M-2.8-34H-1.2V-32.4H-2.8ZM1.2-34H2.8V-32.4H1.2Z"),
 ]
 
+pub const wall: List<Layer> = [
+  ("#4f4c49", "M-27 2V-19L-23-25H23L27-19V2Z"),
+  ("#8f9296", "M-26 1V-7H-12V1ZM4 1V-7H17V1ZM-19-8.4V-16H-4V-8.4ZM12-8.4V-16H26V-8.4Z"),
+  ("#a7a59d", "M-10.6 1V-7H2.6V1ZM18.4 1V-7H26V1ZM-26-8.4V-16H-20.4V-8.4ZM-2.6-8.4V-16H10.6V-8.4Z"),
+  ("#cfcdc6", "M-26-17.4-22-25-13-26-12-17.4ZM-10.6-17.4-11.6-25 0-26.5V-17.4Z"),
+  ("#c0c1bf", "M1.4-17.4V-25.5L12-25 11-17.4ZM12.4-17.4 13.4-26 22-25 26-17.4Z"),
+  ("#d6ae58", "M-17-13Q-13-16-10-13Q-13-10-17-13ZM7-3Q10-6 13-3Q10-1 7-3Z"),
+]
+
 pub const gull: List<Layer> = [
   ("#d99a8a", "M-2 0V-7H-.8V0ZM2 0V-7H3.2V0Z"),
   ("#fff", "M-17-12 2-16Q2-25 7-24Q12-24 11-18Q13-6 1-5Q-8-5-17-12Z"),

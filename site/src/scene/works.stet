@@ -38,5 +38,6 @@ pub fn sprite_for(kind: Kind) -> List<Layer> {
     :burrow => sprites.burrow
     :scarecrow => sprites.scarecrow
     :boardwalk => sprites.planks
+    :wall => sprites.wall
   }
 }

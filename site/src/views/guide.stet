@@ -41,7 +41,7 @@ pub view Guide() {
     </Topic>
     <footer>
       <p class="muted">
-        "Keys 1 to 7 choose a tool. On the island, the arrow keys and Enter use it. Escape skips a "
+        "Keys 1 to 8 choose a tool. On the island, the arrow keys and Enter use it. Escape skips a "
         "summer. The game is saved in this browser as you play. It's inspired by Project Puffin, "
         "which began in Maine in 1973."
       </p>

@@ -6,11 +6,12 @@
   display: flex;
   align-items: center;
   justify-content: center;
-  gap: 0.45rem;
-  padding: 0.4rem 0.55rem;
+  gap: 0.25rem;
+  padding: 0.4rem 0.25rem;
   border: 1px solid var(--border);
   border-radius: var(--radius);
   background: var(--card);
+  font-size: 0.92rem;
   line-height: 1.2;
   white-space: nowrap;
 }
@@ -26,14 +27,14 @@
 .tool span { display: grid; text-align: start }
 .tool small { color: var(--muted-foreground) }
 .tool :global(svg) { width: 1.4rem; height: 1.4rem }
-.tool :global(.sprite) { width: 2.1rem; height: 2.1rem }
+.tool :global(.sprite) { width: 1.9rem; height: 1.9rem }
 
 .under { display: flex; flex-wrap: wrap; align-items: center; gap: 0.4rem 1rem; min-height: 2.7rem }
 .under p { flex: 1 1 16rem; margin: 0; font-size: 0.88rem; line-height: 1.35 }
 .under .segmented { display: flex; flex-wrap: wrap; max-width: 100% }
 
 @container (width < 55.6rem) {
-  .tool { flex: 1 1 4.8rem; flex-direction: column; gap: 0; padding: 0.25rem 0; font-size: 0.8rem }
+  .tool { flex: 1 1 4.4rem; flex-direction: column; gap: 0; padding: 0.25rem 0; font-size: 0.8rem }
   .tool span { text-align: center }
   .tool :global(svg), .tool :global(.sprite) { width: 1.5rem; height: 1.5rem }
 }

@@ -20,6 +20,7 @@ table purpose(tool: Tool) -> Str {
   :boardwalk => "Runs from the jetty. Visitors give more for a close look, but disturb the birds."
   :scarecrow => "Guards two squares around it from gulls, but unsettles its next-door neighbors."
   :remove    => "Anything that you bought this spring is refunded in full."
+  :wall      => "Shelters three squares downwind from storms, but its neighbors lose 2 safety."
 }
 
 fn price_tag(tool: Tool) -> Text {
@@ -66,5 +67,6 @@ view Picture(tool: Tool) {
     :boardwalk => <Sprite layers={sprites.planks} frame="-20 -20 40 40"/>
     :scarecrow => <Sprite layers={sprites.scarecrow} frame="-23 -44 46 46"/>
     :remove => <Icon name={icons.eraser}/>
+    :wall => <Sprite layers={sprites.wall} frame="-29 -41 58 58"/>
   }
 }
