@@ -8,6 +8,7 @@ import ./habitat { Boats, Habitat }
 import ./homes
 import ./island { Spot }
 import ./season { Brood, Outlook }
+import ./storm { Storm }
 import ./summer { Census, Milestone, Summer }
 
 pub const chick_price = 80
@@ -24,6 +25,9 @@ pub type Game {
   pub readonly fund: Dollars,
   pub readonly boats: Boats,
   pub readonly summers: List<Summer>,
+  // The year of the next storm. A save from before there were storms has none until its next
+  // summer.
+  storm_year: colony.Year? = none,
 }
   // Every pair and every relocated chick has a burrow, and they never share one.
   claim every spot, _ in @colony.nests { @grounds.holds(spot, :burrow) }
@@ -35,9 +39,14 @@ pub type Game {
   // row.
   claim @summers.size == @colony.year - first_year
   claim every i, past in @summers { past.year - first_year == i }
-  // Only a summer changes the birds or the logbook, so its claims below cover the whole game.
+  // No storm is left behind in the past.
+  claim if @storm_year is some(year) { year >= @colony.year }
+  // Only a summer changes the birds, the logbook or the next storm, so its claims below cover the
+  // whole game.
   claim every method except [run_summer] {
-    identical(@colony, old @colony) and identical(@summers, old @summers)
+    identical(@colony, old @colony)
+      and identical(@summers, old @summers)
+      and @storm_year == old @storm_year
   }
   claim every method { @carries_on_from(old self) }
 
@@ -62,6 +71,7 @@ pub fn Game.new(seed: u32) -> Game {
     fund: funding.starting_fund,
     boats: :cautious,
     summers: [],
+    storm_year: storm.first_storm,
   }
 }
 
@@ -177,6 +187,22 @@ pub fn Game.outlook(self) -> Outlook {
   var rng = @luck(0)
   outlooks: List<Outlook> = [:fair, :fair] + Outlook.all
   outlooks[rng.below(outlooks.size)]
+}
+
+fn Game.next_storm_year(self) -> colony.Year {
+  @storm_year else max(storm.first_storm, @year() + 1)
+}
+
+// The storm that's announced, which is this summer's or the next's.
+pub fn Game.warning(self) -> Storm? {
+  year = @next_storm_year()
+  if year <= @year() + 1 { Storm(@seed, year) } else { none }
+}
+
+// What that storm would wreck as the island now stands, in reading order.
+pub fn Game.marked(self) -> List<Spot> {
+  coming = @warning() else return []
+  coming.wind.victims(@grounds)
 }
 
 pub fn Game.census(self) -> Census {
@@ -320,7 +346,7 @@ pub fn Game.run_summer(edit self) {
       + @last_report().donations
       + @last_report().milestones.sum(goal => goal.award)
 
-  (year, outlook) = (@year(), @outlook())
+  (year, outlook, due) = (@year(), @outlook(), @next_storm_year())
   var rng = @luck(1)
   lost = season.pass_winter(edit @colony, edit rng)
   prove every spot in @fostered { not @colony.nests.has(spot) }
@@ -358,6 +384,7 @@ pub fn Game.run_summer(edit self) {
     if chick.parents is some(pair) { @colony.nests.get(spot) == pair }
   }
 
+  @storm_year = if due == year { storm.year_after(@seed, year) } else { due }
   @colony.end_year(chicks)
   @fostered = Set()
   @fund += report.income()

@@ -1,8 +1,6 @@
-import ./helpers { at }
+import ./helpers { at, squares }
 
 const bare = Habitat(Grounds(), Map(), :closed)
-
-fn squares(names: Str) -> List<Spot> { names.words().list().map(name => at(name)) }
 
 test "a neighbor counts twice, a puffin two squares off counts once, and any farther is unseen" {
   habitat = Habitat { ..bare, decoys: squares("F5 H6 J6"), nests: squares("F6 D4 C6") }

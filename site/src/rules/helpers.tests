@@ -6,6 +6,8 @@ pub fn at(name: Str) -> Spot {
   spots.first_where(spot => spot.name() == name) else panic("there's no such square")
 }
 
+pub fn squares(names: Str) -> List<Spot> { names.words().list().map(name => at(name)) }
+
 // Bands 1 and 3 are females, and 2 and 4 are males. They all fledged in 1973.
 pub fn founders(until: Year) -> Colony {
   var colony = Colony(), chicks = Map<Spot, Chick>()

@@ -4,6 +4,7 @@ import ./game { Game, Move }
 import ./grounds
 import ./helpers { at }
 import ./island { Spot, spots }
+import ./stage
 
 fn try_move(edit state: Game, move: Move, spot: Spot) -> Bool {
   state.play(move, spot) catch _ { return false }
@@ -52,8 +53,12 @@ pub fn prepare(edit state: Game) {
   for spot in burrows[min(room, burrows.size)..] { _ = try_move(edit state, :relocate_chick, spot) }
 }
 
-pub fn played(seed: u32, years: Int) -> Game {
-  var state = Game(seed)
+pub fn played(seed: u32, years: Int) -> Game { tended(Game(seed), years) }
+
+// The same game with no storms, as it would have gone before there were any.
+pub fn played_in_calm(seed: u32, years: Int) -> Game { tended(stage.calm(seed), years) }
+
+fn tended(take state: Game, years: Int) -> Game {
   for _ in 0..years {
     prepare(edit state)
     state.run_summer()
