@@ -14,7 +14,7 @@ test "the page opens on a green island in a blue sea" with test_tabs {
 
 test "every screen fits a phone or a tablet" with test_tabs {
   set_time_limit(120s)
-  tab = player.open_game(warden.played(1, 18))
+  tab = player.open_game(warden.played_in_calm(1, 18))
   tab.resize(each(320, 390, 640, 1024), 800)
   expect not tab.overflows_horizontally(css("dialog"))
   tab.click("Stay on as warden")

@@ -118,7 +118,7 @@ fn tour(tab: test_tabs.BrowserTab) -> List<Text> {
 
 test "a tab that hears of a new island shows just what it would after a reload" {
   set_time_limit(120s)
-  tab = open_game(warden.played(1, 18))
+  tab = open_game(warden.played_in_calm(1, 18))
   tab.click("Stay on as warden")
   tab.click("Register")
   tab.click(css(".fan circle:last-of-type"))
@@ -140,7 +140,7 @@ test "a double click passes one summer, even with no show to wait for" {
 
 test "a double click on any button that changes the game does what one click does" {
   set_time_limit(120s)
-  state = warden.played(1, 15)
+  state = warden.played_in_calm(1, 15)
   tab = open_game(state)
   tab.set_reduced_motion(each(false, true))
   for (screen_name, button) in [

@@ -24,7 +24,7 @@ test "birds that are due need burrows without chicks in them" {
 }
 
 test "a thriving colony is told to lose its decoys, and then to hold on" {
-  var state = warden.played(1, 15)
+  var state = warden.played_in_calm(1, 15)
   expect advise(state) == :take_in_decoys
   warden.prepare(edit state)
   expect advise(state) == :hold_steady(3)

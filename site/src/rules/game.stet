@@ -8,8 +8,9 @@ import ./habitat { Boats, Habitat }
 import ./homes
 import ./island { Spot }
 import ./season { Brood, Outlook }
-import ./storm { Storm }
+import ./storm { Storm, Wind }
 import ./summer { Census, Milestone, Summer }
+import ./wreckage
 
 pub const chick_price = 80
 pub const chicks_a_year = 10
@@ -199,7 +200,13 @@ pub fn Game.warning(self) -> Storm? {
   if year <= @year() + 1 { Storm(@seed, year) } else { none }
 }
 
-// What that storm would wreck as the island now stands, in reading order.
+// The wind of the storm that will strike when summer comes, if one will.
+pub fn Game.wind(self) -> Wind? {
+  coming = try @warning()
+  if coming.year == @year() { coming.wind } else { none }
+}
+
+// What the announced storm would wreck as the island now stands, in reading order.
 pub fn Game.marked(self) -> List<Spot> {
   coming = @warning() else return []
   coming.wind.victims(@grounds)
@@ -218,6 +225,13 @@ pub fn Game.year_won(self) -> Int? {
   claim result == summer.winning_summer(@summers).map(position => first_year + position)
 
   @summers[try summer.winning_summer(@summers)].year
+}
+
+// The burrows whose relocated chicks will come through this summer's storm, if there is one.
+fn Game.spared_chicks(self) -> Set<Spot> {
+  wind = @wind() else return @fostered
+  victims = wind.victims(@grounds)
+  @fostered.filter(spot => not victims.has(spot))
 }
 
 spec fn Game.last_report(self) -> Summer {
@@ -239,12 +253,13 @@ pub fn Game.run_summer(edit self) {
       and if chick.parents is some(pair) {
         @colony.nests.get(chick.birthplace) == pair
       } else {
-        old @fostered.has(chick.birthplace)
+        old @fostered.has(chick.birthplace) and not @last_report().wrecked(chick.birthplace)
       }
   }
 
-  // What the warden built and chose is still there next spring.
-  claim identical(@grounds, old @grounds) and @boats == old @boats and @fostered.is_empty()
+  // Without a storm, what the warden built and chose is still there next spring.
+  claim if old @wind() is none { identical(@grounds, old @grounds) }
+  claim @boats == old @boats and @fostered.is_empty()
 
   // The logbook gets one new report, for this year and the outlook that was forecast.
   claim identical(@summers, old @summers + [@last_report()])
@@ -264,24 +279,26 @@ pub fn Game.run_summer(edit self) {
     }
 
   // Each new pair took the best burrow that was left, as the warden's own boats and works made it.
-  claim @habitat().was_settled_in_turn(@last_report().settled, old @fostered)
+  claim @habitat().was_settled_in_turn(@last_report().settled, old @spared_chicks())
 
   // Every other pair is the one that was there before.
   claim every spot, pair in @colony.nests {
     @last_report().settled.has(spot) or old @colony.nests.get(spot) == pair
   }
 
-  // No pair loses its burrow, unless the report says that it left, or that one of the two was lost.
+  // No pair loses its burrow, unless the report says that it left, that the burrow was wrecked, or
+  // that one of the two was lost.
   claim every spot, pair in old @colony.nests {
     @colony.nests.get(spot) == pair
       or @last_report().abandoned.has(spot)
+      or @last_report().wrecked(spot)
       or @last_report().lost.has(pair.female)
       or @last_report().lost.has(pair.male)
   }
 
   // Whether a pair leaves is judged by the warden's own boats and works too.
-  claim before homes.find_homes(_, works, landings, _) {
-    identical(works, old @grounds) and landings == old @boats
+  claim every homes.find_homes(_, works, landings, _, _) returned _ {
+    identical(works, @grounds) and landings == old @boats
   }
 
   claim homes.find_homes.calls.size == 1
@@ -289,13 +306,19 @@ pub fn Game.run_summer(edit self) {
 
   // While a burrow would suit them, no pair is turned away, and no two birds that could pair are
   // left standing about.
-  claim if @habitat().choose_burrow(old @fostered) is not none {
+  claim if @habitat().choose_burrow(old @spared_chicks()) is not none {
     @last_report().homeless == 0 and homes.are_all_paired(@colony.birds)
   }
 
-  // Every pair and every relocated chick has one brood, and just those that fledge are banded.
+  // Every pair and every relocated chick has one brood, unless its burrow was wrecked. Just those
+  // that fledge are banded.
   claim every spot: Spot {
-    @last_report().broods.has(spot) == (@colony.nests.has(spot) or old @fostered.has(spot))
+    @last_report().broods.has(spot)
+      == if @colony.nests.get(spot) is some(pair) {
+        not @last_report().driven_out().has(pair)
+      } else {
+        old @fostered.has(spot) and not @last_report().wrecked(spot)
+      }
   }
 
   claim @colony.birds.size
@@ -346,7 +369,8 @@ pub fn Game.run_summer(edit self) {
       + @last_report().donations
       + @last_report().milestones.sum(goal => goal.award)
 
-  (year, outlook, due) = (@year(), @outlook(), @next_storm_year())
+  (year, outlook, wind, storm_due) = (@year(), @outlook(), @wind(), @next_storm_year())
+  fostered = @spared_chicks()
   var rng = @luck(1)
   lost = season.pass_winter(edit @colony, edit rng)
   prove every spot in @fostered { not @colony.nests.has(spot) }
@@ -356,11 +380,20 @@ pub fn Game.run_summer(edit self) {
     if @colony.nests.size > 0 { prove @colony.nests.has(@colony.nests.keys()[0]) }
   }
 
+  damage = if wind is some(blowing) {
+    some(wreckage.strike(blowing, edit @grounds, edit @colony, @fostered))
+  } else {
+    none
+  }
+
+  driven_out = damage?.driven_out.values() else []
   returned = season.call_home(edit @colony, @grounds.count(:decoy), edit rng)
   given_up = season.give_up_hope(edit @colony)
-  moves = homes.find_homes(edit @colony, @grounds, @boats, @fostered)
+  moves = homes.find_homes(edit @colony, @grounds, @boats, fostered, driven_out)
 
-  broods = season.raise_broods(@colony.nests, @fostered, @habitat(), outlook, edit rng)
+  var layers = copy @colony.nests
+  layers.retain((_, pair) => not driven_out.has(pair))
+  broods = season.raise_broods(layers, fostered, @habitat(), outlook, edit rng)
   visitors = funding.visitors(@habitat(), outlook)
   var report = Summer {
     year,
@@ -376,6 +409,7 @@ pub fn Game.run_summer(edit self) {
     visitors,
     donations: visitors * funding.gift_per_visitor,
     grant: funding.grant(year),
+    storm: damage,
   }
 
   report.milestones = Milestone.all.filter(goal => report.reaches(goal) and not @has_reached(goal))
@@ -384,7 +418,7 @@ pub fn Game.run_summer(edit self) {
     if chick.parents is some(pair) { @colony.nests.get(spot) == pair }
   }
 
-  @storm_year = if due == year { storm.year_after(@seed, year) } else { due }
+  @storm_year = if wind is none { storm_due } else { storm.year_after(@seed, year) }
   @colony.end_year(chicks)
   @fostered = Set()
   @fund += report.income()

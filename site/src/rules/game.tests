@@ -59,9 +59,9 @@ test "a nesting pair's burrow can't be filled in, or lent to a chick" {
   expect game.play(:relocate_chick, home) fails Refusal.occupied
 }
 
-test "a sensible warden wins, in under twenty-five years" {
+test "with no storms, a sensible warden wins in under twenty-five years" {
   set_time_limit(120s)
-  game = warden.played(each(1, 2, 3, 4), 25)
+  game = warden.played_in_calm(each(1, 2, 3, 4), 25)
   expect game.year_won() is some(1985..=1997)
   expect game.summers.flat_map(past => past.milestones).sorted_by(goal => Int(goal))
     == Milestone.all
@@ -129,7 +129,11 @@ fn expect_true_report(before: Game, after: Game) {
     == birds.filter(bird => bird.returned == report.year).map(bird => bird.band)
   expect (report.lost + report.given_up).sorted()
     == birds.filter(bird => bird.status == :gone(report.year)).map(bird => bird.band)
-  expect report.broods.size == after.colony.nests.size + before.fostered.size
+  (driven_out, chicks_lost) = (report.driven_out(), report.storm?.chicks_lost.size else 0)
+  expect report.broods.size
+    == after.colony.nests.count((_, pair) => not driven_out.has(pair))
+      + before.fostered.size
+      - chicks_lost
   expect report.broods.count((_, brood) => brood.fate == :fledged)
     == birds.size - before.colony.birds.size
   expect report.census == after.census()

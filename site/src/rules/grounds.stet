@@ -200,6 +200,28 @@ pub fn Grounds.remove(edit self, spot: Spot) {
   }
 }
 
+// Empties some squares that have no boardwalk, and returns what was on them.
+pub fn Grounds.wreck(edit self, squares: [Spot]) -> Map<Spot, Kind> {
+  proved require every spot in squares { not @holds(spot, :boardwalk) }
+
+  claim every spot: Spot {
+    if squares.has(spot) {
+      not @fixtures.has(spot) and result.get(spot) == old @fixtures.get(spot)?.kind
+    } else {
+      @fixtures.get(spot) == old @fixtures.get(spot) and not result.has(spot)
+    }
+  }
+
+  var wrecked = Map<Spot, Kind>()
+  for spot in squares {
+    fixture = @fixtures.get(spot) else continue
+    wrecked[spot] = fixture.kind
+    @remove(spot) catch _ { panic("a boardwalk joins something that isn't one") }
+  }
+
+  wrecked
+}
+
 // The squares that a visitor crosses to get from the jetty to this one.
 pub fn Grounds.route_to(self, spot: Spot) -> List<Spot> {
   var route: List<Spot> = [spot], here = spot

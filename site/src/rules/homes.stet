@@ -7,7 +7,7 @@ import ./island { Spot }
 import ./season { is_unscathed, nobody_settled, same_register }
 
 // Each is a female and a male with no burrow, and no bird is in two of them.
-spec fn are_seeking(pairs: [Pair], colony: Colony) -> Bool {
+pub spec fn are_seeking(pairs: [Pair], colony: Colony) -> Bool {
   every i, pair in pairs {
     colony.is_single(pair.female, :female)
       and colony.is_single(pair.male, :male)
@@ -15,6 +15,29 @@ spec fn are_seeking(pairs: [Pair], colony: Colony) -> Bool {
         pairs[earlier].female != pair.female and pairs[earlier].male != pair.male
       }
   }
+}
+
+// Puts the pairs out of some wrecked burrows, and returns them in the same order.
+pub fn drive_out(edit colony: Colony, wrecked: [Spot]) -> Map<Spot, Pair> {
+  claim nobody_settled(old colony, colony)
+  claim every i, was in old colony.birds { is_unscathed(was, colony.birds[i]) }
+  claim are_seeking(result.values(), colony)
+  claim every spot: Spot {
+    if wrecked.has(spot) {
+      not colony.nests.has(spot) and result.get(spot) == old colony.nests.get(spot)
+    } else {
+      colony.nests.get(spot) == old colony.nests.get(spot) and not result.has(spot)
+    }
+  }
+
+  var driven_out = Map<Spot, Pair>()
+  for spot in wrecked {
+    pair = colony.nests.get(spot) else continue
+    driven_out[spot] = pair
+    colony.vacate(spot)
+  }
+
+  driven_out
 }
 
 // Returns the pairs that found their burrows too lonely, unsafe or noisy, and left them.
@@ -239,14 +262,17 @@ fn house_all(
 
 pub data Moves { abandoned: List<Spot>, settled: List<Spot>, homeless: Size }
 
-// Unhappy pairs leave their burrows, and have first pick of the rest. Then new pairs take their
-// turns.
+// Unhappy pairs leave their burrows. Any pairs that a storm drove out have first pick, then those
+// that left, and then new pairs.
 pub fn find_homes(
   edit colony: Colony,
   grounds: Grounds,
   boats: Boats,
   fostered: Set<Spot>,
+  driven_out: [Pair],
 ) -> Moves {
+  proved require are_seeking(driven_out, colony)
+
   claim same_register(old colony, colony)
   claim every i, was in old colony.birds { is_unscathed(was, colony.birds[i]) }
 
@@ -275,8 +301,18 @@ pub fn find_homes(
     result.homeless == 0 and are_all_paired(colony.birds)
   }
 
+  // The pairs that were driven out stay together, and take the first burrows or none.
+  claim every i, pair in driven_out {
+    if i < result.settled.size {
+      colony.nests.get(result.settled[i]) == pair
+    } else {
+      colony.is_single(pair.female, :female) and colony.is_single(pair.male, :male)
+    }
+  }
+
   leavers = abandon_burrows(edit colony, grounds, boats)
-  seekers = leavers.values() + court(colony, leavers.values())
+  couples = driven_out + leavers.values()
+  seekers = couples + court(colony, couples)
   settled = house_all(edit colony, seekers, grounds, boats, fostered)
   prove every i in 0..settled.size {
     colony.birds[seekers[i].female - 1].status != :loafing

@@ -9,8 +9,10 @@ import ./habitat { Boats, Rating }
 import ./helpers { at }
 import ./island { Spot, spots }
 import ./season { Brood, Fate, Outlook }
+import ./storm { Wind }
 import ./summer { Census, Milestone, Summer }
 import ./warden
+import ./wreckage { Wreckage }
 
 type Model {
   year: Int,
@@ -115,6 +117,39 @@ fn Model.winter(edit self) -> List<Band> {
   lost
 }
 
+// Which line of squares along the wind this one is in, and how many squares are upwind of it.
+fn bearings(spot: Spot, wind: Wind) -> (Int, Int) {
+  match wind {
+    :north => (spot.column, spot.row)
+    :south => (spot.column, 9 - spot.row)
+    :west => (spot.row, spot.column)
+    :east => (spot.row, 15 - spot.column)
+  }
+}
+
+fn Model.storm(edit self, wind: Wind) -> Wreckage {
+  var damage = Wreckage { wind, wrecked: Map(), driven_out: Map(), chicks_lost: [] }
+  walls = @things.keys().filter(spot => @things[spot] == :wall).map(spot => bearings(spot, wind))
+  for spot in spots {
+    thing = @things.get(spot) else continue
+    (line, depth) = bearings(spot, wind)
+    if depth >= (if wind is :north | :south { 5 } else { 8 }) { continue }
+    if thing is :boardwalk | :wall or spot.terrain() == :boulders { continue }
+    if [1, 2, 3].any(gap => walls.has((line, depth - gap))) { continue }
+
+    damage.wrecked[spot] = thing
+    _ = @things.swap_remove(spot)
+    if @fostered.has(spot) { damage.chicks_lost.push(spot) }
+    if @nests.has(spot) {
+      damage.driven_out[spot] = @nests[spot]
+      @vacate(spot)
+    }
+  }
+
+  @fostered = @fostered.filter(spot => @things.has(spot))
+  damage
+}
+
 // Returns the birds that came home, and those that were given up.
 fn Model.homecoming(edit self) -> (List<Band>, List<Band>) {
   puffins = @nests.size + @things.values().count(thing => thing == :decoy)
@@ -197,11 +232,13 @@ fn Model.visitors(self, outlook: Outlook) -> Int {
   (4 + min(stroll, 10) + min(decoys, 6) + 3 * views) * per_point * halves / 2
 }
 
-fn Model.summer(edit self, outlook: Outlook) -> Summer {
+fn Model.summer(edit self, outlook: Outlook, wind: Wind?) -> Summer {
   lost = @winter()
+  damage = wind.map(blowing => @storm(blowing))
+  driven_out = damage?.driven_out.values() else []
   (returned, given_up) = @homecoming()
   abandoned = @nests.keys().filter(spot => @appeal(spot) < 5)
-  var seekers = abandoned.map(spot => @nests[spot]), settled = List<Spot>()
+  var seekers = driven_out + abandoned.map(spot => @nests[spot]), settled = List<Spot>()
   for spot in abandoned { @vacate(spot) }
   @add_new_pairs(edit seekers)
   for pair in seekers {
@@ -214,6 +251,7 @@ fn Model.summer(edit self, outlook: Outlook) -> Summer {
   }
 
   for spot, pair in copy @nests {
+    if driven_out.has(pair) { continue }
     broods[spot] = Brood { parents: pair, fate: @fate(spot, outlook) }
   }
 
@@ -250,6 +288,7 @@ fn Model.summer(edit self, outlook: Outlook) -> Summer {
     visitors: @visitors(outlook),
     donations: 4 * @visitors(outlook),
     grant: if @year < 1977 { 500 } else if @year < 1981 { 300 } else { 100 },
+    storm: damage,
   }
 }
 
@@ -274,22 +313,38 @@ fn run_both(edit state: Game) -> Summer {
   land = spring.habitat()
   for spot in spots { expect land.rate(spot) == model.rate(spot) }
 
-  var report = model.summer(spring.outlook())
+  wind = if spring.warning() is some(coming) and coming.year == model.year {
+    some(coming.wind)
+  } else {
+    none
+  }
+
+  var report = model.summer(spring.outlook(), wind)
   earned = reached(spring.summers + [report]).filter(goal => not reached(spring.summers).has(goal))
   report.milestones = earned.map(goal => goal.0)
 
   state.run_summer()
   expect state.summers.last() == report
   expect state.colony.birds == model.birds and state.colony.nests == model.nests
+  expect spots.all(spot => state.grounds.fixtures.get(spot)?.kind == model.things.get(spot))
+  if report.storm is some(damage) { expect damage.wrecked.keys() == spring.marked() }
   expect state.fund == spring.fund + report.grant + report.donations + earned.sum(goal => goal.1)
   report
 }
 
-type Whim = act(Move, Spot) | sail(Boats) | plan_well | take_in_decoys
+type Whim = act(Move, Spot) | sail(Boats) | plan_well | take_in_decoys | wall(Spot) | fill_burrows
 
 test "any spring leads to the summer that the model has" (seed: u8, years: [[Whim; 4]; 5]) {
   set_time_limit(120s)
-  var state = warden.played(seed, 4 + seed % 8)
+  indulge(warden.played(seed, 4 + seed % 8), years)
+}
+
+test "so does any spring in the years of storms" (seed: u8, years: [[Whim; 4]; 3]) {
+  set_time_limit(120s)
+  indulge(warden.played(seed, 10), years)
+}
+
+fn indulge(take state: Game, years: [[Whim; 4]]) {
   for whims in years {
     for whim in whims {
       match whim {
@@ -297,6 +352,10 @@ test "any spring leads to the summer that the model has" (seed: u8, years: [[Whi
         :sail(boats) => state.set_boats(boats)
         :plan_well => warden.prepare(edit state)
         :take_in_decoys => for spot in state.grounds.all(:decoy) { state.play(:take_away, spot) }
+        :wall(spot) => state.play(:build(:wall), spot) catch _ {}
+        :fill_burrows => for spot in state.grounds.all(:burrow) {
+          state.play(:relocate_chick, spot) catch _ {}
+        }
       }
     }
 
@@ -327,4 +386,5 @@ test "a long, unsettled game agrees with the model every year" {
   )
   expect log.any(past => past.settled.size > 8)
   expect log.any(past => past.abandoned.size > 1) and log.any(past => past.homeless > 0)
+  expect log.any(past => past.census.pairs > past.eggs() + 1)
 }

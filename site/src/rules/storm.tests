@@ -3,10 +3,14 @@ import ./game { Game }
 import ./helpers { at, squares }
 import ./stage { Stage }
 
-test "a storm marks what's in its path, unless it's behind a wall or among boulders" {
+test "a storm marks and wrecks what's in its path, unless it's behind a wall or among boulders" {
   (wind, expected) = each((Wind.west, "E5 H6"), (Wind.east, "I6"))
   var state = Stage { wind, walls: "D6", burrows: "E5 E6 G6 H6 G7 I6" }.game()
   expect state.marked() == squares(expected)
+
+  spared = state.grounds.all(:burrow).filter(spot => not squares(expected).has(spot))
+  state.run_summer()
+  expect state.grounds.all(:burrow) == spared and state.grounds.holds(at("D6"), :wall)
 }
 
 test "only a wall that's straight upwind gives shelter" {
@@ -14,6 +18,8 @@ test "only a wall that's straight upwind gives shelter" {
   var state = Stage { wind: :north, scarecrows: "F5" }.game()
   state.play(:build(:wall), at(wall))
   expect state.marked().has(at("F5")) == is_marked
+  state.run_summer()
+  expect state.grounds.holds(at("F5"), :scarecrow) == not is_marked
 }
 
 test "each path ends at the middle of the island, and a wall shelters whatever is between" {
@@ -41,6 +47,7 @@ test "a storm is announced for two springs, first for 1983 and then every two or
   for i in 1..storms.size { expect storms[i].year - storms[i - 1].year is 2 | 3 }
   for i, warning in heard {
     expect warning == storms.first_where(one => one.year - (1973 + i) is 0 | 1)
+    expect state.summers[i].storm?.wind == storms.first_where(one => one.year == 1973 + i)?.wind
   }
 
   expect json.try_decode<Game>(json.encode(state)) == state

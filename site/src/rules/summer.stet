@@ -1,8 +1,9 @@
 // The record of one summer, and what a run of them adds up to.
-import ./colony { Band, Bird, Year }
+import ./colony { Band, Bird, Pair, Year }
 import ./funding { Dollars }
 import ./island { Spot }
 import ./season { Brood, Outlook }
+import ./wreckage { Wreckage }
 
 pub const pairs_needed = 25
 pub const natives_needed = 15
@@ -27,6 +28,7 @@ pub data Summer {
   donations: Dollars,
   grant: Dollars,
   milestones: List<Milestone> = [],
+  storm: Wreckage? = none,
 }
 
 pub table Milestone | title: Str                                | award: Int {
@@ -63,6 +65,12 @@ pub spec fn Summer.is_true_of(self, before: Bird, after: Bird) -> Bool {
     and is_given_up == (before.status == :at_sea and not is_home and before.fledged + 7 <= @year)
 }
 
+pub spec fn Summer.wrecked(self, spot: Spot) -> Bool {
+  @storm is some(damage) and damage.wrecked.has(spot)
+}
+
+pub fn Summer.driven_out(self) -> List<Pair> { @storm?.driven_out.values() else [] }
+pub fn Summer.eggs(self) -> Int { @broods.count((_, brood) => brood.parents is not none) }
 pub fn Summer.awards(self) -> Int { @milestones.sum(milestone => milestone.award) }
 pub fn Summer.income(self) -> Int { @grant + @donations + @awards() }
 

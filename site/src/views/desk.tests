@@ -56,7 +56,7 @@ test "a nesting pair is drawn at its burrow" {
 }
 
 test "the count at sea leaves out the birds that are gone" {
-  state = warden.played(1, 12)
+  state = warden.played_in_calm(1, 12)
   fledged = state.summers.sum(past => story.met(past, :fledged))
   accounted_for = state.summers.sum(past => past.returned.size + past.given_up.size)
   expect state.summers.any(past => not past.given_up.is_empty())

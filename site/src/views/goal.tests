@@ -11,7 +11,7 @@ fn pass_summer(tab: test_tabs.BrowserTab) {
 
 test "three summers without decoys win the game, which can then go on" {
   set_time_limit(120s)
-  tab = open_game(warden.played(1, 15))
+  tab = open_game(warden.played_in_calm(1, 15))
   expect text_of(tab, "#goal b") == "25 / 25|22 / 15|0 / 3"
   tab.click("Take in all the decoys")
   expect saved_game(tab).grounds.count(:decoy) == 0
@@ -38,7 +38,7 @@ test "three summers without decoys win the game, which can then go on" {
 }
 
 test "a single decoy keeps the count at zero" {
-  tab = open_game(warden.played(1, 16))
+  tab = open_game(warden.played_in_calm(1, 16))
   expect text_of(tab, "#goal b").ends_with("|1 / 3")
   use(tab, "Decoy", "A6")
   pass_summer(tab)

@@ -1,0 +1,58 @@
+// What a storm does to the island and its birds.
+import ./colony { Colony, Pair }
+import ./grounds { Grounds, Kind }
+import ./homes
+import ./island { Spot }
+import ./season { is_unscathed, nobody_settled }
+import ./storm { Wind }
+
+// Each of these is in reading order.
+pub data Wreckage {
+  wind: Wind,
+  wrecked: Map<Spot, Kind>,
+  driven_out: Map<Spot, Pair>,
+  // The wrecked burrows that held relocated chicks.
+  chicks_lost: List<Spot>,
+}
+
+pub fn strike(
+  wind: Wind,
+  edit grounds: Grounds,
+  edit colony: Colony,
+  fostered: Set<Spot>,
+) -> Wreckage {
+  claim result.wind == wind
+  claim nobody_settled(old colony, colony)
+  claim every i, was in old colony.birds { is_unscathed(was, colony.birds[i]) }
+  claim homes.are_seeking(result.driven_out.values(), colony)
+
+  // Whatever was on a wrecked square is now in the record, and every other square is untouched.
+  claim every spot: Spot {
+    if wind.would_wreck(spot, old grounds) {
+      not grounds.fixtures.has(spot)
+        and result.wrecked.get(spot) == old grounds.fixtures.get(spot)?.kind
+    } else {
+      grounds.fixtures.get(spot) == old grounds.fixtures.get(spot) and not result.wrecked.has(spot)
+    }
+  }
+
+  claim every spot: Spot {
+    if result.wrecked.has(spot) {
+      not colony.nests.has(spot) and result.driven_out.get(spot) == old colony.nests.get(spot)
+    } else {
+      colony.nests.get(spot) == old colony.nests.get(spot) and not result.driven_out.has(spot)
+    }
+  }
+
+  claim every spot: Spot {
+    result.chicks_lost.has(spot) == (fostered.has(spot) and result.wrecked.has(spot))
+  }
+
+  victims = wind.victims(grounds)
+  Wreckage {
+    wind,
+    wrecked: grounds.wreck(victims),
+    driven_out: homes.drive_out(edit colony, victims),
+    chicks_lost: victims.filter(spot => fostered.has(spot)),
+  }
+}
