@@ -28,7 +28,7 @@ pub fn caption(summer: Summer, progress: F64) -> Text {
   }
 
   if progress < dusk {
-    eggs = summer.census.pairs
+    eggs = summer.eggs()
     return if eggs > 0 {
       "June. {eggs.with_noun("egg", "eggs")}, one to a burrow."
     } else {

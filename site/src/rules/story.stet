@@ -1,13 +1,48 @@
 // A summer, told in the words of the warden's logbook.
 import ./colony { Band }
+import ./grounds { Kind }
+import ./island { Spot }
 import ./names { name_of }
 import ./season { Fate }
 import ./summer { Summer }
+import ./wreckage { Wreckage }
 
 pub fn tell(summer: Summer) -> List<Text> {
-  [arrivals(summer), nesting(summer), chicks(summer), losses(summer)].filter(
-    line => not line.is_empty()
-  )
+  [
+    summer.storm.map(ruins) else "",
+    summer.storm.map(evictions) else "",
+    arrivals(summer),
+    nesting(summer),
+    chicks(summer),
+    losses(summer),
+  ].filter(line => not line.is_empty())
+}
+
+fn ruins(damage: Wreckage) -> Text {
+  lost = damage.chicks_lost.size
+  sentences([
+    (1, "A storm from the {damage.wind.name} wrecked {inventory(damage.wrecked)}."),
+    (lost, "{lost.with_noun("relocated chick was", "relocated chicks were")} lost."),
+  ])
+}
+
+// As in "2 burrows (E5, H6) and 1 decoy (F6)".
+pub fn inventory(things: Map<Spot, Kind>) -> Text {
+  var parts = List<Text>()
+  for kind in [Kind.burrow, Kind.decoy, Kind.scarecrow] {
+    squares = things.keys().filter(spot => things[spot] == kind).map(spot => spot.name())
+    if squares.is_empty() { continue }
+    parts.push("{squares.size.with_noun(kind.name, "{kind.name}s")} ({squares.join(", ")})")
+  }
+
+  last = parts.pop() else return "nothing"
+  if parts.is_empty() { last } else { "{parts.join(", ")} and {last}" }
+}
+
+fn evictions(damage: Wreckage) -> Text {
+  named =
+    damage.driven_out.map((spot, pair) => "{roll_call([pair.female, pair.male])} ({spot.name()})")
+  sentences([(named.size, "It drove out {pairs(named.size)}: {named.join(", ")}.")])
 }
 
 pub fn arrivals(summer: Summer) -> Text {
@@ -18,6 +53,10 @@ pub fn arrivals(summer: Summer) -> Text {
 pub fn nesting(summer: Summer) -> Text {
   sentences([
     (summer.census.pairs, "{pairs(summer.census.pairs)} nested{newcomers(summer)}."),
+    (
+      min(summer.driven_out().size, summer.census.pairs),
+      "They laid {summer.eggs().with_noun("egg", "eggs")}, since a pair that's driven out lays none.",
+    ),
     (
       summer.abandoned.size,
       "{pairs(summer.abandoned.size)} left a lonely, unsafe or noisy burrow.",

@@ -2,6 +2,7 @@ import ./game { Game }
 import ./helpers { at }
 import ./island
 import ./season { Brood }
+import ./stage { Stage }
 import ./summer { Census }
 
 fn empty_summer() -> Summer {
@@ -36,4 +37,31 @@ test "a busy summer gives each figure in its place" {
     "4 of 7 chicks fledged. Gulls took 2. Disturbance cost 1.",
     "Nell didn't come back from the winter. We've stopped looking for Oskar, Thrift and Barnacle.",
   ]
+}
+
+fn told(setting: Stage) -> List<Text> {
+  var state = setting.game()
+  state.run_summer()
+  tell(state.summers[state.summers.size - 1])
+}
+
+test "a storm's report lists all that it wrecked, and names every pair that it drove out" {
+  expect told(Stage {
+    wind: :south,
+    pairs: "H6 G6 F6 E6",
+    chicks: "E7",
+    decoys: "F7 A6",
+    scarecrows: "K6",
+  })
+    == [
+      "A storm from the south wrecked 5 burrows (E6, F6, G6, H6, E7), 2 decoys (A6, F7) and 1 scarecrow (K6). 1 relocated chick was lost.",
+      "It drove out 4 pairs: Nell and Oskar (E6), Bramble and Fathom (F6), Mabel and Tuck (G6), Pip and Skerry (H6).",
+      "No puffin came in from the sea.",
+      "4 pairs found no burrow good enough.",
+    ]
+}
+
+test "a storm that does no harm is still reported" {
+  expect told(Stage { wind: :east })
+    == ["A storm from the east wrecked nothing.", "No puffin came in from the sea."]
 }

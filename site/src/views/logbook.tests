@@ -1,6 +1,7 @@
 import test_tabs { css }
 import ../player { open_game, text_of }
 import ../rules/game { Game }
+import ../rules/stage { Stage }
 import ../rules/warden
 
 with test_tabs
@@ -46,4 +47,20 @@ test "however long the game, every label is inside the chart, and no two years o
 
   years = tab.bounding_boxes(css(".year"))
   for i in 1..years.size { expect not years[i - 1].overlaps(years[i]) }
+}
+
+test "the report and the logbook both tell of a storm, and count pairs and eggs apart" {
+  tab = open_game(
+    Stage { wind: :west, pairs: "H6 J6", decoys: "I5 I7", burrows: "I6", singles: 2 }.game()
+  )
+  tab.click("Let summer come")
+  tab.click("Skip")
+  for screen in ["Island", "Logbook"] {
+    tab.click(css("[role=tab]", text: screen))
+    expect tab.is_visible("A storm from the west wrecked 1 burrow (H6).")
+    expect tab.is_visible("It drove out 1 pair: Pip and Skerry (H6).")
+    expect tab.is_visible(
+      "2 pairs nested, 1 newly settled. They laid 1 egg, since a pair that's driven out lays none. 1 pair found no burrow good enough."
+    )
+  }
 }
