@@ -2,6 +2,7 @@
 import random { Rng }
 import ./colony { Year }
 import ./grounds { Grounds }
+import ./habitat { Habitat }
 import ./island { Spot }
 
 pub const first_storm = 1983
@@ -67,6 +68,21 @@ pub fn Wind.victims(self, grounds: Grounds) -> List<Spot> {
     spot => grounds.fixtures.get(spot)?.kind is some(:burrow | :decoy | :scarecrow)
       and @exposes(spot, walls)
   )
+}
+
+// What a storm would leave of the island, before any pair that it drove out has settled again.
+pub fn Wind.leaves(self, land: Habitat) -> Habitat {
+  Habitat {
+    ..land,
+    burrows: @spared(land.burrows, land.walls),
+    decoys: @spared(land.decoys, land.walls),
+    scarecrows: @spared(land.scarecrows, land.walls),
+    nests: @spared(land.nests, land.walls),
+  }
+}
+
+fn Wind.spared(self, squares: [Spot], walls: [Spot]) -> List<Spot> {
+  squares.filter(spot => not @exposes(spot, walls))
 }
 
 // The rule in the Guide's own terms. It shares no helper with the code above.

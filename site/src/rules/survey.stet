@@ -1,4 +1,5 @@
 // What the warden can tell about a square in spring, before the birds have made up their minds.
+import ./funding
 import ./game { Game }
 import ./habitat { Habitat, Rating, appeal_to_settle, appeal_to_stay }
 import ./island { Spot, spots }
@@ -17,19 +18,49 @@ pub data Reading { spot: Spot, value: Int, is_good: Bool }
 
 pub fn can_be_dug(spot: Spot) -> Bool { spot.terrain() is :turf | :boulders }
 
-// The island as a new pair will find it, once the unhappy pairs have left.
-fn prospect(game: Game) -> Habitat {
-  claim result == Habitat { ..game.habitat(), nests: result.nests }
+// The island as it will be once this summer's storm has passed, if there is one.
+pub fn standing(game: Game) -> Habitat {
+  claim if game.wind() is none { result == game.habitat() }
+  claim result.walls == game.habitat().walls
+    and result.walkways == game.habitat().walkways
+    and result.boats == game.boats
   claim every spot: Spot {
-    result.nests.has(spot) == (game.colony.nests.has(spot) and game.habitat().rate(spot).holds())
+    is_spared = game.wind() is none or not game.marked().has(spot)
+    result.burrows.has(spot) == (is_spared and game.grounds.holds(spot, :burrow))
+      and result.decoys.has(spot) == (is_spared and game.grounds.holds(spot, :decoy))
+      and result.scarecrows.has(spot) == (is_spared and game.grounds.holds(spot, :scarecrow))
+      and result.nests.has(spot) == (is_spared and game.colony.nests.has(spot))
   }
 
-  land = game.habitat()
+  wind = game.wind() else return game.habitat()
+  wind.leaves(game.habitat())
+}
+
+// The squares where a burrow wouldn't outlast this summer's storm.
+fn doomed_squares(game: Game) -> List<Spot> {
+  if game.wind() is none { [] } else { exposed_squares(game) }
+}
+
+// The squares in the announced storm's path that have no shelter.
+pub fn exposed_squares(game: Game) -> List<Spot> {
+  coming = game.warning() else return []
+  walls = game.grounds.all(:wall)
+  spots.filter(spot => coming.wind.exposes(spot, walls))
+}
+
+// The island as a new pair will find it, once the unhappy pairs have left.
+fn prospect(game: Game) -> Habitat {
+  claim result == Habitat { ..standing(game), nests: result.nests }
+  claim every spot: Spot {
+    result.nests.has(spot) == (standing(game).nests.has(spot) and standing(game).rate(spot).holds())
+  }
+
+  land = standing(game)
   Habitat { ..land, nests: land.nests.filter(spot => land.rate(spot).holds()) }
 }
 
 // A square as its own pair will judge it, or as a new pair will if it has none.
-pub fn rate(game: Game, spot: Spot) -> Rating { rate_in(game.habitat(), prospect(game), spot) }
+pub fn rate(game: Game, spot: Spot) -> Rating { rate_in(standing(game), prospect(game), spot) }
 
 fn rate_in(land: Habitat, coming: Habitat, spot: Spot) -> Rating {
   if land.nests.has(spot) { land.rate(spot) } else { coming.rate(spot) }
@@ -37,17 +68,18 @@ fn rate_in(land: Habitat, coming: Habitat, spot: Spot) -> Rating {
 
 // One figure for each square that could hold a burrow.
 pub fn readings(game: Game, lens: Lens) -> List<Reading> {
-  (land, coming) = (game.habitat(), prospect(game))
-  spots.filter(can_be_dug).filter_map(spot => reading(spot, rate_in(land, coming, spot), lens))
+  (land, coming, doomed) = (standing(game), prospect(game), doomed_squares(game))
+  spots.filter(can_be_dug)
+    .filter_map(spot => reading(spot, rate_in(land, coming, spot), lens, doomed.has(spot)))
 }
 
-fn reading(spot: Spot, rating: Rating, lens: Lens) -> Reading? {
+fn reading(spot: Spot, rating: Rating, lens: Lens, is_doomed: Bool) -> Reading? {
   match lens {
     :plain => none
     :company => Reading { spot, value: rating.company, is_good: rating.company > 0 }
     :safety => Reading { spot, value: rating.safety, is_good: rating.safety >= 5 }
     :disturbance => Reading { spot, value: rating.disturbance, is_good: rating.disturbance == 0 }
-    :appeal => Reading { spot, value: rating.appeal(), is_good: rating.invites() }
+    :appeal => Reading { spot, value: rating.appeal(), is_good: rating.invites() and not is_doomed }
   }
 }
 
@@ -55,24 +87,36 @@ fn reading(spot: Spot, rating: Rating, lens: Lens) -> Reading? {
 pub fn vacancies(game: Game) -> List<Spot> {
   claim every spot: Spot {
     result.has(spot)
-      == (game.grounds.holds(spot, :burrow)
+      == (standing(game).burrows.has(spot)
         and not game.colony.nests.has(spot)
         and not game.fostered.has(spot)
         and prospect(game).rate(spot).invites())
   }
 
-  (land, coming) = (game.habitat(), prospect(game))
+  (land, coming) = (standing(game), prospect(game))
   land.burrows.filter(spot => land.is_free(spot, game.fostered) and coming.rate(spot).invites())
 }
 
 // The burrows whose pairs will leave, unless something changes.
 pub fn unhappy_homes(game: Game) -> List<Spot> {
   claim every spot: Spot {
-    result.has(spot) == (game.colony.nests.has(spot) and not game.habitat().rate(spot).holds())
+    result.has(spot) == (standing(game).nests.has(spot) and not standing(game).rate(spot).holds())
   }
 
-  land = game.habitat()
+  land = standing(game)
   land.nests.filter(spot => not land.rate(spot).holds())
+}
+
+// Pairs that a storm drives out choose before all others, so their new burrows can be foreseen.
+pub fn expected_visitors(game: Game) -> Int {
+  var land = standing(game), coming = prospect(game)
+  for _ in 0..game.colony.nests.size - land.nests.size {
+    refuge = coming.choose_burrow(game.fostered) else break
+    coming.nests.push(refuge)
+    land.nests.push(refuge)
+  }
+
+  funding.visitors(land, game.outlook())
 }
 
 pub fn title(game: Game, spot: Spot) -> Text {
@@ -86,6 +130,13 @@ pub fn title(game: Game, spot: Spot) -> Text {
 }
 
 pub fn verdict(game: Game, spot: Spot) -> Text {
+  if game.grounds.fixtures.has(spot) and not game.grounds.holds(spot, :burrow) { return "" }
+  if doomed_squares(game).has(spot) {
+    if game.fostered.has(spot) { return "Its chance of fledging is 0%." }
+    if game.colony.nests.has(spot) { return "They'll be driven out, and lay no egg." }
+    return "No pair can nest here this summer."
+  }
+
   rating = rate(game, spot)
   is_fostered = game.fostered.has(spot)
   chance = season.risks(rating, game.outlook(), is_hand_fed: is_fostered).chance_to_fledge()
@@ -99,7 +150,6 @@ pub fn verdict(game: Game, spot: Spot) -> Text {
     }
   }
 
-  if game.grounds.fixtures.has(spot) and not game.grounds.holds(spot, :burrow) { return "" }
   if rating.invites() { return "A pair would nest here." }
   if rating.company == 0 {
     "No pair will nest out of sight of others."

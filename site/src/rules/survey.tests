@@ -1,4 +1,5 @@
 import ./helpers { at }
+import ./stage { Stage }
 import ./warden
 
 test "the pairs that are warned about do leave" {
@@ -47,6 +48,21 @@ test "the ticks and the warnings come true, unless the winter takes a nesting bi
   }
 
   state.set_boats(boats)
+  expect_true_survey(state)
+}
+
+test "they come true in a storm too, wherever the walls are" (seed: u8, walls: [Spot; 6]) {
+  set_time_limit(120s)
+  var state = warden.played(seed, 10)
+  for spot in walls {
+    state.play(:build(:wall), spot) catch _ {}
+  }
+
+  warden.prepare(edit state)
+  expect_true_survey(state)
+}
+
+fn expect_true_survey(take state: Game) {
   (ticked, warned) = (vacancies(state), unhappy_homes(state))
   appealing = readings(state, :appeal).filter(one => one.is_good).map(one => one.spot)
   for spot in state.grounds.all(:burrow).filter(spot => not state.colony.nests.has(spot)) {
@@ -88,4 +104,59 @@ test "an egg's odds are those of the year that's forecast" {
   state = warden.played(1, years)
   expect state.outlook() == outlook
   expect verdict(state, at("G8")) == "Their egg's chance of fledging is {odds}%."
+}
+
+test "a pair whose only company is marked has a warning, which a wall clears" {
+  var state = Stage { wind: :south, pairs: "H5", decoys: "H6" }.game()
+  expect state.marked() == [at("H6")] and unhappy_homes(state) == [at("H5")]
+  state.play(:build(:wall), at("H7"))
+  expect state.marked().is_empty() and unhappy_homes(state).is_empty() and state.fund == 850
+  state.play(:take_away, at("H7"))
+  expect state.marked() == [at("H6")] and unhappy_homes(state) == [at("H5")] and state.fund == 1000
+
+  state.run_summer()
+  expect state.grounds.fixtures.keys() == [at("H5")] and state.colony.nests.is_empty()
+}
+
+test "ticks, figures and chances allow for a storm in its own spring, and not in the one before" {
+  setting = Stage {
+    wind: :west,
+    pairs: "H6",
+    chicks: "F6 I6",
+    burrows: "G6",
+    decoys: "G5",
+    scarecrows: "H4",
+  }
+
+  (early, late) = (Stage { ..setting, year: 1982 }.game(), setting.game())
+  expect early.marked() == late.marked()
+  expect vacancies(early) == [at("G6")] and vacancies(late).is_empty()
+  expect rate(early, at("I6")) == Rating { company: 3, safety: 8, disturbance: 0 }
+  expect rate(late, at("I6")) == Rating { company: 0, safety: 5, disturbance: 0 }
+  expect readings(late, :safety).has(Reading { spot: at("I6"), value: 5, is_good: true })
+  expect verdict(early, at("I6")) == "Its chance of fledging is 92%."
+  expect ["I6", "F6", "H6", "G6"].map(name => verdict(late, at(name))) == [
+    "Its chance of fledging is 80%.",
+    "Its chance of fledging is 0%.",
+    "They'll be driven out, and lay no egg.",
+    "No pair can nest here this summer.",
+  ]
+}
+
+test "the expected visitors leave out a wrecked decoy, and follow a pair to its new burrow" {
+  var state =
+    Stage { wind: :west, pairs: "E7", burrows: "G8", decoys: "D7 H8", boardwalk: "C8 D8" }.game()
+  state.set_boats(:cautious)
+
+  // That's 4 for the island, 3 for the stroll and 3 for a pair three squares off.
+  usual = 10 * 2
+  expected = match state.outlook() {
+    :press => usual * 2
+    :fog => usual / 2
+    else => usual
+  }
+
+  expect expected_visitors(state) == expected
+  state.run_summer()
+  expect state.summers.last()?.visitors == expected
 }

@@ -3,6 +3,7 @@ import icons { Icon }
 import ../rules/advice { advise }
 import ../rules/funding
 import ../rules/habitat { Boats }
+import ../rules/survey
 import ../session
 import ./goal { Goal }
 import ./parts { dollars }
@@ -39,7 +40,7 @@ view Welcome() {
 view Plan() {
   live next_step = advise(session.game)
   live outlook = session.game.outlook()
-  live visitors = funding.visitors(session.game.habitat(), @outlook)
+  live visitors = survey.expected_visitors(session.game)
 
   <section class="sheet">
     <h2>
