@@ -2,6 +2,7 @@
 import widgets/toasts
 import ./rules/game { Move }
 import ./rules/island { Spot, spot_at }
+import ./rules/survey
 import ./scene/layout { Point, spot_under }
 import ./screen
 import ./session
@@ -34,14 +35,24 @@ pub live objection = if @tool.move is some(move) and @cursor is some(spot) {
 
 pub live is_refused = @objection is not none
 
+// The squares that a wall would shelter, while one is held over a square that can take it.
+pub live lee: List<Spot> = if @tool == :wall
+    and @cursor is some(spot)
+    and @objection is none | some(:too_dear) {
+  survey.lee(session.game, spot)
+} else {
+  []
+}
+
 pub fn pick_up(chosen: Tool) {
   @tool = chosen
   release()
 }
 
 pub fn press(point: Point) {
-  // A finger's first tap on a pair only shows their square, as a mouse does by pointing at it.
-  if @tool == :look and @cursor != spot_under(point) { return move_to(point) }
+  // A finger's first tap only shows a pair's square or a wall's shelter, as a mouse does by
+  // pointing.
+  if @tool is :look | :wall and @cursor != spot_under(point) { return move_to(point) }
   (@cursor, @dragged_to) = (spot_under(point), point)
   use_tool_or_explain()
 }

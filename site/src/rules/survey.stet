@@ -5,6 +5,7 @@ import ./habitat { Habitat, Rating, appeal_to_settle, appeal_to_stay }
 import ./island { Spot, spots }
 import ./names { name_of }
 import ./season
+import ./storm { Wind }
 
 pub table Lens | label: Str {
   plain        | "Plain"
@@ -156,4 +157,28 @@ pub fn verdict(game: Game, spot: Spot) -> Text {
   } else {
     "A new pair wants an appeal of {appeal_to_settle}."
   }
+}
+
+// How a square will fare in the announced storm.
+pub fn exposure(game: Game, spot: Spot) -> Text? {
+  coming = try game.warning()
+  name = "the {coming.year} storm"
+  if not coming.wind.crosses(spot) { return "Out of the path of {name}." }
+  if not exposed_squares(game).has(spot) {
+    return "Sheltered from {name} by {if spot.terrain() == :boulders { "boulders" } else { "a wall" }}."
+  }
+
+  if game.marked().has(spot) { return "Exposed to {name}, which would wreck it." }
+  if game.grounds.fixtures.has(spot) {
+    "Exposed to {name}, but it will stand."
+  } else {
+    "Exposed to {name}."
+  }
+}
+
+// The land that a wall on this square would shelter from the announced storm, or else from any.
+pub fn lee(game: Game, wall: Spot) -> List<Spot> {
+  announced = game.warning()?.wind
+  winds = Wind.all.filter(wind => announced is none or announced == wind)
+  spots.filter(spot => spot.terrain() != :sea and winds.any(wind => wind.is_behind(spot, wall)))
 }

@@ -109,7 +109,9 @@ fn animate(canvas: HTMLCanvasElement) {
 
 fn paint_spring(brush: Brush, game: Game, time: F64) {
   rafts.paint(brush, game.colony, time)
+  if lens.warning is some(coming) { marks.paint_path(brush, coming.wind, lens.exposed) }
   marks.paint_tints(brush, lens.readings)
+  marks.paint_lee(brush, hand.lee)
   works.paint_flat(brush, game.grounds)
   if hand.cursor is some(spot) {
     marks.paint_cursor(brush, spot, hand.tool.move, hand.is_refused)
@@ -117,7 +119,7 @@ fn paint_spring(brush: Brush, game: Game, time: F64) {
 
   figure.paint_all(brush, cast.scenery(game, time) + cast.spring(game, time))
   marks.paint_figures(brush, lens.readings)
-  marks.paint_badges(brush, lens.vacancies, lens.unhappy_homes)
+  marks.paint_badges(brush, lens.vacancies, lens.unhappy_homes, lens.marked)
 }
 
 fn paint_summer(brush: Brush, game: Game, time: F64) {

@@ -3,6 +3,7 @@ import browser
 import ../rules/game { Move }
 import ../rules/habitat { sight }
 import ../rules/island { Spot }
+import ../rules/storm { Wind }
 import ../rules/survey { Reading }
 import ./brush { Brush }
 import ./layout { center, corner, square_depth, square_width }
@@ -23,8 +24,8 @@ fn tint(brush: Brush, spot: Spot, color: Str, reach: Int = 0) {
   )
 }
 
-fn outline(brush: Brush, thickness: F64) {
-  brush.pen.stroke_style = "#fff"
+fn outline(brush: Brush, thickness: F64, color: Str = "#fff") {
+  brush.pen.stroke_style = color
   brush.pen.line_width = thickness
   brush.pen.stroke()
 }
@@ -47,6 +48,30 @@ pub fn paint_cursor(brush: Brush, spot: Spot, move: Move?, is_refused: Bool) {
   )
 }
 
+// Frames a storm's path. Each square that's exposed is shaded, and has an arrow for the wind.
+pub fn paint_path(brush: Brush, wind: Wind, exposed: [Spot]) {
+  path = island.spots.filter(spot => wind.crosses(spot))
+  (first, last) = (path[0], path[path.size - 1])
+  (near, far) = (corner(first.column, first.row), corner(last.column + 1, last.row + 1))
+  brush.box("transparent", near.x, near.y, far.x - near.x, far.y - near.y, 9.0)
+  outline(brush, 2.5, color: "#d9c8ff")
+
+  turn = F64(wind.down).atan2(F64(wind.across))
+  for spot in exposed {
+    tint(brush, spot, "rgb(58 30 120 / 0.28)")
+    brush.place(center(spot), turn: turn, draw: () => {
+      brush.line("rgb(255 255 255 / 0.4)", 2.0, [(-3.0, -6.0), (3.0, 0.0), (-3.0, 6.0)])
+    })
+  }
+}
+
+pub fn paint_lee(brush: Brush, squares: [Spot]) {
+  for spot in squares {
+    tint(brush, spot, "rgb(255 236 150 / 0.55)")
+    outline(brush, 1.5, color: "#fff3b8")
+  }
+}
+
 pub fn paint_tints(brush: Brush, readings: [Reading]) {
   for reading in readings {
     strength = 0.3 + F64(reading.value.clamp(0, 12)) * 0.04
@@ -66,7 +91,11 @@ pub fn paint_figures(brush: Brush, readings: [Reading]) {
   }
 }
 
-pub fn paint_badges(brush: Brush, vacancies: [Spot], unhappy_homes: [Spot]) {
+pub fn paint_badges(brush: Brush, vacancies: [Spot], unhappy_homes: [Spot], marked: [Spot]) {
+  for spot in marked {
+    brush.place(center(spot).moved(0.0, 10.0), () => brush.sprite(sprites.storm_mark))
+  }
+
   for spot in vacancies {
     brush.place(center(spot).moved(15.0, -12.0), () => brush.sprite(sprites.tick))
   }

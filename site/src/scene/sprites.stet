@@ -152,6 +152,12 @@ pub const tick: List<Layer> = [
   ("#fff", "M-4.4 .4-3-1-1.2 .8 3-3.4 4.4-2-1.2 3.6Z"),
 ]
 
+pub const storm_mark: List<Layer> = [
+  ("#fff", "M0-12.5 12.5 0 0 12.5-12.5 0Z"),
+  ("#5b2a9d", "M0-10.4 10.4 0 0 10.4-10.4 0Z"),
+  ("#ffe066", "M2-7-4 1.2H-.6L-2 7 4-1.4H.6Z"),
+]
+
 pub const alarm: List<Layer> = [
   ("#fff", "M-10.5 0A10.5 10.5 0 1 1-10.5 .1Z"),
   ("#c62f22", "M-9 0A9 9 0 1 1-9 .1Z"),

@@ -1,8 +1,11 @@
 // The column beside the island, where the warden plans a summer and reads about the last.
 import icons { Icon }
+import ../lens
 import ../rules/advice { advise }
 import ../rules/funding
 import ../rules/habitat { Boats }
+import ../rules/storm { Storm }
+import ../rules/story
 import ../rules/survey
 import ../session
 import ./goal { Goal }
@@ -12,6 +15,7 @@ import ./report { Report }
 pub view Desk() {
   <aside class="desk">
     <Plan/>
+    if lens.warning is some(coming) and not session.is_summer { <Warning coming={coming}/> }
     <div aria-live="polite">
       if session.game.summers.last() is some(summer) {
         <section id="report" class="sheet">
@@ -37,15 +41,36 @@ view Welcome() {
   </section>
 }
 
+view Warning(coming: Storm) {
+  live at_risk = Map.of(lens.marked, spot => (spot, session.game.grounds.fixtures[spot].kind))
+
+  <section id="warning" class="sheet">
+    <h2>
+      "A storm " if coming.year == session.game.year() { "this year" } else { "next year" }
+    </h2>
+    <p>
+      "It will cross {coming.wind.path} from the {coming.wind.name}, as summer {coming.year} comes. "
+      "As the island stands, it would wreck {story.inventory(@at_risk)}."
+    </p>
+  </section>
+}
+
 view Plan() {
   live next_step = advise(session.game)
   live outlook = session.game.outlook()
   live visitors = survey.expected_visitors(session.game)
 
   <section class="sheet">
-    <h2>
-      if session.is_summer { "Summer " } else { "Spring " } {session.game.year()}
-    </h2>
+    <div class="heading" aria-live="polite">
+      <h2>
+        if session.is_summer { "Summer " } else { "Spring " } {session.game.year()}
+      </h2>
+      if lens.warning is some(coming) {
+        <b id="storm">
+          <Icon name={icons.cloud_lightning}/>"{coming.year}: {coming.wind.name} storm"
+        </b>
+      }
+    </div>
     <p id="advice">
       {@next_step.words()}
       if @next_step == :take_in_decoys {

@@ -2,6 +2,7 @@ import test_tabs
 import ../player { color_at, open_game, text_of, use }
 import ../rules/colony
 import ../rules/game { Game }
+import ../rules/stage { Stage }
 import ../rules/story
 import ../rules/warden
 import ../scene/cast
@@ -61,4 +62,13 @@ test "the count at sea leaves out the birds that are gone" {
   accounted_for = state.summers.sum(past => past.returned.size + past.given_up.size)
   expect state.summers.any(past => not past.given_up.is_empty())
   expect text_of(open_game(state), ".tally dd") == "1985|16|{fledged - accounted_for}|$2,332"
+}
+
+test "the gifts that are forecast for a storm's summer are those that it brings" {
+  tab = open_game(Stage { wind: :west, pairs: "D7", decoys: "D6", boardwalk: "C8" }.game())
+  tab.click("Cautious")
+  forecast = text_of(tab, "#forecast")
+  tab.click("Let summer come")
+  expect forecast
+    == "About ${player.saved_game(tab).summers[10].donations} in gifts and a $100 grant."
 }

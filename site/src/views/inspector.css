@@ -17,7 +17,9 @@
   line-height: 1.3;
 }
 
-p { display: grid; margin: 0 }
+p { flex: 1 1 18rem; display: grid; margin: 0 }
+#exposure { color: #d9c8ff }
+#lee { color: #ffec96 }
 b { font-size: 1rem }
 small, dt { color: #a9c9d6; font-size: 0.75rem; font-weight: 400 }
 dl { display: flex; gap: 0.6rem; margin: 0; text-align: center }
@@ -28,7 +30,8 @@ dd { margin: 0; font-size: 1.15rem; font-weight: 650 }
   #inspector { inset: 0.3rem 0.3rem auto }
   .square { padding: 0.3rem 0.6rem; font-size: 0.8rem }
   p { display: block }
-  b { margin-inline-end: 0.4rem; font-size: 0.85rem }
+  b, span { margin-inline-end: 0.4rem }
+  b { font-size: 0.85rem }
   dl div { display: flex; align-items: baseline; gap: 0.2rem }
   dt { font-size: 0.7rem }
   dd { font-size: 0.9rem }

@@ -1,5 +1,6 @@
 // Describes the square that's pointed at, as a puffin would judge it.
 import ../hand
+import ../lens
 import ../rules/island { Spot }
 import ../rules/survey
 import ../session
@@ -17,6 +18,13 @@ view Square(spot: Spot) {
     <p>
       <b>{survey.title(session.game, spot)} " " <small>{spot.name()}</small></b>
       if survey.can_be_dug(spot) { <span>{survey.verdict(session.game, spot)}</span> }
+      if survey.exposure(session.game, spot) is some(words) { <span id="exposure">{words}</span> }
+      if not hand.lee.is_empty() {
+        <span id="lee">
+          "A wall here would shelter {hand.lee.map(square => square.name()).join(", ")}"
+          if lens.warning is none { ", depending on the wind." } else { "." }
+        </span>
+      }
     </p>
     if survey.can_be_dug(spot) {
       <dl>

@@ -20,7 +20,7 @@ table purpose(tool: Tool) -> Str {
   :boardwalk => "Runs from the jetty. Visitors give more for a close look, but disturb the birds."
   :scarecrow => "Guards two squares around it from gulls, but unsettles its next-door neighbors."
   :remove    => "Anything that you bought this spring is refunded in full."
-  :wall      => "Shelters three squares downwind from storms, but its neighbors lose 2 safety."
+  :wall      => "Shelters three squares downwind, but its neighbors lose 2 safety. With a finger, tap twice."
 }
 
 fn price_tag(tool: Tool) -> Text {
