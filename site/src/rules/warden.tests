@@ -71,7 +71,16 @@ fn tended(take state: Game, years: Int) -> Game {
 pub fn follow_advice(edit state: Game) {
   loop {
     before = copy state
-    match advise(state) {
+    step = match advise(state) {
+      :brace(_, _, meanwhile) => meanwhile
+      other => other
+    }
+
+    match step {
+      :build_wall(_, site) => {
+        if site.is_burrow { state.play(:take_away, site.spot) }
+        state.play(:build(:wall), site.spot)
+      }
       :dig => keep_empty(edit state, 7)
       :relocate(leaving) => {
         keep_empty(edit state, 7)

@@ -73,7 +73,7 @@ view Plan() {
     </div>
     <p id="advice">
       {@next_step.words()}
-      if @next_step == :take_in_decoys {
+      if @next_step is :take_in_decoys | :brace(_, _, :take_in_decoys) {
         <button class="small" disabled={session.is_summer} on.click={session.take_in_decoys()}>
           "Take in all the decoys"
         </button>

@@ -72,3 +72,16 @@ test "the gifts that are forecast for a storm's summer are those that it brings"
   expect forecast
     == "About ${player.saved_game(tab).summers[10].donations} in gifts and a $100 grant."
 }
+
+test "the advice says where a wall would help, and moves on once it's built" {
+  tab = open_game(Stage { wind: :south, pairs: "H5", decoys: "H6" }.game())
+  expect text_of(tab, "#advice") == "The storm threatens 1 pair. A wall at H7 would help them."
+  expect is_alarm_at(tab, "H5")
+  use(tab, "Wall", "H7")
+  expect not text_of(tab, "#advice").contains("storm") and not is_alarm_at(tab, "H5")
+}
+
+fn is_alarm_at(tab: test_tabs.BrowserTab, square: Str) -> Bool {
+  badge = player.color_near(tab, square, -6.0, -16.0)
+  badge.r > 150 and badge.g < 60
+}
