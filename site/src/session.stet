@@ -67,8 +67,8 @@ pub fn set_boats(boats: Boats) {
 pub fn run_summer() {
   if @is_summer { return }
   if not prefers_stillness() { @last_spring = @latest }
-  @progress = 0.0
   save_step(:run_summer)
+  @progress = @latest.summers.last().map(timeline.opening) else 0.0
 }
 
 pub action ask_to_start_over() {

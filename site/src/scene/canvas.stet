@@ -10,6 +10,7 @@ import ../timeline
 import ./brush { Brush }
 import ./cast
 import ./figure
+import ./gale
 import ./land
 import ./layout { Point, height, width }
 import ./marks
@@ -100,7 +101,7 @@ fn animate(canvas: HTMLCanvasElement) {
     sea.paint(brush, time)
     brush.pen.draw_image(backdrop.pen.canvas, 0, 0, width, height)
     if session.is_summer {
-      paint_summer(brush, session.game, time)
+      paint_summer(brush, session.game, session.latest, time)
     } else {
       paint_spring(brush, session.game, time)
     }
@@ -122,12 +123,15 @@ fn paint_spring(brush: Brush, game: Game, time: F64) {
   marks.paint_badges(brush, lens.vacancies, lens.unhappy_homes, lens.marked)
 }
 
-fn paint_summer(brush: Brush, game: Game, time: F64) {
+fn paint_summer(brush: Brush, game: Game, after: Game, time: F64) {
   progress = session.progress
+  storm = after.summers.last()?.storm
   rafts.paint(brush, game.colony, time, taken_off: progress > timeline.landing + 0.1)
-  works.paint_flat(brush, game.grounds)
-  players = pageant.figures(game, session.latest, progress, time)
-  figure.paint_all(brush, cast.scenery(game, time) + players)
+  if storm is some(damage) { gale.paint_ground(brush, damage, after.grounds, progress) }
+  works.paint_flat(brush, after.grounds)
+  players = pageant.figures(game, after, progress, time)
+  figure.paint_all(brush, cast.scenery(after, time) + players)
+  if storm is some(damage) { gale.paint_weather(brush, damage.wind, after.grounds, progress) }
   pageant.paint_night(brush, progress)
 }
 

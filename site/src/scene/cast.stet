@@ -30,12 +30,12 @@ fn wall(spot: Spot) -> Figure {
   Figure { sprite: sprites.wall, at: center(spot).moved(0.0, 12.0) }
 }
 
-fn decoy(spot: Spot) -> Figure {
+pub fn decoy(spot: Spot) -> Figure {
   facing = if scatter(number_of(spot), 9) < 0.5 { -1.0 } else { 1.0 }
   Figure { sprite: sprites.decoy, at: center(spot).moved(0.0, 12.0), facing }
 }
 
-fn scarecrow(spot: Spot, time: F64) -> Figure {
+pub fn scarecrow(spot: Spot, time: F64) -> Figure {
   turn = (time * 2.0 + F64(spot.column)).sin_full_range() * 0.05
   Figure { sprite: sprites.scarecrow, at: center(spot).moved(0.0, 14.0), turn }
 }

@@ -56,14 +56,16 @@ pub fn paint_path(brush: Brush, wind: Wind, exposed: [Spot]) {
   brush.box("transparent", near.x, near.y, far.x - near.x, far.y - near.y, 9.0)
   outline(brush, 2.5, color: "#d9c8ff")
 
-  turn = F64(wind.down).atan2(F64(wind.across))
   for spot in exposed {
     tint(brush, spot, "rgb(58 30 120 / 0.28)")
-    brush.place(center(spot), turn: turn, draw: () => {
+    brush.place(center(spot), turn: bearing(wind), draw: () => {
       brush.line("rgb(255 255 255 / 0.4)", 2.0, [(-3.0, -6.0), (3.0, 0.0), (-3.0, 6.0)])
     })
   }
 }
+
+// How far to turn something that points right, so that it points downwind.
+pub fn bearing(wind: Wind) -> F64 { F64(wind.down).atan2(F64(wind.across)) }
 
 pub fn paint_lee(brush: Brush, squares: [Spot]) {
   for spot in squares {

@@ -10,6 +10,7 @@ import ../timeline { dusk, hatching, landing, laying, part }
 import ./brush { Brush }
 import ./cast
 import ./figure { Figure, heading }
+import ./gale
 import ./layout { Point, center, jitter, number_of, scatter }
 import ./rafts
 import ./sprites
@@ -18,12 +19,20 @@ import ./tour
 pub fn figures(before: Game, after: Game, progress: F64, time: F64) -> List<Figure> {
   summer = after.summers.last() else return []
   var all = tour.figures(after.grounds, summer.visitors, progress)
+  if summer.storm is some(damage) { all.append(gale.figures(damage, progress, time)) }
   for was in before.colony.birds {
     now = after.colony.bird(was.band) else continue
-    if now.is_ashore() {
+    if now.is_ashore()
+        and progress < 0.0
+        and summer.storm is some(damage)
+        and was.status is :nesting(home)
+        and damage.wrecked.has(home) {
+      all.push(gale.buffeted(cast.puffin(was, time), damage.wind, home, progress))
+    } else if now.is_ashore() {
       all.push(adult(was, now, progress, time))
     } else if was.is_ashore() {
-      all.push(Figure { ..cast.puffin(was, time), opacity: 1.0 - part(progress, 0.0, landing) })
+      opacity = 1.0 - part(progress, timeline.opening(summer), landing)
+      all.push(Figure { ..cast.puffin(was, time), opacity })
     }
   }
 

@@ -55,6 +55,16 @@ pub const burrow: List<Layer> = [
   ("#261b12", "M-9 4Q-8-6 0-6Q8-6 9 4Q0 6-9 4Z"),
 ]
 
+pub const scar: List<Layer> = [
+  ("#8a6f48", "M-20 2-13-6-3-4 5-9 12-3 21 1 13 8 2 6-9 10Z"),
+  ("#5d4830", "M-11 1-4-2 5-4 12 2 2 3-5 6Z"),
+]
+
+pub const clod: List<Layer> = [
+  ("#6b5133", "M-7-4H7L4 2-4 3Z"),
+  ("#6f9c46", "M-8-3-5-8-2-5 1-9 3-5 7-7 8-3Z"),
+]
+
 pub const scarecrow: List<Layer> = [
   ("#6d4c2b", "M-1.5 0V-30H1.5V0ZM-21-28H21V-25.5H-21Z"),
   ("#f2b929", "M-17-30H17V-22L7-23 9-8 3-10-1-7-4-10-9-8-7-23-17-22Z"),
