@@ -4,6 +4,7 @@ import ../rules/funding { viewing_distance }
 import ../rules/game { chicks_a_year }
 import ../rules/habitat { appeal_to_settle, appeal_to_stay, sight }
 import ../rules/season { homing_chance, years_of_grace }
+import ../rules/storm { first_storm, lee_length }
 import ../rules/summer { natives_needed, pairs_needed, summers_needed }
 import ../scene/sprites { Layer }
 import ../session
@@ -34,6 +35,22 @@ pub view Guide() {
       "The grant shrinks, so you'll come to rely on gifts. Visitors give most for real pairs within "
       "{viewing_distance} squares of the boardwalk. Cautious boats disturb birds two squares away. "
       "Busy ones bring twice the people, and are heard all over the island."
+    </Topic>
+    <Topic title="Storms" layers={sprites.storm_mark} frame="-14 -14 28 28">
+      "From {first_storm}, a storm comes every two or three years, with a year's warning. It crosses "
+      "the half of the island that faces its wind, before any bird comes home, and wrecks every "
+      "burrow, decoy and scarecrow there that has no shelter. Those have a purple mark, and there's "
+      "no refund. Boardwalks and walls stand."
+    </Topic>
+    <Topic title="Stone walls" layers={sprites.wall} frame="-29 -41 58 58">
+      "A square has shelter if it's boulders, or if a wall stands up to {lee_length} squares straight "
+      "upwind, whatever is between. But gulls perch on walls, so the eight squares around one lose 2 "
+      "safety, however many walls they touch."
+    </Topic>
+    <Topic title="Driven out" layers={sprites.scar} frame="-23 -23 46 46">
+      "A storm kills no banded bird. A pair whose burrow is wrecked has first pick of the rest, but "
+      "lays no egg that summer. A relocated chick is lost with its burrow. Wrecked things draw nobody "
+      "home, and give no company or safety."
     </Topic>
     <Topic title="Take the decoys away" layers={sprites.puffin}>
       "You've succeeded when {pairs_needed} pairs nest for {summers_needed} summers running, with no "

@@ -1,0 +1,8 @@
+import test_tabs { css, open_tab }
+
+test "the guide explains storms and walls" with test_tabs {
+  tab = open_tab("/")
+  tab.click("Guide")
+  expect tab.has_text(css(".guide"), "From 1983, a storm comes every two or three years")
+  expect tab.has_text(css(".guide"), "a wall stands up to 3 squares straight upwind")
+}
