@@ -14,6 +14,7 @@ data Entry {
   number: Band,
   band: Text,
   name: Text,
+  sex: Text,
   origin: Text,
   fledged: Text,
   status: Text,
@@ -28,6 +29,7 @@ fn entries(colony: Colony) -> List<Entry> {
     number: bird.band,
     band: band_text(bird.band),
     name: name_of(bird.band),
+    sex: if bird.sex == :female { "Female" } else { "Male" },
     origin: if bird.parents is none { "Relocated" } else { "Island" },
     fledged: "{bird.fledged}",
     status: family.whereabouts(bird),
@@ -55,6 +57,7 @@ view Entries(chosen: Band) {
   live columns = [
     data_table.column("band", "Band"),
     data_table.column("name", "Name"),
+    data_table.column("sex", "Sex", filter: true),
     data_table.column("origin", "Origin", filter: true),
     data_table.column("fledged", "Fledged"),
     data_table.column("status", "Status", filter: true),

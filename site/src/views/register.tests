@@ -27,8 +27,8 @@ test "the register says so while it's empty" {
 test "the register has a line for each bird" {
   tab = open_dynasty()
   expect tab.count(css("tbody tr")) == 9
-  expect text_of(tab, "tbody tr:nth-child(3) td") == "#003|Mabel|Relocated|1973|Ashore|2"
-  expect text_of(tab, "tbody tr:nth-child(7) td") == "#007|Nell|Island|1979|At sea|1"
+  expect text_of(tab, "tbody tr:nth-child(3) td") == "#003|Mabel|Female|Relocated|1973|Ashore|2"
+  expect text_of(tab, "tbody tr:nth-child(7) td") == "#007|Nell|Male|Island|1979|At sea|1"
 }
 
 test "a family tree can be followed up and down" {
