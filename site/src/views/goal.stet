@@ -13,14 +13,14 @@ pub view Goal() {
       <h2>"Self-sustaining since {year}"</h2>
     } else {
       <h2>"The goal"</h2>
-      <Measure label="Nesting pairs" value={@census.pairs} needed={pairs_needed}/>
-      <Measure label="Island-born nesters" value={@census.natives} needed={natives_needed}/>
-      <Measure
-        label="Then, summers without decoys"
-        value={summer.streak(session.game.summers)}
-        needed={summers_needed}
-      />
     }
+    <Measure label="Nesting pairs" value={@census.pairs} needed={pairs_needed}/>
+    <Measure label="Island-born nesters" value={@census.natives} needed={natives_needed}/>
+    <Measure
+      label="Then, summers without decoys"
+      value={summer.streak(session.game.summers)}
+      needed={summers_needed}
+    />
   </section>
 }
 

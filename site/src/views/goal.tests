@@ -33,6 +33,8 @@ test "three summers without decoys win the game, which can then go on" {
   tab.click("Stay on as warden")
   pass_summer(tab)
   expect tab.is_visible("Self-sustaining since 1990")
+  census = saved_game(tab).summers[18].census
+  expect text_of(tab, "#goal b") == "{census.pairs} / 25|{census.natives} / 15|4 / 3"
   tab.reload()
   expect tab.is_visible("Self-sustaining since 1990") and not tab.is_visible("The puffins are back")
 }
