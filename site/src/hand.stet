@@ -1,6 +1,7 @@
 // The tool that the warden is holding, and the square that it's over.
 import widgets/toasts
 import ./rules/game { Move }
+import ./rules/grounds { Refusal }
 import ./rules/island { Spot, spot_at }
 import ./rules/survey
 import ./scene/layout { Point, spot_under }
@@ -26,6 +27,8 @@ pub var cursor: Spot? = none
 
 // Where the pointer was last seen, while it's dragging.
 var dragged_to: Point? = none
+
+var refusals_showing = Set<Refusal>()
 
 pub live objection = if @tool.move is some(move) and @cursor is some(spot) {
   session.game.objection(move, spot)
@@ -101,8 +104,17 @@ fn step(across: Int, down: Int) {
 fn use_tool_or_explain() {
   if session.is_summer { return }
   if @tool == :look { return meet_residents() }
-  if @objection is some(refusal) { toasts.show(refusal.message, kind: :warning, duration: 3s) }
+  if @objection is some(refusal) { explain(refusal) }
   use_tool()
+}
+
+// Only a toast with a button says when it has gone, which may be early or late.
+action explain(refusal: Refusal) {
+  overlap if running
+
+  if not @refusals_showing.add(refusal) { return }
+  _ = await toasts.show_with_button(refusal.message, "OK", kind: :warning, duration: 3s)
+  @refusals_showing.swap_remove(refusal)
 }
 
 fn meet_residents() {

@@ -29,6 +29,29 @@ test "a refused move is explained and costs nothing, and a mistake is refunded" 
   expect text_of(tab, "#fund") == "$1,500"
 }
 
+test "a refusal shows once however often it's earned, and again once it has gone" {
+  set_time_limit(120s)
+  tab = open_game(Game(1))
+  refusals = css("[data-kind=warning]")
+  use(tab, "Burrow", "A5 A5 A1 A6 A1")
+  expect tab.count(refusals) == 2
+  test_tabs.wait(4s)
+  expect tab.count(refusals) == 0
+
+  // A toast stays for as long as it's pointed at.
+  use(tab, "Chick", "G6")
+  tab.hover(refusals)
+  test_tabs.wait(4s)
+  tab.focus(canvas)
+  for _ in 0..3 { tab.press("enter") }
+  expect tab.count(refusals) == 1
+
+  tab.click("Dismiss")
+  expect tab.count(refusals) == 0
+  use(tab, "Chick", "G6")
+  expect tab.count(refusals) == 1
+}
+
 test "a fast drag lays an unbroken boardwalk, and stops when the button is let go" {
   tab = open_game(Game(1))
   tab.click("Boardwalk")
