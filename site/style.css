@@ -66,6 +66,22 @@ h2, h3 { font-family: var(--font-heading) }
 .picture { position: relative; min-width: 40rem }
 #surroundings { position: absolute; pointer-events: none }
 
+#columns, #rows {
+  position: absolute;
+  display: grid;
+  color: #fff;
+  font-size: 0.8rem;
+  font-weight: 650;
+  text-align: center;
+  text-shadow: 0 0 3px var(--deep-sea), 0 0 3px var(--deep-sea);
+  pointer-events: none;
+  user-select: none;
+}
+
+#columns { bottom: 0.3%; grid-auto-flow: column; grid-auto-columns: 1fr }
+#rows { left: 3%; right: 0; grid-auto-rows: 1fr; align-items: center }
+#rows span { position: sticky; left: 0; width: 1.4rem }
+
 #island {
   display: block;
   width: 100%;

@@ -1,6 +1,8 @@
 import test_tabs { css, open_tab, wait }
 import ./player
+import ./rules/helpers { at }
 import ./rules/warden
+import ./scene/layout { center }
 
 test "the page opens on a green island in a blue sea" with test_tabs {
   tab = open_tab("/")
@@ -38,6 +40,22 @@ test "the eight tools share one row, on any screen wider than a tablet's" with t
     tab.resize(width, 900)
     expect tab.bounding_box("Wall").y == tab.bounding_box("Look").y
   }
+}
+
+test "each column and row is labeled, in line with its squares and in view on a phone"
+    with test_tabs {
+  set_time_limit(120s)
+  tab = player.open_game(warden.played(1, 0))
+  tab.resize(each(390, 1280), 800)
+  expect tab.texts(css("#columns span")).join("") == "ABCDEFGHIJKLMNOP"
+  expect tab.texts(css("#rows span")).join(" ") == "1 2 3 4 5 6 7 8 9 10"
+
+  picture = tab.bounding_box(player.canvas)
+  middle = player.on_screen(tab, center(at("O6"))).moved(picture.x, picture.y)
+  letter = tab.bounding_box(css("#columns span", text: "O"))
+  number = tab.bounding_box(css("#rows span", text: "6"))
+  expect (letter.x + letter.width / 2.0 - middle.x).abs() < 1.0
+  expect (number.y + number.height / 2.0 - middle.y).abs() < 1.0 and number.x >= 0.0
 }
 
 test "on a phone, starting a summer brings the island back into view" with test_tabs {

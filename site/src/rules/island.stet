@@ -86,7 +86,9 @@ pub fn spot_at(column: Int, row: Int) -> Spot? {
 pub fn Spot.terrain(self) -> Terrain { terrain_for(chart[@row][@column]) }
 
 // The name that the page uses for a square, such as "C4".
-pub fn Spot.name(self) -> Text { "{Char(u8(65 + @column))}{@row + 1}" }
+pub fn Spot.name(self) -> Text { "{letter(@column)}{@row + 1}" }
+
+pub fn letter(column: Column) -> Char { Char(u8(65 + column)) }
 
 // Counts squares as a king moves, so all eight neighbors are one away.
 pub fn Spot.distance(self, other: Spot) -> Int {

@@ -60,7 +60,31 @@ pub view IslandCanvas() {
       on.blur={hand.release()}
       on.keydown={hear_key(event)}
     ></canvas>
+    <Rulers/>
     if hand.cursor is some(spot) { <Surroundings spot={spot}/> }
+  </div>
+}
+
+// The columns' letters and the rows' numbers. They aren't on the canvas, so that the numbers can
+// stay in view as the island scrolls on a phone.
+view Rulers() {
+  (near, far) = (layout.corner(0, 0), layout.corner(island.columns, island.rows))
+
+  <div
+    id="columns"
+    aria-hidden="true"
+    style.left="{near.x / width * 100.0}%"
+    style.width="{(far.x - near.x) / width * 100.0}%"
+  >
+    for column in 0..island.columns { <span>"{island.letter(column)}"</span> }
+  </div>
+  <div
+    id="rows"
+    aria-hidden="true"
+    style.top="{near.y / height * 100.0}%"
+    style.height="{(far.y - near.y) / height * 100.0}%"
+  >
+    for row in 1..=island.rows { <span>{row}</span> }
   </div>
 }
 
