@@ -149,13 +149,13 @@ fn paint_spring(brush: Brush, game: Game, time: F64) {
 
 fn paint_summer(brush: Brush, game: Game, after: Game, time: F64) {
   progress = session.progress
-  storm = after.summers.last()?.storm
+  summer = after.summers.last() else return
   rafts.paint(brush, game.colony, time, taken_off: progress > timeline.landing + 0.1)
-  if storm is some(damage) { gale.paint_ground(brush, damage, after.grounds, progress) }
+  if summer.storm is some(damage) { gale.paint_ground(brush, damage, after.grounds, progress) }
   works.paint_flat(brush, after.grounds)
   players = pageant.figures(game, after, progress, time)
   figure.paint_all(brush, cast.scenery(after, time) + players)
-  if storm is some(damage) { gale.paint_weather(brush, damage.wind, after.grounds, progress) }
+  if summer.storm is some(damage) { gale.paint_weather(brush, damage.wind, after.grounds, progress) }
   pageant.paint_night(brush, progress)
 }
 
