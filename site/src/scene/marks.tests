@@ -75,7 +75,7 @@ test "a wall's shelter is shown before it's built, even if the fund can't pay" {
   tab = open_game(Stage { wind: :west, fund: each(1000, 0) }.game())
   tab.click("Wall")
   point_to(tab, "D6")
-  expect text_of(tab, "#lee") == "A wall here would shelter E6, F6, G6."
+  expect text_of(tab, "#lee") == "A wall here would shelter E6, F6, G6 from the west."
   lit = ["C6", "D5", "E6", "F6", "G6", "H6"].filter(
     square => color_near(tab, square, 15.0, 12.0).r > 170
   )
