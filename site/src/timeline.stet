@@ -20,7 +20,11 @@ pub fn opening(summer: Summer) -> F64 {
 
 // A summer with no grown birds and no storm has less to watch.
 pub fn seconds(summer: Summer) -> F64 {
-  if summer.returned.is_empty() and summer.census.pairs == 0 and summer.storm is none { 5.0 } else { 10.0 }
+  if summer.returned.is_empty() and summer.census.pairs == 0 and summer.storm is none {
+    5.0
+  } else {
+    10.0
+  }
 }
 
 pub fn caption(summer: Summer, progress: F64) -> Text {

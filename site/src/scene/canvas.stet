@@ -155,7 +155,10 @@ fn paint_summer(brush: Brush, game: Game, after: Game, time: F64) {
   works.paint_flat(brush, after.grounds)
   players = pageant.figures(game, after, progress, time)
   figure.paint_all(brush, cast.scenery(after, time) + players)
-  if summer.storm is some(damage) { gale.paint_weather(brush, damage.wind, after.grounds, progress) }
+  if summer.storm is some(damage) {
+    gale.paint_weather(brush, damage.wind, after.grounds, progress)
+  }
+
   pageant.paint_night(brush, progress)
 }
 

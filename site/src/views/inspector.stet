@@ -22,7 +22,11 @@ view Square(spot: Spot) {
       if not hand.lee.is_empty() {
         <span id="lee">
           "A wall here would shelter {hand.lee.map(square => square.name()).join(", ")}"
-          if lens.warning is some(coming) { " from the {coming.wind.name}." } else { ", depending on the wind." }
+          if lens.warning is some(coming) {
+            " from the {coming.wind.name}."
+          } else {
+            ", depending on the wind."
+          }
         </span>
       }
     </p>
