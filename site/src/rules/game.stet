@@ -64,6 +64,8 @@ pub spec fn Game.carries_on_from(self, earlier: Game) -> Bool {
 }
 
 pub fn Game.new(seed: u32) -> Game {
+  claim result.year() == 1973 and result.next_storm_year() == 1983
+
   Game {
     seed,
     colony: Colony(),
@@ -202,12 +204,23 @@ pub fn Game.warning(self) -> Storm? {
 
 // The wind of the storm that will strike when summer comes, if one will.
 pub fn Game.wind(self) -> Wind? {
+  claim every wind: Wind {
+    (result == wind) == (@warning() == Storm { year: @year(), wind })
+  }
+
+  // An old save doesn't open in a storm's own spring.
+  claim if @storm_year is none { result is none }
+
   coming = try @warning()
   if coming.year == @year() { coming.wind } else { none }
 }
 
 // What the announced storm would wreck as the island now stands, in reading order.
 pub fn Game.marked(self) -> List<Spot> {
+  claim every spot: Spot {
+    result.has(spot) == (@warning() is some(coming) and coming.wind.would_wreck(spot, @grounds))
+  }
+
   coming = @warning() else return []
   coming.wind.victims(@grounds)
 }
@@ -229,6 +242,11 @@ pub fn Game.year_won(self) -> Int? {
 
 // The burrows whose relocated chicks will come through this summer's storm, if there is one.
 fn Game.spared_chicks(self) -> Set<Spot> {
+  claim result.size <= @fostered.size
+  claim every spot: Spot {
+    result.has(spot) == (@fostered.has(spot) and (@wind() is none or not @marked().has(spot)))
+  }
+
   wind = @wind() else return @fostered
   victims = wind.victims(@grounds)
   @fostered.filter(spot => not victims.has(spot))
@@ -261,6 +279,49 @@ pub fn Game.run_summer(edit self) {
   claim if old @wind() is none { identical(@grounds, old @grounds) }
   claim @boats == old @boats and @fostered.is_empty()
 
+  // A storm comes just when it was announced, with the same year and wind in both springs. The next
+  // is two or three years later.
+  claim @last_report().storm?.wind == old @wind()
+  claim (@wind() is not none) == (old @warning() is not none and old @wind() is none)
+  claim if @wind() is not none { @warning() == old @warning() }
+  claim if old @wind() is none {
+    @next_storm_year() == old @next_storm_year()
+  } else {
+    2 <= @next_storm_year() - old @colony.year <= 3
+  }
+
+  // It wrecks just what was marked, and the report says what that was.
+  claim every spot: Spot {
+    @last_report().wrecked(spot) == (old @wind() is not none and old @marked().has(spot))
+  }
+
+  claim if @last_report().storm is some(damage) {
+    damage.accounts_for(old @grounds, @grounds, old @fostered)
+  }
+
+  // It names just the pairs that came through the winter and then lost their burrows.
+  claim if @last_report().storm is some(damage) {
+    every spot, pair in damage.driven_out {
+      damage.wrecked.has(spot)
+        and old @colony.nests.get(spot) == pair
+        and @last_report().wintered(pair)
+    }
+  }
+
+  claim every spot, pair in old @colony.nests {
+    if @last_report().storm is some(damage)
+        and damage.wrecked.has(spot)
+        and @last_report().wintered(pair) {
+      damage.driven_out.get(spot) == pair
+    }
+  }
+
+  // Nothing is raised in a burrow that's gone, and no pair that was driven out has an egg.
+  claim every spot, brood in @last_report().broods {
+    @grounds.holds(spot, :burrow)
+      and if brood.parents is some(pair) { not @last_report().driven_out().has(pair) }
+  }
+
   // The logbook gets one new report, for this year and the outlook that was forecast.
   claim identical(@summers, old @summers + [@last_report()])
   claim @last_report().year == old @colony.year and @last_report().outlook == old @outlook()
@@ -271,11 +332,12 @@ pub fn Game.run_summer(edit self) {
   claim season.is_roll(@last_report().lost, old @colony)
   claim season.is_roll(@last_report().given_up, old @colony)
 
-  // No bird lands unless there's a decoy to see, or a pair that came through the winter.
+  // No bird lands unless there's a decoy to see, or a pair that came through the winter and any
+  // storm.
   claim @last_report().returned.is_empty()
     or @last_report().census.decoys > 0
-    or any _, pair in old @colony.nests {
-      not @last_report().lost.has(pair.female) and not @last_report().lost.has(pair.male)
+    or any spot, pair in old @colony.nests {
+      @last_report().wintered(pair) and not @last_report().wrecked(spot)
     }
 
   // Each new pair took the best burrow that was left, as the warden's own boats and works made it.
@@ -370,30 +432,49 @@ pub fn Game.run_summer(edit self) {
       + @last_report().milestones.sum(goal => goal.award)
 
   (year, outlook, wind, storm_due) = (@year(), @outlook(), @wind(), @next_storm_year())
-  fostered = @spared_chicks()
+  spared = @spared_chicks()
   var rng = @luck(1)
   lost = season.pass_winter(edit @colony, edit rng)
   prove every spot in @fostered { not @colony.nests.has(spot) }
-  prove @colony.nests.is_empty() or any _, pair in old @colony.nests {
-    not lost.has(pair.female) and not lost.has(pair.male)
-  } by {
-    if @colony.nests.size > 0 { prove @colony.nests.has(@colony.nests.keys()[0]) }
-  }
-
+  prove every _, pair in @colony.nests { not lost.has(pair.female) and not lost.has(pair.male) }
   damage = if wind is some(blowing) {
     some(wreckage.strike(blowing, edit @grounds, edit @colony, @fostered))
   } else {
     none
   }
 
+  @fostered = spared
+  prove every spot, pair in @colony.nests {
+    old @colony.nests.get(spot) == pair
+      and not lost.has(pair.female)
+      and not lost.has(pair.male)
+      and @grounds.holds(spot, :burrow)
+  }
+
+  prove every spot in @fostered { @grounds.holds(spot, :burrow) }
+  prove @colony.nests.is_empty() or any spot, pair in old @colony.nests {
+    not lost.has(pair.female) and not lost.has(pair.male) and @grounds.fixtures.has(spot)
+  } by {
+    if @colony.nests.size > 0 { prove @colony.nests.has(@colony.nests.keys()[0]) }
+  }
+
   driven_out = damage?.driven_out.values() else []
   returned = season.call_home(edit @colony, @grounds.count(:decoy), edit rng)
   given_up = season.give_up_hope(edit @colony)
-  moves = homes.find_homes(edit @colony, @grounds, @boats, fostered, driven_out)
+  moves = homes.find_homes(edit @colony, @grounds, @boats, @fostered, driven_out)
+  prove every spot, _ in @colony.nests { @grounds.holds(spot, :burrow) and not @fostered.has(spot) }
 
-  var layers = copy @colony.nests
-  layers.retain((_, pair) => not driven_out.has(pair))
-  broods = season.raise_broods(layers, fostered, @habitat(), outlook, edit rng)
+  laying = season.laying_pairs(@colony.nests, driven_out)
+  broods = season.raise_broods(laying, @fostered, @habitat(), outlook, edit rng)
+  prove every spot, brood in broods {
+    if brood.parents is some(pair) {
+      @colony.nests.get(spot) == pair and not driven_out.has(pair)
+    } else {
+      @fostered.has(spot)
+    }
+  }
+
+  prove every spot, pair in @colony.nests { driven_out.has(pair) or broods.has(spot) }
   visitors = funding.visitors(@habitat(), outlook)
   var report = Summer {
     year,

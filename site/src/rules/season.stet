@@ -153,6 +153,16 @@ pub fn give_up_hope(edit colony: Colony) -> List<Band> {
   overdue.map(bird => bird.band)
 }
 
+// A pair that a storm drove out lays no egg that summer, even if it has settled again.
+pub fn laying_pairs(nests: Map<Spot, Pair>, driven_out: [Pair]) -> Map<Spot, Pair> {
+  claim every spot, pair in result { nests.get(spot) == pair and not driven_out.has(pair) }
+  claim every spot, pair in nests { driven_out.has(pair) or result.get(spot) == pair }
+
+  var laying = copy nests
+  laying.retain((_, pair) => not driven_out.has(pair))
+  laying
+}
+
 // Each pair lays one egg, and each relocated chick takes its chances beside them.
 pub fn raise_broods(
   nests: Map<Spot, Pair>,

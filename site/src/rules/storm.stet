@@ -64,6 +64,7 @@ pub fn Wind.victims(self, grounds: Grounds) -> List<Spot> {
   claim every spot: Spot { result.has(spot) == @would_wreck(spot, grounds) }
 
   walls = grounds.all(:wall)
+  prove every spot: Spot { island.spots.has(spot) } by { island.is_listed(spot) }
   island.spots.filter(
     spot => grounds.fixtures.get(spot)?.kind is some(:burrow | :decoy | :scarecrow)
       and @exposes(spot, walls)
@@ -82,6 +83,10 @@ pub fn Wind.leaves(self, land: Habitat) -> Habitat {
 }
 
 fn Wind.spared(self, squares: [Spot], walls: [Spot]) -> List<Spot> {
+  claim every spot: Spot {
+    result.has(spot) == (squares.has(spot) and not @exposes(spot, walls))
+  }
+
   squares.filter(spot => not @exposes(spot, walls))
 }
 

@@ -69,6 +69,10 @@ pub spec fn Summer.wrecked(self, spot: Spot) -> Bool {
   @storm is some(damage) and damage.wrecked.has(spot)
 }
 
+pub spec fn Summer.wintered(self, pair: Pair) -> Bool {
+  not @lost.has(pair.female) and not @lost.has(pair.male)
+}
+
 pub fn Summer.driven_out(self) -> List<Pair> { @storm?.driven_out.values() else [] }
 pub fn Summer.eggs(self) -> Int { @broods.count((_, brood) => brood.parents is not none) }
 pub fn Summer.awards(self) -> Int { @milestones.sum(milestone => milestone.award) }

@@ -34,7 +34,14 @@ pub fn standing(game: Game) -> Habitat {
   }
 
   wind = game.wind() else return game.habitat()
-  wind.leaves(game.habitat())
+  land = game.habitat()
+  prove every spot: Spot {
+    if land.burrows.has(spot) or land.decoys.has(spot) or land.scarecrows.has(spot) {
+      wind.exposes(spot, land.walls) == game.marked().has(spot)
+    }
+  }
+
+  wind.leaves(land)
 }
 
 // The squares where a burrow wouldn't outlast this summer's storm.

@@ -15,6 +15,25 @@ pub data Wreckage {
   chicks_lost: List<Spot>,
 }
 
+// Whatever was on a wrecked square is now in the record instead, and every other square is
+// untouched.
+pub spec fn Wreckage.accounts_for(
+  self,
+  before: Grounds,
+  after: Grounds,
+  fostered: Set<Spot>,
+) -> Bool {
+  every spot: Spot {
+    if @wrecked.get(spot) is some(kind) {
+      before.holds(spot, kind)
+        and not after.fixtures.has(spot)
+        and @chicks_lost.has(spot) == fostered.has(spot)
+    } else {
+      after.fixtures.get(spot) == before.fixtures.get(spot) and not @chicks_lost.has(spot)
+    }
+  }
+}
+
 pub fn strike(
   wind: Wind,
   edit grounds: Grounds,
@@ -25,27 +44,17 @@ pub fn strike(
   claim nobody_settled(old colony, colony)
   claim every i, was in old colony.birds { is_unscathed(was, colony.birds[i]) }
   claim homes.are_seeking(result.driven_out.values(), colony)
-
-  // Whatever was on a wrecked square is now in the record, and every other square is untouched.
   claim every spot: Spot {
-    if wind.would_wreck(spot, old grounds) {
-      not grounds.fixtures.has(spot)
-        and result.wrecked.get(spot) == old grounds.fixtures.get(spot)?.kind
-    } else {
-      grounds.fixtures.get(spot) == old grounds.fixtures.get(spot) and not result.wrecked.has(spot)
-    }
+    result.wrecked.has(spot) == wind.would_wreck(spot, old grounds)
   }
 
+  claim result.accounts_for(old grounds, grounds, fostered)
   claim every spot: Spot {
     if result.wrecked.has(spot) {
       not colony.nests.has(spot) and result.driven_out.get(spot) == old colony.nests.get(spot)
     } else {
       colony.nests.get(spot) == old colony.nests.get(spot) and not result.driven_out.has(spot)
     }
-  }
-
-  claim every spot: Spot {
-    result.chicks_lost.has(spot) == (fostered.has(spot) and result.wrecked.has(spot))
   }
 
   victims = wind.victims(grounds)
