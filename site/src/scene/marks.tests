@@ -49,6 +49,8 @@ test "the path is shaded, and the marks and the warning follow every move" {
   expect text_of(tab, "#warning p")
     == "It will cross columns A–H from the west, as summer 1983 comes. As the island stands, it would wreck 2 burrows (E5, H6)."
 
+  use(tab, "Chick", "E5 E6")
+  expect text_of(tab, "#warning p").ends_with("(E5, H6). 1 relocated chick would be lost.")
   use(tab, "Take away", "D6")
   expect marked_among(tab, all) == "E5 E6 G6 H6"
   use(tab, "Wall", "D5 D6 F6")

@@ -43,6 +43,7 @@ view Welcome() {
 
 view Warning(coming: Storm) {
   live at_risk = Map.of(lens.marked, spot => (spot, session.game.grounds.fixtures[spot].kind))
+  live chicks = lens.marked.count(spot => session.game.fostered.has(spot))
 
   <section id="warning" class="sheet">
     <h2>
@@ -51,6 +52,7 @@ view Warning(coming: Storm) {
     <p>
       "It will cross {coming.wind.path} from the {coming.wind.name}, as summer {coming.year} comes. "
       "As the island stands, it would wreck {story.inventory(@at_risk)}."
+      if @chicks > 0 { " {@chicks.with_noun("relocated chick", "relocated chicks")} would be lost." }
     </p>
   </section>
 }
