@@ -68,7 +68,7 @@ test "on a phone, starting a summer brings the island back into view" with test_
 
 test "random play never breaks the page" with test_tabs {
   set_time_limit(120s)
-  tab = player.open_game(warden.played(1, 7))
+  tab = player.open_game(warden.played(1, each(7, 10)))
   tab.run_random_steps(60)
   expect not tab.is_visible("Your saved island couldn't be read, so this is a new one.")
 }
