@@ -23,24 +23,27 @@ Stet's pages are experimental. This one has been tried only in Chromium.
 
 ## The rules that it keeps
 
-These are proved, for every move and for the summer that the page runs. Each says where its proof stops.
+These are proved, for every move and for the summer that the page runs, provided that it ends. Each says where its proof stops.
 
 - **Band numbers are never reused.** No two birds share a band, and a band stays on its bird after the bird is gone.
-- **No bird returns before its time.** None is ashore until five years after it fledged, and none lands unless there's a decoy, or a pair that came through the winter. One that's still at sea two years after it was due is given up.
+- **No bird returns before its time.** None is ashore until five years after it fledged, and none lands unless there's a decoy, or a pair whose nest came through the winter and any storm. One that's still at sea two years after it was due is given up.
 - **A bird that's gone stays gone,** and a year of return never changes.
-- **A burrow holds one pair,** a female and a male, who live nowhere else. No third bird or relocated chick shares it, and it can't be filled in under them. They keep it until one of them is lost, or they find it no longer good enough.
-- **A pair lays at most one egg a year.** Every pair and every relocated chick has one brood, and just those that fledge are banded. Each chick is the nesting pair's own, or was relocated there.
+- **A burrow holds one pair,** a female and a male, who live nowhere else. No third bird or relocated chick shares it, and it can't be filled in under them. They keep it until one of them is lost, a storm wrecks it, or they find it no longer good enough.
+- **A pair lays at most one egg a year.** Every pair and every relocated chick has one brood, unless a storm wrecked its burrow, and just those that fledge are banded. Each chick is the nesting pair's own, or was relocated there.
 - **A brood's fate is drawn for its own burrow, in the year's outlook.** None starves in a rich year or when it's fed by hand, and none is lost to gulls where safety is 10, or to disturbance where there's none. How large the risks are, and that the dice follow them, is only tested.
 - **Puffins settle only where they see puffins, and take the best free burrow.** Each pair in turn takes a free burrow with a decoy or a pair within two squares, and no free burrow that's good enough has more appeal, given the warden's boats and works. While there's such a burrow, no pair is turned away, and no single female and male are left out unless they're close kin. Measuring distance, scoring appeal, deciding what's good enough, telling who is kin and the order of the turns are only tested.
+- **A storm never comes unannounced.** It strikes just when the game's warning says, and that warning gives the same year and wind in the spring before. A new island's first is in 1983, each later one is two or three years on, and an old save never opens in a storm's own spring. An old save's exact year, the mix of winds and gaps, and the page's showing the warning are only tested.
+- **A storm wrecks just what was marked** when summer was let come, which is every burrow, decoy and scarecrow in its path with no boulders or wall to shelter it. Every other square is untouched, and a summer with no storm wrecks nothing. The report records just those things, and the pairs and chicks that were in them. Drawing the marks and wording the report are only tested.
+- **No pair or chick is left in a burrow that's gone, and a pair that was driven out lays no egg.** A storm kills no banded bird. That such pairs stay together and choose first is proved of the function that houses them. Handing them to it, in reading order, is only tested.
 - **A thing stands on ground that can take it, and every boardwalk reaches the jetty,** edge to edge. Reading the ground off the chart, and the route that visitors are drawn on, are only tested.
 - **A move does what was paid for, and nothing else.** It's accepted just when the rules allow it and the fund can pay, it changes one square, and a refused one changes nothing. Taking back this spring's purchase returns just what it cost, and an older one returns nothing. The prices themselves are only tested.
 - **A summer adds one report to the logbook, and leaves the earlier ones alone.** The report has the right year and outlook, and true counts of pairs, island-born nesters and decoys. It names just the birds that came home, were lost or were given up, and every burrow that was newly settled. The fund gains what it says, and no milestone is paid twice. How many pairs it calls homeless, what earns a milestone, and the size of grants, gifts and awards are only tested.
 - **The game is won by the first three summers in a row** whose counts meet the goal with no decoys. The running count and the ending that the page shows are only tested.
 - **The page asks before it replaces an island that it can read.** It writes to the browser's storage in just two places. One starts over, and only after a yes. The other takes the step that it's given, once, and keeps the seed, the register's history and the logbook. Turning a click, a drag or a key into a step is only tested, as is the one line that hands it to storage, and these proofs assume Stet's experimental model of a page.
 
-A saved game is **checked as it's read,** against the rules that one moment can show: bands, return times, one pair to a burrow, ground, boardwalks, and a report for each year. That can't tell whether an edited save's past really happened.
+A saved game is **checked as it's read,** against the rules that one moment can show: bands, return times, one pair to a burrow, ground, boardwalks, a report for each year, and a next storm that isn't past. That can't tell whether an edited save's past really happened.
 
-The rest is **only tested**: the chances of coming home and of surviving a winter, who pairs with whom, the outlooks, the advice, the family trees, saving, and all that the page shows. rules/model.tests has a plain version of a whole summer, and compares every bird, score and dollar with it, in generated games and in two long ones. Two scripted wardens play whole games to check that it can be won, and one of them only follows the page's advice. The map's ticks and warnings are compared with the summers that follow them. Page tests read back the figures and lists, and a few of the canvas's pixels. The rest of the artwork was checked by eye.
+The rest is **only tested**: the chances of coming home and of surviving a winter, who pairs with whom, the outlooks, the expected gifts, the advice, the family trees, saving, and all that the page shows. rules/model.tests has a plain version of a whole summer, and compares every bird, score and dollar with it, in generated games and in two long ones. Two scripted wardens play whole games to check that it can be won, one with no storms, and one that only follows the page's advice and has to win 30 stormy games within 30 years each. That a game plays as it used to until a storm or a wall is checked for three seeds, against fingerprints of the old build's saves. The map's ticks and warnings are compared with the summers that follow them. Page tests read back the figures and lists, and a few of the canvas's pixels. The rest of the artwork was checked by eye.
 
 ## Where the brief was silent
 
@@ -52,7 +55,7 @@ The rest is **only tested**: the chances of coming home and of surviving a winte
 - A pair that a storm drove out has no nest while the young birds are coming home, so it draws none of them. The other pairs decide whether to stay before it has chosen again, so it's no company for them either.
 - Expected gifts count a driven-out pair at the burrow that it would move to, if the winter takes nobody.
 - A summer whose storm wrecks the last decoy counts as one without decoys.
-- The advice calls a pair threatened if the storm would wreck its burrow, or the company or safety that keeps it there.
+- The advice calls a pair threatened if the storm would wreck its burrow, or the company or safety that keeps it there. It weighs one wall at a time, on an empty square or in place of an empty burrow, and passes over one whose gulls would make a pair leave.
 - With no storm announced, the wall tool shows the shelter for all four winds. A finger can't hover, so its first tap shows the shelter, and a second builds the wall.
 - You can't lose. The grant falls to $100 a year and stays there, so a failed colony can be started again, slowly.
 - A year's luck is fixed by the game's seed, so reloading doesn't change it.
@@ -70,7 +73,7 @@ The rest is **only tested**: the chances of coming home and of surviving a winte
 It's all in site/src.
 
 - **rules/** has the game, with no vars or views. Start with colony.stet, which has the register and its claims, and then game.stet, whose claims on `play` and `run_summer` say what a move and a summer do.
-- **scene/** draws the canvas. A summer is decided and saved first, and pageant.stet then acts it out.
+- **scene/** draws the canvas. A summer is decided and saved first, and pageant.stet then acts it out, with gale.stet for a storm.
 - **views/** has the rest of the page, and session.stet, hand.stet, lens.stet and screen.stet have its state.
 
 It uses Stet's look, data table, tree view, tabs, dialogs, toasts, tooltips, shortcuts and icons. It leaves out extra/zoomable, whose drag and arrow keys are needed here for building, so on a phone the island scrolls sideways instead. It also leaves out extra/undo, since going back over a summer would reuse bands, and a spring's purchases can simply be taken back for a refund.
