@@ -52,7 +52,9 @@ view Warning(coming: Storm) {
     <p>
       "It will cross {coming.wind.path} from the {coming.wind.name}, as summer {coming.year} comes. "
       "As the island stands, it would wreck {story.inventory(@at_risk)}."
-      if @chicks > 0 { " {@chicks.with_noun("relocated chick", "relocated chicks")} would be lost." }
+      if @chicks > 0 {
+        " {@chicks.with_noun("relocated chick", "relocated chicks")} would be lost."
+      }
     </p>
   </section>
 }
