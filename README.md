@@ -4,7 +4,7 @@ A game in a web page. You're the warden of an empty island, with a small fund an
 
 Each spring you dig burrows, relocate chicks, set out decoys and scarecrows, build walls, lay boardwalk and choose how many boats may land. Then you watch the summer play out. You've succeeded when 25 pairs, with 15 island-born birds among them, nest for three summers running with no decoys. That takes about twenty years, and you can stay on afterward.
 
-Click or drag on the island to use a tool, or use the keys 1 to 8, the arrows and Enter. The **Register** has every banded bird and its family tree, the **Logbook** has every summer, and the **Guide** has the rules. The game is saved in the browser after each move.
+Click or drag on the island to use a tool, or use the keys 1 to 9, the arrows and Enter. The **Register** has every banded bird and its family tree, the **Logbook** has every summer, and the **Guide** has the rules. The game is saved in the browser after each move.
 
     stet run --watch    # serves it at http://127.0.0.1:8080
     stet test           # needs Node 22.15 or later, and Chromium
@@ -12,6 +12,20 @@ Click or drag on the island to use a tool, or use the keys 1 to 8, the arrows an
     stet release        # writes the site to site/dist
 
 Stet's pages are experimental. This one has been tried only in Chromium.
+
+## An open question
+
+**Should a burrow with a nesting pair be movable?** The Move tool was asked to move anything that's been built, but puffins choose where they live, and a burrow can't be filled in under them. So for now it's refused. Allowing it would also save any pair from a storm for $10, and leave walls little to do.
+
+## Moving things
+
+- **The Move tool, on key 9, carries a thing to another square for $10,** however far. One click, tap or Enter chooses it, and a second puts it down and pays. A drag neither chooses nor moves anything.
+- **The island shows what's chosen,** and a chosen wall shows its shelter from the square that's pointed at. A finger can't point, so its second tap just moves the wall.
+- **Letting go is free:** press Escape, click the same square, take another tool, let summer come or reload. A thing is also let go if it's taken away meanwhile, as by another tab. After a refusal it's still chosen.
+- **The new square must be empty, and of ground that the thing could be built on.** A refusal says why.
+- **A thing works from its new square at once, and keeps its age,** and so its refund. The $10 is never returned.
+- **A relocated chick goes with its burrow.** A nesting pair's burrow can't be moved.
+- **Any stretch of boardwalk can be moved, if all of the boardwalk then reaches the jetty.** The stretches beyond it are joined up afresh.
 
 ## Storms and walls
 
