@@ -96,6 +96,7 @@ pub table Refusal | message: Str {
   no_permit       | "That's all the chicks that this year's permit allows."
   nothing_there   | "There's nothing of yours here to take away."
   strands_walkers | "That would cut off the rest of the boardwalk. Start from its far end."
+  nothing_to_move | "There's nothing there to move."
 }
 
 table can_stand(kind: Kind, terrain: Terrain) -> Bool {
@@ -198,6 +199,54 @@ pub fn Grounds.remove(edit self, spot: Spot) {
   } by {
     walk_survives(before, after, other)
   }
+}
+
+// Takes up a thing, and any boardwalk that's joined to the jetty through it.
+fn Grounds.take_up(edit self, spot: Spot) {
+  for side in spot.sides() {
+    if @fixtures.get(side)?.joins == spot { @take_up(side) }
+  }
+
+  @remove(spot) catch _ { panic("a boardwalk joins a square that it doesn't touch") }
+}
+
+// Puts things down with their ages, each stretch of boardwalk once it has another to join. Returns
+// none if any is left over.
+fn Grounds.with_all(self, things: Map<Spot, Fixture>) -> Grounds? {
+  var laid = copy self, waiting = copy things
+  while not waiting.is_empty() {
+    next = try waiting.keys()
+      .first_where(spot => laid.objection_to_adding(waiting[spot].kind, spot) is none)
+    laid.add(waiting[next].kind, next, waiting[next].built) catch _ { panic("there was room") }
+    waiting.swap_remove(next)
+  }
+
+  laid
+}
+
+// A boardwalk beyond the thing is laid again, since it may reach the jetty by another way.
+fn Grounds.after_carrying(self, from: Spot, to: Spot) -> Grounds? {
+  proved require @fixtures.has(from) and not @fixtures.has(to)
+
+  var rest = copy self
+  rest.take_up(from)
+  var lifted = @fixtures.filter((spot, _) => spot != from and not rest.fixtures.has(spot))
+  lifted[to] = @fixtures[from]
+  rest.with_all(lifted)
+}
+
+pub fn Grounds.objection_to_carrying(self, from: Spot, to: Spot) -> Refusal? {
+  thing = @fixtures.get(from) else return :nothing_to_move
+  if @objection_to_adding(thing.kind, to) is some(refusal) { return refusal }
+  if @after_carrying(from, to) is not none { return none }
+
+  // If it strands no other stretch, it could only have joined the square that it's leaving.
+  @objection_to_removing(from) else Refusal.adrift
+}
+
+pub fn Grounds.carry(edit self, from: Spot, to: Spot) {
+  if @objection_to_carrying(from, to) is some(refusal) { fail refusal }
+  self = @after_carrying(from, to) else panic("there was no objection")
 }
 
 // Empties some squares that have no boardwalk, and returns what was on them.

@@ -1,4 +1,4 @@
-import ./helpers { at }
+import ./helpers { at, squares }
 
 test "each thing needs its own kind of ground, and a square to itself" {
   var grounds = Grounds()
@@ -86,4 +86,70 @@ test "a visitor can walk to every stretch, however the boardwalk was laid" (step
   }
 
   expect json.try_decode<Grounds>(json.encode(grounds)) == grounds
+}
+
+fn boardwalk(names: Str) -> Grounds {
+  var grounds = Grounds()
+  for spot in squares(names) { grounds.add(:boardwalk, spot, 1973) }
+  grounds
+}
+
+test "the end of a boardwalk can be carried to any square that joins the rest" {
+  var grounds = boardwalk("C8 D8 E8")
+  expect grounds.carry(at("E8"), at(each("J6", "F8"))) fails Refusal.adrift
+  grounds.carry(at("E8"), at("C7"))
+  expect grounds == boardwalk("C8 D8 C7")
+}
+
+test "the middle of a boardwalk can be carried only if the rest still reaches the jetty" {
+  var grounds = boardwalk("C8 C7 D7 E7")
+  expect grounds.carry(at("C7"), at(each("C9", "F7"))) fails Refusal.strands_walkers
+  grounds.carry(at("C7"), at("D8"))
+  expect grounds.route_to(at("E7")) == squares("B8 C8 D8 D7 E7")
+
+  var ring = boardwalk("C8 C7 D7 D8")
+  ring.carry(at("C7"), at("E7"))
+  expect ring == grounds
+}
+
+// Spreads out from the jetty, with no regard for what joins what.
+fn is_all_reached(stretches: [Spot]) -> Bool {
+  var reached: List<Spot> = [jetty]
+  for _ in stretches {
+    reached += stretches.filter(
+      spot => not reached.has(spot) and spot.sides().any(side => reached.has(side))
+    )
+  }
+
+  reached.size == stretches.size + 1
+}
+
+fn kinds_and_ages(grounds: Grounds) -> Map<Spot, (Kind, Year)> {
+  Map.of_pairs(grounds.fixtures.map((spot, thing) => (spot, (thing.kind, thing.built))))
+}
+
+test "a thing is carried just when every stretch could still be walked to" (steps: [u8; 16]) {
+  near = squares("C8 C7 D8 D7 B7 C6 D6 C9 B6 E7")
+  var grounds = boardwalk("C8")
+  for i, step in steps {
+    grounds.add(
+      if step % 7 == 6 { :decoy } else { :boardwalk },
+      near[step % 10],
+      1974 + i,
+    ) catch _ {}
+  }
+
+  for from in grounds.fixtures.keys() {
+    for to in near.filter(spot => not grounds.fixtures.has(spot)) {
+      var expected = kinds_and_ages(grounds), after = copy grounds
+      expected[to] = expected[from]
+      expected.swap_remove(from)
+      if is_all_reached(expected.keys().filter(spot => expected[spot].0 == :boardwalk)) {
+        after.carry(from, to)
+        expect kinds_and_ages(after) == expected
+      } else {
+        expect after.carry(from, to) fails Refusal.adrift | Refusal.strands_walkers
+      }
+    }
+  }
 }
