@@ -14,8 +14,9 @@ import ./wreckage
 
 pub const chick_price = 80
 pub const chicks_a_year = 10
+pub const carrying_price = 10
 
-pub type Move = build(Kind) | relocate_chick | take_away
+pub type Move = build(Kind) | relocate_chick | take_away | carry_from(Spot)
 
 pub type Game {
   pub readonly seed: u32,
@@ -93,6 +94,7 @@ pub fn Game.cost(self, move: Move, spot: Spot) -> Int {
     :build(kind) => kind.price
     :relocate_chick => chick_price
     :take_away => -@refund(spot)
+    :carry_from(_) => carrying_price
   }
 }
 
@@ -113,6 +115,8 @@ spec fn Game.allows(self, move: Move, spot: Spot) -> Bool {
       and not @fostered.has(spot)
       and @fostered.size < 10
     :take_away => not has_pair and (@fostered.has(spot) or @grounds.can_spare(spot))
+    :carry_from(from) =>
+      not @colony.nests.has(from) and @grounds.objection_to_carrying(from, spot) is none
   }
 }
 
@@ -132,6 +136,7 @@ pub fn Game.objection(self, move: Move, spot: Spot) -> Refusal? {
     :take_away if @colony.nests.has(spot) => some(Refusal.occupied)
     :take_away if @fostered.has(spot) => none
     :take_away => @grounds.objection_to_removing(spot)
+    :carry_from(from) => @objection_to_lifting(from) else @grounds.objection_to_carrying(from, spot)
   }
 
   if objection is none and @cost(move, spot) > @fund { :too_dear } else { objection }
@@ -141,6 +146,13 @@ fn Game.objection_to_chick(self, spot: Spot) -> Refusal? {
   if not @grounds.holds(spot, :burrow) { return :no_burrow }
   if @colony.nests.has(spot) or @fostered.has(spot) { return :occupied }
   if @fostered.size >= chicks_a_year { return :no_permit }
+  none
+}
+
+// Why the thing on a square can't be carried anywhere. Only a pair can choose where it nests.
+pub fn Game.objection_to_lifting(self, spot: Spot) -> Refusal? {
+  if not @grounds.fixtures.has(spot) { return :nothing_to_move }
+  if @colony.nests.has(spot) { return :pair_at_home }
   none
 }
 
@@ -157,18 +169,26 @@ pub fn Game.play(edit self, move: Move, spot: Spot) {
       :take_away if old @fostered.has(spot) =>
         not @fostered.has(spot) and identical(@grounds, old @grounds)
       :take_away => not @grounds.fixtures.has(spot) and identical(@fostered, old @fostered)
+      :carry_from(from) => @grounds.has_carried(from, spot, old @grounds)
+        and @fostered.has(spot) == old @fostered.has(from)
+        and not @fostered.has(from)
     }
   }
 
   // It does nothing else.
   claim identical(self, Game { ..old self, grounds: @grounds, fostered: @fostered, fund: @fund })
-  claim @grounds.differs_only_at(spot, old @grounds)
+  claim move is :carry_from(_) or @grounds.differs_only_at(spot, old @grounds)
   claim every other: Spot {
-    other == spot or @fostered.has(other) == old @fostered.has(other)
+    other == spot or move == :carry_from(other) or @fostered.has(other) == old @fostered.has(other)
   }
 
   // Buying things and taking them back can neither make money nor lose it.
-  claim @fund + @refundable(spot) == old @fund + old @refundable(spot)
+  claim move is :carry_from(_) or @fund + @refundable(spot) == old @fund + old @refundable(spot)
+
+  // Carrying a thing costs $10, which its refund doesn't include.
+  claim if succeeds and move is :carry_from(from) {
+    @fund == old @fund - 10 and @refundable(spot) == old @refundable(from)
+  }
 
   if @objection(move, spot) is some(refusal) { fail refusal }
   price = @cost(move, spot)
@@ -177,6 +197,10 @@ pub fn Game.play(edit self, move: Move, spot: Spot) {
     :relocate_chick => _ = @fostered.add(spot)
     :take_away if @fostered.has(spot) => _ = @fostered.swap_remove(spot)
     :take_away => @grounds.remove(spot)
+    :carry_from(from) => {
+      @grounds.carry(from, spot)
+      if @fostered.swap_remove(from) { _ = @fostered.add(spot) }
+    }
   }
 
   @fund -= price

@@ -1,4 +1,5 @@
-import ./helpers { at }
+import ./helpers { at, squares }
+import ./stage { Stage }
 import ./warden
 
 test "a chick needs an empty burrow, and goes back before its burrow does" {
@@ -57,6 +58,35 @@ test "a nesting pair's burrow can't be filled in, or lent to a chick" {
   home = game.colony.nests.keys()[0]
   expect game.play(:take_away, home) fails Refusal.occupied
   expect game.play(:relocate_chick, home) fails Refusal.occupied
+}
+
+test "a nesting pair's burrow can't be carried off" {
+  var game = Stage { wind: :west, pairs: "F6" }.game()
+  expect game.play(:carry_from(at("F6")), at("J6")) fails Refusal.pair_at_home
+}
+
+test "a thing is carried for $10, to an empty square that it could be built on" {
+  var game = Stage { wind: :west, burrows: "H6", decoys: "J6", fund: 29 }.game()
+  expect game.play(:carry_from(at("F6")), at("K6")) fails Refusal.nothing_to_move
+  expect game.play(:carry_from(at("H6")), at("F2")) fails Refusal.too_hard
+  expect game.play(:carry_from(at("H6")), at("A1")) fails Refusal.wrong_ground
+  expect game.play(:carry_from(at("H6")), at(each("H6", "J6"))) fails Refusal.taken
+
+  game.play(:carry_from(at("H6")), at("K6"))
+  game.play(:carry_from(at("J6")), at("F2"))
+  expect game.grounds.all(:burrow) == [at("K6")] and game.grounds.all(:decoy) == [at("F2")]
+  expect game.fund == 9
+  expect game.play(:carry_from(at("K6")), at("H6")) fails Refusal.too_dear
+}
+
+test "a relocated chick goes with its burrow, even when the permit is used up" {
+  chicks = "F6 I5 J5 K5 L5 M5 N5 I7 J7 K7"
+  var game = Stage { wind: :west, chicks }.game()
+  game.play(:carry_from(at("F6")), at("J6"))
+  expect game.fostered == Set.of(squares(chicks.replace("F6", "J6"))) and game.fund == 990
+
+  game.run_summer()
+  expect game.summers[10].broods.size == 10 and game.summers[10].broods.has(at("J6"))
 }
 
 test "with no storms, a sensible warden wins in under twenty-five years" {

@@ -97,6 +97,7 @@ pub table Refusal | message: Str {
   nothing_there   | "There's nothing of yours here to take away."
   strands_walkers | "That would cut off the rest of the boardwalk. Start from its far end."
   nothing_to_move | "There's nothing there to move."
+  pair_at_home    | "A burrow can't be moved while a pair is nesting in it."
 }
 
 table can_stand(kind: Kind, terrain: Terrain) -> Bool {
@@ -143,6 +144,21 @@ pub spec fn Grounds.differs_only_at(self, spot: Spot, earlier: Grounds) -> Bool 
   every other: Spot {
     other == spot or @fixtures.get(other) == earlier.fixtures.get(other)
   }
+}
+
+// What's on a square, and the year that it was built.
+spec fn thing_at(fixtures: Map<Spot, Fixture>, spot: Spot) -> (Kind, Year)? {
+  fixture = try fixtures.get(spot)
+  (fixture.kind, fixture.built)
+}
+
+// One thing has gone to an empty square, and every other is where it was. All have kept their ages.
+pub spec fn Grounds.has_carried(self, from: Spot, to: Spot, earlier: Grounds) -> Bool {
+  earlier.fixtures.has(from) and not earlier.fixtures.has(to) and not @fixtures.has(from)
+    and thing_at(@fixtures, to) == thing_at(earlier.fixtures, from)
+    and every other: Spot {
+      other == from or other == to or thing_at(@fixtures, other) == thing_at(earlier.fixtures, other)
+    }
 }
 
 pub fn Grounds.objection_to_adding(self, kind: Kind, spot: Spot) -> Refusal? {

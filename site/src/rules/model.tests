@@ -332,7 +332,14 @@ fn run_both(edit state: Game) -> Summer {
   report
 }
 
-type Whim = act(Move, Spot) | sail(Boats) | plan_well | take_in_decoys | wall(Spot) | fill_burrows
+type Whim =
+  | act(Move, Spot)
+  | sail(Boats)
+  | plan_well
+  | take_in_decoys
+  | wall(Spot)
+  | fill_burrows
+  | carry(thing: u8, to: Spot)
 
 test "any spring leads to the summer that the model has" (seed: u8, years: [[Whim; 4]; 5]) {
   set_time_limit(120s)
@@ -353,6 +360,10 @@ fn indulge(take state: Game, years: [[Whim; 4]]) {
         :plan_well => warden.prepare(edit state)
         :take_in_decoys => for spot in state.grounds.all(:decoy) { state.play(:take_away, spot) }
         :wall(spot) => state.play(:build(:wall), spot) catch _ {}
+        :carry(thing, to) => {
+          things = state.grounds.fixtures.keys()
+          state.play(:carry_from(things[thing % things.size]), to) catch _ {}
+        }
         :fill_burrows => for spot in state.grounds.all(:burrow) {
           state.play(:relocate_chick, spot) catch _ {}
         }
