@@ -33,7 +33,10 @@ view Page() {
 
   <div
     class="page"
-    on.keydown.escape={session.end_show()}
+    on.keydown.escape={
+      session.end_show()
+      hand.let_go()
+    }
     on.keydown={if @listener.press(event, toolbar.commands) is some(tool) { hand.pick_up(tool) }}
   >
     <Header/>

@@ -1,7 +1,7 @@
 // The tool that the warden is holding, and the square that it's over.
 import widgets/toasts
 import ./rules/game { Move }
-import ./rules/grounds { Refusal }
+import ./rules/grounds { Kind, Refusal }
 import ./rules/island { Spot, spot_at }
 import ./rules/survey
 import ./scene/layout { Point, spot_under }
@@ -17,7 +17,11 @@ pub table Tool | label: Str  | move: Move? {
   scarecrow    | "Scarecrow" | :build(:scarecrow)
   remove       | "Take away" | :take_away
   wall         | "Wall"      | :build(:wall)
+  carry        | "Move"      | none
 }
+
+// A thing, and the spring in which it was chosen.
+pub data Choice { spot: Spot, kind: Kind, seed: u32, year: Int }
 
 // The keyboard's cursor starts in the middle of the turf.
 const middle = Spot { column: 6, row: 5 }
@@ -28,10 +32,25 @@ pub var cursor: Spot? = none
 // Where the pointer was last seen, while it's dragging.
 var dragged_to: Point? = none
 
+// The square where the pointer went down, until it lifts or leaves that square.
+var click_began: Spot? = none
+
+var choice: Choice? = none
 var refusals_showing = Set<Refusal>()
 
-pub live objection = if @tool.move is some(move) and @cursor is some(spot) {
+// What the Move tool has hold of. It lapses with its spring or its thing, whichever tab ends them.
+pub live chosen = if @choice is some(made) and choice_at(made.spot) == made {
+  @choice
+} else {
+  none
+}
+
+live move = if @chosen is some(thing) { some(Move.carry_from(thing.spot)) } else { @tool.move }
+
+pub live objection = if @move is some(move) and @cursor is some(spot) {
   session.game.objection(move, spot)
+} else if @tool == :carry and @cursor is some(spot) {
+  session.game.objection_to_lifting(spot)
 } else {
   none
 }
@@ -47,12 +66,34 @@ pub live lee: List<Spot> = if @tool == :wall
   []
 }
 
-pub fn pick_up(chosen: Tool) {
-  @tool = chosen
+fn choice_at(spot: Spot) -> Choice? {
+  kind = try session.latest.grounds.fixtures.get(spot)?.kind
+  Choice { spot, kind, seed: session.latest.seed, year: session.latest.year() }
+}
+
+pub fn let_go() { @choice = none }
+
+pub fn pick_up(next: Tool) {
+  if next != @tool { let_go() }
+  @tool = next
+  release()
+}
+
+pub fn begin_click(point: Point) { @click_began = spot_under(point) }
+
+// The Move tool waits for a whole click on one square, so that a drag moves nothing.
+pub fn end_click(point: Point) {
+  if @tool == :carry and @click_began is some(spot) and spot_under(point) == spot {
+    @cursor = spot
+    use_tool_or_explain()
+  }
+
   release()
 }
 
 pub fn press(point: Point) {
+  if @tool == :carry { return move_to(point) }
+
   // A finger's first tap only shows a pair's square or a wall's shelter, as a mouse does by
   // pointing.
   if @tool is :look | :wall and @cursor != spot_under(point) { return move_to(point) }
@@ -60,9 +101,12 @@ pub fn press(point: Point) {
   use_tool_or_explain()
 }
 
-pub fn release() { @dragged_to = none }
+pub fn release() { (@dragged_to, @click_began) = (none, none) }
 
-pub fn put_away() { (@cursor, @dragged_to) = (none, none) }
+pub fn put_away() {
+  @cursor = none
+  release()
+}
 
 // A drag uses the tool on every square that it crosses, however fast the pointer goes, and passes
 // quietly over those where the tool can't be used.
@@ -77,6 +121,7 @@ pub fn move_to(point: Point) {
   }
 
   @cursor = spot_under(point)
+  if @cursor != @click_began { @click_began = none }
 }
 
 // Returns false for a key that means nothing here.
@@ -104,8 +149,13 @@ fn step(across: Int, down: Int) {
 fn use_tool_or_explain() {
   if session.is_summer { return }
   if @tool == :look { return meet_residents() }
-  if @objection is some(refusal) { explain(refusal) }
-  use_tool()
+  if @chosen is some(thing) and @cursor == thing.spot { return let_go() }
+  if @objection is some(refusal) { return explain(refusal) }
+  if @tool == :carry and @chosen is none and @cursor is some(spot) {
+    @choice = choice_at(spot)
+  } else {
+    use_tool()
+  }
 }
 
 // Only a toast with a button says when it has gone, which may be early or late.
@@ -125,7 +175,8 @@ fn meet_residents() {
 }
 
 fn use_tool() {
-  if @tool.move is some(move) and @cursor is some(spot) and not @is_refused {
+  if @move is some(move) and @cursor is some(spot) and not @is_refused {
     session.play(move, spot)
+    let_go()
   }
 }

@@ -25,7 +25,8 @@ pub view IslandCanvas() {
 
   fn press(event: PointerEvent) {
     @pressed_box = page.rect("#island")
-    hand.press(point_under(event))
+    hand.begin_click(point_under(event))
+    if not event.touch { hand.press(point_under(event)) }
   }
 
   // If the island has shifted under the pointer, the squares in between weren't dragged over.
@@ -48,12 +49,12 @@ pub view IslandCanvas() {
       role="application"
       aria-label="The island. The arrow keys choose a square, and Enter uses the tool there."
       on.mount={await animate(element)}
-      on.pointerdown={if event.button == 0 and not event.touch { press(event) }}
+      on.pointerdown={if event.button == 0 { press(event) }}
       on.pointermove={if not event.touch { follow(event) }}
       on.pointerup={
         // A finger acts as it lifts, so that a swipe can scroll the page without building anything.
         if event.touch { hand.press(point_under(event)) }
-        hand.release()
+        hand.end_click(point_under(event))
       }
       on.pointerleave={if not event.touch { hand.put_away() }}
       on.pointercancel={hand.release()}

@@ -33,7 +33,7 @@
 .under p { flex: 1 1 16rem; margin: 0; font-size: 0.88rem; line-height: 1.35 }
 .under .segmented { display: flex; flex-wrap: wrap; max-width: 100% }
 
-@container (width < 55.6rem) {
+@container (width < 60.6rem) {
   .tool { flex: 1 1 4.4rem; flex-direction: column; gap: 0; padding: 0.25rem 0; font-size: 0.8rem }
   .tool span { text-align: center }
   .tool :global(svg), .tool :global(.sprite) { width: 1.5rem; height: 1.5rem }

@@ -3,7 +3,7 @@ import icons { Icon }
 import widgets/shortcuts
 import ../hand { Tool }
 import ../lens
-import ../rules/game { chick_price, chicks_a_year }
+import ../rules/game { carrying_price, chick_price, chicks_a_year }
 import ../rules/survey { Lens }
 import ../scene/sprites
 import ../session
@@ -21,6 +21,7 @@ table purpose(tool: Tool) -> Str {
   :scarecrow => "Guards two squares around it from gulls, but unsettles its next-door neighbors."
   :remove    => "Anything that you bought this spring is refunded in full."
   :wall      => "Shelters three squares downwind, but its neighbors lose 2 safety. With a finger, tap twice."
+  :carry     => "Click something that you've built, and then the empty square where you want it."
 }
 
 fn price_tag(tool: Tool) -> Text {
@@ -28,6 +29,7 @@ fn price_tag(tool: Tool) -> Text {
     some(:build(kind)) => dollars(kind.price)
     some(:relocate_chick) =>
       "{dollars(chick_price)} · {chicks_a_year - session.game.fostered.size} left"
+    none if tool == :carry => dollars(carrying_price)
     else => "Free"
   }
 }
@@ -47,7 +49,14 @@ pub view Toolbar() {
     }
   </div>
   <div class="under">
-    <p class="muted">{purpose(hand.tool)}</p>
+    <p id="hint" class="muted" aria-live="polite">
+      if hand.chosen is some(thing) {
+        <b id="chosen">"{thing.kind.label} at {thing.spot.name()} chosen."</b>
+        " Click its new square, or the same one to let go."
+      } else {
+        {purpose(hand.tool)}
+      }
+    </p>
     <div class="segmented" role="group" aria-label="Map">
       for choice in Lens.all {
         <button class="small" aria-pressed={lens.chosen == choice} on.click={lens.choose(choice)}>
@@ -68,5 +77,6 @@ view Picture(tool: Tool) {
     :scarecrow => <Sprite layers={sprites.scarecrow} frame="-23 -44 46 46"/>
     :remove => <Icon name={icons.eraser}/>
     :wall => <Sprite layers={sprites.wall} frame="-29 -41 58 58"/>
+    :carry => <Icon name={icons.move}/>
   }
 }
