@@ -57,8 +57,11 @@ pub live objection = if @move is some(move) and @cursor is some(spot) {
 
 pub live is_refused = @objection is not none
 
+// The kind of thing that a click would put down.
+pub live held: Kind? = if @tool.move is some(:build(kind)) { kind } else { @chosen?.kind }
+
 // The squares that a wall would shelter, while one is held over a square that can take it.
-pub live lee: List<Spot> = if @tool == :wall
+pub live lee: List<Spot> = if @held == :wall
     and @cursor is some(spot)
     and @objection is none | some(:too_dear) {
   survey.lee(session.game, spot)

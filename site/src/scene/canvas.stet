@@ -138,9 +138,10 @@ fn paint_spring(brush: Brush, game: Game, time: F64) {
   if lens.warning is some(coming) { marks.paint_path(brush, coming.wind, lens.exposed) }
   marks.paint_tints(brush, lens.readings)
   marks.paint_lee(brush, hand.lee)
+  if hand.chosen is some(thing) { marks.paint_chosen(brush, thing.spot) }
   works.paint_flat(brush, game.grounds)
   if hand.cursor is some(spot) {
-    marks.paint_cursor(brush, spot, hand.tool.move, hand.is_refused)
+    marks.paint_cursor(brush, spot, hand.held, hand.is_refused)
   }
 
   figure.paint_all(brush, cast.scenery(game, time) + cast.spring(game, time))

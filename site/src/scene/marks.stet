@@ -1,6 +1,6 @@
 // Marks on the island that help with planning.
 import browser
-import ../rules/game { Move }
+import ../rules/grounds { Kind }
 import ../rules/habitat { sight }
 import ../rules/island { Spot }
 import ../rules/storm { Wind }
@@ -30,11 +30,11 @@ fn outline(brush: Brush, thickness: F64, color: Str = "#fff") {
   brush.pen.stroke()
 }
 
-pub fn paint_cursor(brush: Brush, spot: Spot, move: Move?, is_refused: Bool) {
+pub fn paint_cursor(brush: Brush, spot: Spot, held: Kind?, is_refused: Bool) {
   tint(brush, spot, if is_refused { "rgb(20 30 40 / 0.25)" } else { "rgb(255 255 255 / 0.3)" })
   outline(brush, 2.0)
   if is_refused { return }
-  some(:build(kind)) = move else return
+  kind = held else return
   if kind is :decoy | :scarecrow {
     tint(brush, spot, "rgb(255 255 255 / 0.12)", reach: sight)
     outline(brush, 1.0)
@@ -46,6 +46,13 @@ pub fn paint_cursor(brush: Brush, spot: Spot, move: Move?, is_refused: Bool) {
     () => brush.sprite(works.sprite_for(kind)),
     opacity: 0.65,
   )
+}
+
+// The square of the thing that's about to be moved.
+pub fn paint_chosen(brush: Brush, spot: Spot) {
+  tint(brush, spot, "rgb(255 150 50 / 0.6)")
+  outline(brush, 7.0)
+  outline(brush, 3.5, color: "#e8590c")
 }
 
 // Frames a storm's path. Each square that's exposed is shaded, and has an arrow for the wind.

@@ -97,3 +97,41 @@ test "a finger's first tap shows a wall's shelter, for every wind if none is ann
     expect text_of(tab, "#lee") == lee and text_of(tab, "#fund") == fund
   }
 }
+
+// Those of some squares that are lit in orange or yellow.
+fn lit_among(tab: BrowserTab, squares: Str) -> Text {
+  squares.words().list().filter(square => color_near(tab, square, 22.0, 15.0).r > 170).join(" ")
+}
+
+test "a chosen thing is lit until it's let go" {
+  tab = open_game(Stage { wind: :west, decoys: "F6 J6" }.game())
+  use(tab, "Move", "F6")
+  point_to(tab, "L5")
+  expect lit_among(tab, "F6 J6") == "F6"
+  tab.press("escape")
+  expect lit_among(tab, "F6 J6") == ""
+}
+
+test "a chosen wall shows its shelter from the square that's pointed at, and the marks follow it" {
+  set_time_limit(120s)
+  tab = open_game(Stage { wind: :west, walls: "D6", burrows: "E6 H6" }.game())
+  use(tab, "Move", "D6")
+  point_to(tab, "G6")
+  expect text_of(tab, "#lee") == "A wall here would shelter H6, I6, J6 from the west."
+  expect lit_among(tab, "E6 F6 H6 I6 J6 K6") == "H6 I6 J6" and marked_among(tab, "E6 H6") == "H6"
+
+  use(tab, "Move", "G6")
+  point_to(tab, "G5")
+  expect text_of(tab, "#lee") == "" and marked_among(tab, "E6 H6") == "E6"
+}
+
+test "the ticks and red warnings follow a decoy that's moved" {
+  tab = open_game(
+    Stage { wind: :west, year: 1980, pairs: "K7", burrows: "E7", decoys: "L7" }.game()
+  )
+  for (clicks, has_badges) in [("", false), ("L7 D7", true)] {
+    use(tab, "Move", clicks)
+    (tick, alarm) = (color_near(tab, "E7", 15.0, -17.0), color_near(tab, "K7", -6.0, -16.0))
+    expect (tick.r < 60) == has_badges and (alarm.r > 150 and alarm.g < 60) == has_badges
+  }
+}
