@@ -33,12 +33,25 @@ test "the choice of map fits the narrowest phone" with test_tabs {
   expect button.x + button.width <= 320.0
 }
 
-test "the eight tools share one row, on any screen wider than a tablet's" with test_tabs {
+test "the nine tools share one row, on any screen wider than a tablet's" with test_tabs {
   set_time_limit(120s)
   tab = player.open_game(warden.played(1, 0))
-  for width in [800, 910, 1024, 1275, 1366, 1920] {
+  for width in [800, 910, 1024, 1275, 1360, 1366, 1920] {
     tab.resize(width, 900)
-    expect tab.bounding_box("Wall").y == tab.bounding_box("Look").y
+    expect tab.bounding_box("Move").y == tab.bounding_box("Look").y
+  }
+}
+
+test "on a phone, the tools make three even rows of three" with test_tabs {
+  set_time_limit(120s)
+  tab = player.open_game(warden.played(1, 0))
+  for width in [320, 360, 390, 430, 640] {
+    tab.resize(width, 800)
+    boxes = hand.Tool.all.map(tool => tab.bounding_box(tool.label))
+    for i, box in boxes {
+      expect box.y == boxes[i / 3 * 3].y and box.x == boxes[i % 3].x
+      expect (box.width - boxes[0].width).abs() < 1.0 and box.height >= 44.0
+    }
   }
 }
 

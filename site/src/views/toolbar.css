@@ -34,7 +34,17 @@
 .under .segmented { display: flex; flex-wrap: wrap; max-width: 100% }
 
 @container (width < 60.6rem) {
-  .tool { flex: 1 1 4.4rem; flex-direction: column; gap: 0; padding: 0.25rem 0; font-size: 0.8rem }
+  .tool { flex: 1 1 0; flex-direction: column; gap: 0; padding: 0.25rem; font-size: 0.8rem }
   .tool span { text-align: center }
   .tool :global(svg), .tool :global(.sprite) { width: 1.5rem; height: 1.5rem }
+}
+
+/* Where nine tools don't fit in one row, they make three rows of three. */
+@container (width < 40rem) {
+  .tool { flex-basis: 30%; min-height: 2.85rem }
+}
+
+@container (21rem <= width < 40rem) {
+  .tool { flex-direction: row; justify-content: start; gap: 0.25rem; padding-inline-end: 0 }
+  .tool span { text-align: start }
 }
