@@ -140,7 +140,7 @@ fn paint_spring(brush: Brush, game: Game, time: F64) {
   marks.paint_lee(brush, hand.lee)
   if hand.chosen is some(thing) { marks.paint_chosen(brush, thing.spot) }
   works.paint_flat(brush, game.grounds)
-  if hand.cursor is some(spot) {
+  if hand.cursor is some(spot) and hand.chosen?.spot != spot {
     marks.paint_cursor(brush, spot, hand.held, hand.is_refused)
   }
 

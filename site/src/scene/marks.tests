@@ -106,8 +106,9 @@ fn lit_among(tab: BrowserTab, squares: Str) -> Text {
 test "a chosen thing is lit until it's let go" {
   tab = open_game(Stage { wind: :west, decoys: "F6 J6" }.game())
   use(tab, "Move", "F6")
+  under_cursor = color_near(tab, "F6", 22.0, 15.0)
   point_to(tab, "L5")
-  expect lit_among(tab, "F6 J6") == "F6"
+  expect lit_among(tab, "F6 J6") == "F6" and color_near(tab, "F6", 22.0, 15.0) == under_cursor
   tab.press("escape")
   expect lit_among(tab, "F6 J6") == ""
 }
