@@ -1,7 +1,7 @@
 // The rules, in a player's words.
 import ../rules/colony { years_at_sea }
 import ../rules/funding { viewing_distance }
-import ../rules/game { chicks_a_year }
+import ../rules/game { carrying_price, chicks_a_year }
 import ../rules/habitat { appeal_to_settle, appeal_to_stay, sight }
 import ../rules/season { homing_chance, years_of_grace }
 import ../rules/storm { first_storm, lee_length }
@@ -52,13 +52,19 @@ pub view Guide() {
       "lays no egg that summer. A relocated chick is lost with its burrow. Wrecked things draw nobody "
       "home, and give no company or safety."
     </Topic>
+    <Topic title="Moving things" layers={sprites.scarecrow} frame="-23 -44 46 46">
+      "With the Move tool, click something that you've built, and then an empty square that it could "
+      "be built on. That costs ${carrying_price} however far, which is never returned, and the thing "
+      "keeps its age. To let go for free, press Escape or click it again. A chick goes with its burrow, "
+      "but a nesting pair's can't be moved, and all of the boardwalk must still reach the jetty."
+    </Topic>
     <Topic title="Take the decoys away" layers={sprites.puffin}>
       "You've succeeded when {pairs_needed} pairs nest for {summers_needed} summers running, with no "
       "decoys, and with {natives_needed} island-born birds among them. Under twenty years is good going."
     </Topic>
     <footer>
       <p class="muted">
-        "Keys 1 to 8 choose a tool. On the island, the arrow keys and Enter use it. Escape skips a "
+        "Keys 1 to 9 choose a tool. On the island, the arrow keys and Enter use it. Escape skips a "
         "summer. The game is saved in this browser as you play. It's inspired by Project Puffin, "
         "which began in Maine in 1973."
       </p>
