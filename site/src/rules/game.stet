@@ -115,8 +115,7 @@ spec fn Game.allows(self, move: Move, spot: Spot) -> Bool {
       and not @fostered.has(spot)
       and @fostered.size < 10
     :take_away => not has_pair and (@fostered.has(spot) or @grounds.can_spare(spot))
-    :carry_from(from) =>
-      not @colony.nests.has(from) and @grounds.objection_to_carrying(from, spot) is none
+    :carry_from(from) => not @colony.nests.has(from) and @grounds.can_carry(from, spot)
   }
 }
 

@@ -154,11 +154,26 @@ spec fn thing_at(fixtures: Map<Spot, Fixture>, spot: Spot) -> (Kind, Year)? {
 
 // One thing has gone to an empty square, and every other is where it was. All have kept their ages.
 pub spec fn Grounds.has_carried(self, from: Spot, to: Spot, earlier: Grounds) -> Bool {
-  earlier.fixtures.has(from) and not earlier.fixtures.has(to) and not @fixtures.has(from)
+  earlier.fixtures.has(from)
+    and not earlier.fixtures.has(to)
+    and not @fixtures.has(from)
     and thing_at(@fixtures, to) == thing_at(earlier.fixtures, from)
     and every other: Spot {
-      other == from or other == to or thing_at(@fixtures, other) == thing_at(earlier.fixtures, other)
+      other == from
+        or other == to
+        or thing_at(@fixtures, other) == thing_at(earlier.fixtures, other)
     }
+}
+
+// For the middle of a boardwalk this takes the code's word, which a test checks.
+pub spec fn Grounds.can_carry(self, from: Spot, to: Spot) -> Bool {
+  thing = @fixtures.get(from) else return false
+  if not @has_room_for(thing.kind, to) { return false }
+  if thing.kind != :boardwalk { return true }
+  if not @can_spare(from) { return @after_carrying(from, to) is not none }
+  any side: Spot {
+    side != from and to.touches(side) and is_walkway(@fixtures, side)
+  }
 }
 
 pub fn Grounds.objection_to_adding(self, kind: Kind, spot: Spot) -> Refusal? {
@@ -219,6 +234,10 @@ pub fn Grounds.remove(edit self, spot: Spot) {
 
 // Takes up a thing, and any boardwalk that's joined to the jetty through it.
 fn Grounds.take_up(edit self, spot: Spot) {
+  claim not @fixtures.has(spot)
+  claim every other, fixture in @fixtures { old @fixtures.get(other) == fixture }
+  claim if old @can_spare(spot) { @differs_only_at(spot, old self) }
+
   for side in spot.sides() {
     if @fixtures.get(side)?.joins == spot { @take_up(side) }
   }
@@ -229,8 +248,31 @@ fn Grounds.take_up(edit self, spot: Spot) {
 // Puts things down with their ages, each stretch of boardwalk once it has another to join. Returns
 // none if any is left over.
 fn Grounds.with_all(self, things: Map<Spot, Fixture>) -> Grounds? {
+  claim if result is some(whole) {
+    every spot: Spot {
+      thing_at(whole.fixtures, spot)
+        == thing_at(if things.has(spot) { things } else { @fixtures }, spot)
+    }
+  }
+
+  // One thing by itself goes down just if there's room for it.
+  spec can_start = any spot, thing in things { @has_room_for(thing.kind, spot) }
+  claim if things.size == 1 { (result is not none) == can_start }
+
   var laid = copy self, waiting = copy things
   while not waiting.is_empty() {
+    invariant if waiting.size < things.size {
+      can_start
+    } else {
+      identical(laid, self) and identical(waiting, things)
+    }
+
+    invariant every spot, thing in waiting { things.get(spot) == thing }
+    invariant every spot: Spot {
+      is_laid = things.has(spot) and not waiting.has(spot)
+      thing_at(laid.fixtures, spot) == thing_at(if is_laid { things } else { @fixtures }, spot)
+    }
+
     next = try waiting.keys()
       .first_where(spot => laid.objection_to_adding(waiting[spot].kind, spot) is none)
     laid.add(waiting[next].kind, next, waiting[next].built) catch _ { panic("there was room") }
@@ -247,11 +289,17 @@ fn Grounds.after_carrying(self, from: Spot, to: Spot) -> Grounds? {
   var rest = copy self
   rest.take_up(from)
   var lifted = @fixtures.filter((spot, _) => spot != from and not rest.fixtures.has(spot))
+  prove if @can_spare(from) { lifted.is_empty() } by {
+    if lifted.size > 0 { prove lifted.has(lifted.keys()[0]) }
+  }
+
   lifted[to] = @fixtures[from]
   rest.with_all(lifted)
 }
 
 pub fn Grounds.objection_to_carrying(self, from: Spot, to: Spot) -> Refusal? {
+  claim (result is none) == @can_carry(from, to)
+
   thing = @fixtures.get(from) else return :nothing_to_move
   if @objection_to_adding(thing.kind, to) is some(refusal) { return refusal }
   if @after_carrying(from, to) is not none { return none }
@@ -261,6 +309,9 @@ pub fn Grounds.objection_to_carrying(self, from: Spot, to: Spot) -> Refusal? {
 }
 
 pub fn Grounds.carry(edit self, from: Spot, to: Spot) {
+  claim succeeds == old @can_carry(from, to)
+  claim if fails { identical(self, old self) } else { @has_carried(from, to, old self) }
+
   if @objection_to_carrying(from, to) is some(refusal) { fail refusal }
   self = @after_carrying(from, to) else panic("there was no objection")
 }
