@@ -50,7 +50,8 @@ These are proved, for every move and for the summer that the page runs, provided
 - **A storm wrecks just what was marked** when summer was let come, which is every burrow, decoy and scarecrow in its path with no boulders or wall to shelter it. Every other square is untouched, and a summer with no storm wrecks nothing. The report records just those things, and the pairs and chicks that were in them. Drawing the marks and wording the report are only tested.
 - **No pair or chick is left in a burrow that's gone, and a pair that was driven out lays no egg.** A storm kills no banded bird. That such pairs stay together and choose first is proved of the function that houses them. Handing them to it, in reading order, is only tested.
 - **A thing stands on ground that can take it, and every boardwalk reaches the jetty,** edge to edge. Reading the ground off the chart, and the route that visitors are drawn on, are only tested.
-- **A move does what was paid for, and nothing else.** It's accepted just when the rules allow it and the fund can pay, it changes one square, and a refused one changes nothing. Taking back this spring's purchase returns just what it cost, and an older one returns nothing. The prices themselves are only tested.
+- **A move does what was paid for, and nothing else.** It's accepted just when the rules allow it and the fund can pay, it changes one square unless it carries a thing, and a refused one changes nothing. Taking back this spring's purchase returns just what it cost, and an older one returns nothing. The prices of purchases are only tested.
+- **Moving never makes or loses a thing, and costs exactly $10.** The thing goes to an empty square with its age, its refund and any relocated chick. Every other thing keeps its square and its age, and no pair is moved. That the middle of a boardwalk is refused only when some of it would be cut off is only tested, against a plain search. So are choosing a thing and letting it go.
 - **A summer adds one report to the logbook, and leaves the earlier ones alone.** The report has the right year and outlook, and true counts of pairs, island-born nesters and decoys. It names just the birds that came home, were lost or were given up, and every burrow that was newly settled. The fund gains what it says, and no milestone is paid twice. How many pairs it calls homeless, what earns a milestone, and the size of grants, gifts and awards are only tested.
 - **The game is won by the first three summers in a row** whose counts meet the goal with no decoys. The running count and the ending that the page shows are only tested.
 - **The page asks before it replaces an island that it can read.** It writes to the browser's storage in just two places. One starts over, and only after a yes. The other takes the step that it's given, once, and keeps the seed, the register's history and the logbook. Turning a click, a drag or a key into a step is only tested, as is the one line that hands it to storage, and these proofs assume Stet's experimental model of a page.
