@@ -37,28 +37,47 @@ Stet's pages are experimental. This one has been tried only in Chromium.
 
 ## The rules that it keeps
 
-These are proved, for every move and for the summer that the page runs, provided that it ends. Each says where its proof stops.
+The rules below are **proved,** apart from what's marked as only tested. They all share three gaps:
+
+- The proofs are about the game behind the page. How a click, a drag or a key becomes an action is only tested. So is all that the page shows or says, including its marks, warnings, refusals and reports.
+- Where a rule speaks of distance, safety, disturbance, appeal, a burrow that's good enough or close kin, working those out is only tested. So is reading each square's ground off the chart.
+- That a summer always finishes isn't proved.
+
+### Birds
 
 - **Band numbers are never reused.** No two birds share a band, and a band stays on its bird after the bird is gone.
 - **No bird returns before its time.** None is ashore until five years after it fledged, and none lands unless there's a decoy, or a pair whose nest came through the winter and any storm. One that's still at sea two years after it was due is given up.
 - **A bird that's gone stays gone,** and a year of return never changes.
 - **A burrow holds one pair,** a female and a male, who live nowhere else. No third bird or relocated chick shares it, and it can't be filled in under them. They keep it until one of them is lost, a storm wrecks it, or they find it no longer good enough.
-- **A pair lays at most one egg a year.** Every pair and every relocated chick has one brood, unless a storm wrecked its burrow, and just those that fledge are banded. Each chick is the nesting pair's own, or was relocated there.
-- **A brood's fate is drawn for its own burrow, in the year's outlook.** None starves in a rich year or when it's fed by hand, and none is lost to gulls where safety is 10, or to disturbance where there's none. How large the risks are, and that the dice follow them, is only tested.
-- **Puffins settle only where they see puffins, and take the best free burrow.** Each pair in turn takes a free burrow with a decoy or a pair within two squares, and no free burrow that's good enough has more appeal, given the warden's boats and works. While there's such a burrow, no pair is turned away, and no single female and male are left out unless they're close kin. Measuring distance, scoring appeal, deciding what's good enough, telling who is kin and the order of the turns are only tested.
-- **A storm never comes unannounced.** It strikes just when the game's warning says, and that warning gives the same year and wind in the spring before. A new island's first is in 1983, each later one is two or three years on, and an old save never opens in a storm's own spring. An old save's exact year, the mix of winds and gaps, and the page's showing the warning are only tested.
-- **A storm wrecks just what was marked** when summer was let come, which is every burrow, decoy and scarecrow in its path with no boulders or wall to shelter it. Every other square is untouched, and a summer with no storm wrecks nothing. The report records just those things, and the pairs and chicks that were in them. Drawing the marks and wording the report are only tested.
-- **No pair or chick is left in a burrow that's gone, and a pair that was driven out lays no egg.** A storm kills no banded bird. That such pairs stay together and choose first is proved of the function that houses them. Handing them to it, in reading order, is only tested.
-- **A thing stands on ground that can take it, and every boardwalk reaches the jetty,** edge to edge. Reading the ground off the chart, and the route that visitors are drawn on, are only tested.
-- **A move does what was paid for, and nothing else.** It's accepted just when the rules allow it and the fund can pay, it changes one square unless it carries a thing, and a refused one changes nothing. Taking back this spring's purchase returns just what it cost, and an older one returns nothing. The prices of purchases are only tested.
-- **Moving never makes or loses a thing, and costs exactly $10.** The thing goes to an empty square with its age, its refund and any relocated chick. Every other thing keeps its square and its age, and no pair is moved. That the middle of a boardwalk is refused only when some of it would be cut off is only tested, against a plain search. So are choosing a thing and letting it go.
-- **A summer adds one report to the logbook, and leaves the earlier ones alone.** The report has the right year and outlook, and true counts of pairs, island-born nesters and decoys. It names just the birds that came home, were lost or were given up, and every burrow that was newly settled. The fund gains what it says, and no milestone is paid twice. How many pairs it calls homeless, what earns a milestone, and the size of grants, gifts and awards are only tested.
-- **The game is won by the first three summers in a row** whose counts meet the goal with no decoys. The running count and the ending that the page shows are only tested.
-- **The page asks before it replaces an island that it can read.** It writes to the browser's storage in just two places. One starts over, and only after a yes. The other takes the step that it's given, once, and keeps the seed, the register's history and the logbook. Turning a click, a drag or a key into a step is only tested, as is the one line that hands it to storage, and these proofs assume Stet's experimental model of a page.
+- **A pair lays at most one egg a year.** Every pair lays one, unless a storm drove it out. Each chick is the nesting pair's own, or was relocated there, and just those that fledge are banded.
+- **A chick faces the risks of its own burrow, in that year's outlook.** None starves in a rich year or when it's fed by hand. None is lost to gulls where safety is 10, or to disturbance where there's none. How large the risks are, and that the dice follow them, is only tested.
+- **Puffins settle only where they see puffins, and take the best free burrow.** Each pair in turn takes the free burrow with the most appeal, of those that are good enough and have a decoy or a pair within two squares. While there's such a burrow, no pair is turned away, and no single female and male are left unpaired unless they're close kin. The order of the turns is only tested.
+
+### Storms
+
+- **A storm never comes unannounced.** Its year and wind are announced in the spring before, and it comes as announced. A new island's first is in 1983, and each later one is two or three years on. An island saved before there were storms never opens in a storm's own spring. The year of that island's first storm, and the mix of winds and gaps, are only tested.
+- **A storm wrecks every burrow, decoy and scarecrow in its path that has no shelter, and nothing else.** A summer with no storm wrecks nothing. The report records just what was wrecked, and the pairs and chicks that were in it.
+- **A storm kills no banded bird,** and leaves no pair or chick in a burrow that's gone. A pair that it drove out lays no egg. That such pairs stay together and choose first is only partly proved, and their order is only tested.
+
+### Building and moving
+
+- **A thing stands on ground that can take it, and every boardwalk reaches the jetty,** edge to edge.
+- **You get what you pay for, and nothing else changes.** A purchase goes through just when the square allows it and the fund can pay, up to ten chicks a year. Anything that's refused changes nothing. The prices are only tested.
+- **Taking a thing away returns its price if it was bought this spring,** and otherwise nothing. A stretch of boardwalk is refused if another was joined on to it, even when the rest could reach the jetty by another way.
+- **Moving never makes or loses a thing, and costs exactly $10.** The thing goes to an empty square with its age, its refund and any relocated chick. Every other thing keeps its square and its age, and no pair is moved. Choosing a thing and letting it go are only tested. So is the rule that the middle of a boardwalk can be moved whenever all of it would still reach the jetty.
+
+### The logbook, winning and saving
+
+- **A summer adds one true report to the logbook, and leaves the earlier ones alone.** It has the right year, outlook, and counts of pairs, island-born nesters and decoys. It names just the birds that came home, were lost or were given up, and every burrow that was newly settled. Its count of homeless pairs is only tested.
+- **The fund gains just what the report says,** and no milestone is paid twice. What earns a milestone, and the size of grants, gifts and awards, are only tested.
+- **The game is won by the first three summers in a row** with 25 pairs, 15 island-born nesters and no decoys.
+- **The page asks before it replaces an island that it can read.** Nothing else that you do erases a band or a report. The last step, of handing the game to the browser to store, is only tested, and this rule rests on Stet's experimental model of a page.
+
+### What isn't proved
 
 A saved game is **checked as it's read,** against the rules that one moment can show: bands, return times, one pair to a burrow, ground, boardwalks, a report for each year, and a next storm that isn't past. That can't tell whether an edited save's past really happened.
 
-The rest is **only tested**: the chances of coming home and of surviving a winter, who pairs with whom, the outlooks, the expected gifts, the advice, the family trees, saving, and all that the page shows. rules/model.tests has a plain version of a whole summer, and compares every bird, score and dollar with it, in generated games and in two long ones. Two scripted wardens play whole games to check that it can be won, one with no storms, and one that only follows the page's advice and has to win 30 stormy games within 30 years each. That a game plays as it used to until a storm or a wall is checked for three seeds, against fingerprints of the old build's saves. The map's ticks and warnings are compared with the summers that follow them. Page tests read back the figures and lists, and a few of the canvas's pixels. The rest of the artwork was checked by eye.
+The rest is **only tested**: the chances of coming home and of surviving a winter, who pairs with whom, the outlooks, the expected gifts, the advice, the family trees, the visitors' route, saving, and all that the page shows. rules/model.tests has a plain version of a whole summer, and compares every bird, score and dollar with it, in generated games and in two long ones. Two scripted wardens play whole games to check that it can be won, one with no storms, and one that only follows the page's advice and has to win 30 stormy games within 30 years each. That a game plays as it used to until a storm or a wall is checked for three seeds, against fingerprints of the old build's saves. The map's ticks and warnings are compared with the summers that follow them. Page tests read back the figures and lists, and a few of the canvas's pixels. The rest of the artwork was checked by eye.
 
 ## Where the brief was silent
 
