@@ -99,3 +99,14 @@ pub fn follow_advice(edit state: Game) {
     if state == before { return }
   }
 }
+
+// The game of a newcomer who has only followed the advice, as a spring begins.
+pub fn advised(seed: u32, until: Int) -> Game {
+  var state = Game(seed)
+  while state.year() < until {
+    follow_advice(edit state)
+    state.run_summer()
+  }
+
+  state
+}

@@ -46,3 +46,26 @@ test "a single decoy keeps the count at zero" {
   pass_summer(tab)
   expect text_of(tab, "#goal b").ends_with("|0 / 3")
 }
+
+test "the ending stays up after Escape skips the winning summer, until it's closed" {
+  set_time_limit(120s)
+  tab = open_game(warden.advised(3, 1993))
+  tab.click("Let summer come")
+  tab.key_down("escape")
+  is_held = each(false, true)
+  if not is_held { tab.key_up("escape") }
+  for _ in 0..5 {
+    test_tabs.wait(1s)
+    if is_held { tab.key_repeat("escape") }
+  }
+
+  if is_held { tab.key_up("escape") }
+  expect text_of(tab, "#year") == "1994" and tab.is_visible("The puffins are back")
+
+  if each(false, true) { tab.press("escape") } else { tab.click("Stay on as warden") }
+  expect not tab.is_visible("The puffins are back")
+
+  tab.click("Let summer come")
+  tab.press("escape")
+  expect text_of(tab, "#year") == "1995" and tab.count(css("dialog, #caption")) == 0
+}
