@@ -17,6 +17,12 @@ Stet's pages are experimental. This one has been tried only in Chromium.
 
 **Should a burrow with a nesting pair be movable?** The Move tool was asked to move anything that's been built, but puffins choose where they live, and a burrow can't be filled in under them. So for now it's refused. Allowing it would also save any pair from a storm for $10, and leave walls little to do.
 
+## Presses, clicks and taps
+
+- **One press, click or tap never also acts on something that it has just brought onto the screen.**
+- **A held Escape, Enter or Space counts as one press.** The arrows still repeat, and so does scrolling by Space.
+- **The ending stays up until you close it,** however the winning summer was skipped.
+
 ## Moving things
 
 - **The Move tool, on key 9, carries a thing to another square for $10,** however far. One click, tap or Enter chooses it, and a second puts it down and pays. A drag neither chooses nor moves anything.

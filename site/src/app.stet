@@ -6,6 +6,7 @@ import widgets/tabs
 import widgets/toasts
 import widgets/tooltips
 import ./hand
+import ./presses
 import ./rules/game
 import ./scene/canvas { IslandCanvas }
 import ./scene/sprites
@@ -33,7 +34,10 @@ view Page() {
 
   <div
     class="page"
+    on.mount={presses.watch()}
     on.keydown.escape={
+      // A skip may open the ending, which the browser would go on to close.
+      if session.is_summer { event.prevent_default() }
       session.end_show()
       hand.let_go()
     }

@@ -127,13 +127,14 @@ pub fn move_to(point: Point) {
   if @cursor != @click_began { @click_began = none }
 }
 
-// Returns false for a key that means nothing here.
-pub fn hear_key(key: Str) -> Bool {
+// Returns false for a key that means nothing here. Only the arrows act again while they're held.
+pub fn hear_key(key: Str, is_repeat: Bool) -> Bool {
   match key {
     "ArrowLeft" => step(-1, 0)
     "ArrowRight" => step(1, 0)
     "ArrowUp" => step(0, -1)
     "ArrowDown" => step(0, 1)
+    "Enter" | " " if is_repeat => {}
     "Enter" | " " => if @cursor is none { @cursor = middle } else { use_tool_or_explain() }
     else => return false
   }

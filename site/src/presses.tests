@@ -26,7 +26,7 @@ test "the ending stays up, however the winning summer is brought to its end" {
   eve = warden.advised(3, 1993)
   tab = open_game(eve)
   var missed = List<Text>()
-  for way in ["click", "double click", "tap", "escape", "enter", "space"] {
+  for way in ["click", "double click", "tap", "no focus", "escape", "enter", "space"] {
     reopen(tab, eve)
     tab.click("Let summer come")
     wait(1s)
@@ -34,6 +34,10 @@ test "the ending stays up, however the winning summer is brought to its end" {
       "click" => tab.click("Skip")
       "double click" => tab.double_click("Skip")
       "tap" => tab.tap("Skip")
+      "no focus" => {
+        tab.click(css("h1"))
+        hold(tab, "escape", 2)
+      }
       key => {
         tab.focus("Skip")
         hold(tab, key, 2)

@@ -37,7 +37,7 @@ pub view IslandCanvas() {
 
   // The keys that would scroll move the cursor instead, so the page has to scroll after it.
   fn hear_key(event: KeyEvent) {
-    if not hand.hear_key(event.key) { return }
+    if not hand.hear_key(event.key, is_repeat: event.repeat) { return }
     event.prevent_default()
     Window.scroll_into_view("surroundings")
   }
