@@ -43,19 +43,33 @@ test "the first warning comes in spring 1982, outlasts a reload, and goes with i
 test "the path is shaded, and the marks and the warning follow every move" {
   set_time_limit(120s)
   all = "E5 E6 G6 H6 G7 I6"
-  tab = open_game(Stage { wind: :west, year: each(1982, 1983), walls: "D6", burrows: all }.game())
+  (year, chicks) = each((1982, ""), (1983, " 1 relocated chick would be lost."))
+  tab = open_game(Stage { wind: :west, year, walls: "D6", burrows: all }.game())
   expect color_near(tab, "H4", 15.0, 12.0).g < 145 and color_near(tab, "I4", 15.0, 12.0).g > 145
   expect marked_among(tab, all) == "E5 H6"
   expect text_of(tab, "#warning p")
     == "It will cross columns A–H from the west, as summer 1983 comes. As the island stands, it would wreck 2 burrows (E5, H6)."
 
   use(tab, "Chick", "E5 E6")
-  expect text_of(tab, "#warning p").ends_with("(E5, H6). 1 relocated chick would be lost.")
+  expect text_of(tab, "#warning p").ends_with("(E5, H6).{chicks}")
   use(tab, "Take away", "D6")
   expect marked_among(tab, all) == "E5 E6 G6 H6"
   use(tab, "Wall", "D5 D6 F6")
   expect marked_among(tab, all) == ""
     and text_of(tab, "#warning p").ends_with("it would wreck nothing.")
+}
+
+test "a chick is said to be lost only in the storm's own spring, and the storm then takes it" {
+  tab = open_game(Stage { wind: :west, year: 1982 }.game())
+  use(tab, "Burrow", "F6")
+  for (chicks, lost) in [("", 0), (" 1 relocated chick would be lost.", 1)] {
+    use(tab, "Chick", "F6")
+    expect text_of(tab, "#warning p").ends_with("it would wreck 1 burrow (F6).{chicks}")
+    expect marked_among(tab, "F6") == "F6"
+    tab.click("Let summer come")
+    tab.click("Skip")
+    expect (saved_game(tab).summers.last()?.storm?.chicks_lost.size else 0) == lost
+  }
 }
 
 test "the inspector says whether a square is exposed" {
