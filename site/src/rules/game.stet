@@ -248,6 +248,9 @@ pub fn Game.marked(self) -> List<Spot> {
   coming.wind.victims(@grounds)
 }
 
+// The burrows whose relocated chicks the warning says would be lost.
+pub fn Game.doomed_chicks(self) -> List<Spot> { @marked().filter(spot => @fostered.has(spot)) }
+
 pub fn Game.census(self) -> Census {
   natives = @colony.birds.count(bird => bird.status is :nesting(_) and bird.parents is not none)
   Census { pairs: @colony.nests.size, natives, decoys: @grounds.count(:decoy) }
@@ -320,6 +323,12 @@ pub fn Game.run_summer(edit self) {
 
   claim if @last_report().storm is some(damage) {
     damage.accounts_for(old @grounds, @grounds, old @fostered)
+  }
+
+  // The chicks that the warning gave up for lost are just those that a storm takes this summer.
+  claim every spot: Spot {
+    old @doomed_chicks().has(spot)
+      == (@last_report().storm is some(damage) and damage.chicks_lost.has(spot))
   }
 
   // It names just the pairs that came through the winter and then lost their burrows.

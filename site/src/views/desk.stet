@@ -43,7 +43,7 @@ view Welcome() {
 
 view Warning(coming: Storm) {
   live at_risk = Map.of(lens.marked, spot => (spot, session.game.grounds.fixtures[spot].kind))
-  live chicks = lens.marked.count(spot => session.game.fostered.has(spot))
+  live chicks = session.game.doomed_chicks().size
 
   <section id="warning" class="sheet">
     <h2>
