@@ -39,7 +39,7 @@ Stet's pages are experimental. This one has been tried only in Chromium.
 - **Its path is the half of the island that faces its wind:** rows 1–5 for north, rows 6–10 for south, columns A–H for west and I–P for east. It strikes after the winter's losses and before any bird comes home, and wrecks every burrow, decoy and scarecrow there that has no shelter, with no refund. Boardwalks and walls stand.
 - **A square has shelter** if it's boulders, or a wall stands one to three squares straight upwind. A wall costs $150. The eight squares around it lose 2 safety, once however many walls they touch.
 - **A storm kills no banded bird.** Pairs whose burrows are wrecked choose again ahead of all others, in reading order, and lay no egg that summer. A relocated chick in a wrecked burrow is lost, unbanded.
-- **The page warns of it** in the spring before and in its own, and marks what it would wreck. In its own spring the ticks, red warnings, figures, chances and expected gifts allow for that.
+- **The page warns of it** in the spring before and in its own, and marks what it would wreck. It says that chicks would be lost only in its own spring, since a chick has gone by the next. In its own spring the ticks, red warnings, figures, chances and expected gifts allow for that.
 
 ## The rules that it keeps
 

@@ -248,8 +248,11 @@ pub fn Game.marked(self) -> List<Spot> {
   coming.wind.victims(@grounds)
 }
 
-// The burrows whose relocated chicks the warning says would be lost.
-pub fn Game.doomed_chicks(self) -> List<Spot> { @marked().filter(spot => @fostered.has(spot)) }
+// The burrows whose relocated chicks would be lost. A chick has gone before next year's storm.
+pub fn Game.doomed_chicks(self) -> List<Spot> {
+  if @wind() is none { return [] }
+  @marked().filter(spot => @fostered.has(spot))
+}
 
 pub fn Game.census(self) -> Census {
   natives = @colony.birds.count(bird => bird.status is :nesting(_) and bird.parents is not none)
