@@ -7,6 +7,7 @@ import ./grounds { Grounds, Kind }
 import ./habitat { Boats }
 import ./helpers { squares }
 import ./island { Spot, spots }
+import ./season { Outlook }
 import ./storm { Storm, Wind }
 import ./summer { Summer }
 
@@ -54,9 +55,10 @@ pub data Stage {
   singles: Int = 0,
   due: Int = 0,
   fund: Int = 1000,
+  outlook: Outlook? = none,
 }
 
-// Finds a seed that has the right wind, and that loses no bird in the next two winters.
+// Finds a seed that has the right wind and outlook, and that loses no bird in the next two winters.
 pub fn Stage.game(self) -> Game {
   var idle = calm(0)
   while idle.year() < @year { idle.run_summer() }
@@ -73,6 +75,7 @@ pub fn Stage.game(self) -> Game {
       storm_year: 1983,
     }.open()
 
+    if @outlook is some(wanted) and state.outlook() != wanted { continue }
     var later = copy state
     for _ in 0..2 { later.run_summer() }
     if later.summers.all(past => past.lost.is_empty()) { return state }

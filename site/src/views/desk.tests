@@ -73,6 +73,42 @@ test "the gifts that are forecast for a storm's summer are those that it brings"
     == "About ${player.saved_game(tab).summers[10].donations} in gifts and a $100 grant."
 }
 
+// Checks the forecast against the summer, and returns the burrows that then have pairs.
+fn expect_gifts(setting: Stage, boats: Str, gifts: Int) -> Text {
+  tab = open_game(Stage { ..setting, outlook: :fair }.game())
+  tab.click(boats)
+  expect text_of(tab, "#forecast").starts_with("About ${gifts} in gifts")
+  tab.click("Let summer come")
+  after = player.saved_game(tab)
+  expect after.summers.last()?.donations == gifts
+  after.colony.nests.keys().map(spot => spot.name()).join(" ")
+}
+
+test "the expected gifts leave out pairs that the boats will drive off" {
+  setting = Stage { wind: :west, year: 1980, pairs: "E6 E7", boardwalk: "C8 C7 D7" }
+  (boats, gifts) = each(("Busy", 128), ("Cautious", 64))
+  expect expect_gifts(setting, boats, gifts) == ""
+}
+
+test "the expected gifts count a pair that's about to leave at the burrow that it will move to" {
+  (decoys, gifts, home) = each(("H6 H7", 88, "G7"), ("H6 H7 F5 F6", 152, "E6"))
+  setting = Stage {
+    wind: :west,
+    year: 1980,
+    pairs: "E6",
+    burrows: "G7",
+    decoys,
+    boardwalk: "C8 C7 D7",
+  }
+
+  expect expect_gifts(setting, "Cautious", gifts) == home
+}
+
+test "the expected gifts leave out a pair whose company a storm will wreck" {
+  setting = Stage { wind: :south, pairs: "E5", decoys: "E6 F6", boardwalk: "C8 C7" }
+  expect expect_gifts(setting, "Cautious", 56) == ""
+}
+
 test "the advice says where a wall would help, and moves on once it's built" {
   tab = open_game(Stage { wind: :south, pairs: "H5", decoys: "H6" }.game())
   expect text_of(tab, "#advice") == "The storm threatens 1 pair. A wall at H7 would help them."
