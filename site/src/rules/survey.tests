@@ -70,12 +70,14 @@ fn expect_true_survey(take state: Game) {
     expect appealing.has(spot) == ticked.has(spot)
   }
 
-  nesters = state.colony.nests.values().flat_map(pair => [pair.female, pair.male])
+  (pairs, visitors) = (state.colony.nests.values(), expected_visitors(state))
+  nesters = pairs.flat_map(pair => [pair.female, pair.male])
   state.run_summer()
   report = state.summers[state.summers.size - 1]
   if nesters.any(band => report.lost.has(band)) { return }
 
   expect report.abandoned == warned
+  if state.colony.nests.all((_, pair) => pairs.has(pair)) { expect report.visitors == visitors }
   if report.homeless > 0 { expect ticked.all(spot => report.settled.has(spot)) }
   if report.settled.first() is some(first) { expect ticked.has(first) }
 }
@@ -159,4 +161,40 @@ test "the expected visitors leave out a wrecked decoy, and follow a pair to its 
   expect expected_visitors(state) == expected
   state.run_summer()
   expect state.summers.last()?.visitors == expected
+}
+
+// Each square of a patch by the boardwalk gets one of these, so that some pairs are lonely, some
+// are crowded, and they compete for the burrows that are left.
+type Plot = bare | grass | pair | burrow | chick | decoy
+
+// A stage has no winter losses, and with no single birds no new pair can form.
+test "the gifts are as expected, whoever stays, leaves or is driven out" (
+  plots: [Plot; 10],
+  wind: Wind,
+  has_storm: Bool,
+  stretches: u8,
+) {
+  set_time_limit(120s)
+  patch = "E5 E6 E7 E8 F6 F7 G5 G7 H6 I7".words().list()
+  [pairs, burrows, chicks, decoys] = [Plot.pair, Plot.burrow, Plot.chick, Plot.decoy].map(
+    wanted => List.filled_by(10, i => if plots[i] == wanted { patch[i] } else { "" }).join(" ")
+  )[..] else panic("there should be four")
+
+  spring = Stage {
+    wind,
+    year: if has_storm { 1983 } else { 1982 },
+    pairs,
+    burrows,
+    chicks,
+    decoys,
+    boardwalk: ["C8", "C7", "D7", "D6", "D5"][..stretches % 6].join(" "),
+  }.game()
+
+  for boats in habitat.Boats.all {
+    var state = copy spring
+    state.set_boats(boats)
+    expected = expected_visitors(state)
+    state.run_summer()
+    expect state.summers.last()?.visitors == expected
+  }
 }
