@@ -93,7 +93,7 @@ The rest is **only tested**: the chances of coming home and of surviving a winte
 - Close kin are a parent and its chick, or two birds that share a parent. Any others may pair.
 - The figures and the tick on an empty square leave out the company of pairs that are about to leave. They can't foresee the winter's losses.
 - A pair that a storm drove out has no nest while the young birds are coming home, so it draws none of them. The other pairs decide whether to stay before it has chosen again, so it's no company for them either.
-- Expected gifts count a driven-out pair at the burrow that it would move to, if the winter takes nobody.
+- Expected gifts count a pair that's about to leave, or to be driven out, at the burrow that it would move to, or not at all if none would suit it. They're exact if the winter takes no bird and no new pair forms.
 - A summer whose storm wrecks the last decoy counts as one without decoys.
 - The advice calls a pair threatened if the storm would wreck its burrow, or the company or safety that keeps it there. It weighs one wall at a time, on an empty square or in place of an empty burrow, and passes over one whose gulls would make a pair leave.
 - With no storm announced, the wall tool shows the shelter for all four winds. A finger can't hover, so its first tap shows the shelter, and a second builds the wall.

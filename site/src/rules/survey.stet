@@ -115,12 +115,11 @@ pub fn unhappy_homes(game: Game) -> List<Spot> {
   land.nests.filter(spot => not land.rate(spot).holds())
 }
 
-// Pairs that a storm drives out choose before all others, so their new burrows can be foreseen.
+// Pairs that leave or are driven out choose before any new pair, so their burrows can be foreseen.
 pub fn expected_visitors(game: Game) -> Int {
-  var land = standing(game), coming = prospect(game)
-  for _ in 0..game.colony.nests.size - land.nests.size {
-    refuge = coming.choose_burrow(game.fostered) else break
-    coming.nests.push(refuge)
+  var land = prospect(game)
+  while land.nests.size < game.colony.nests.size {
+    refuge = land.choose_burrow(game.fostered) else break
     land.nests.push(refuge)
   }
 
