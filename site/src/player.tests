@@ -16,6 +16,16 @@ pub fn open_game(state: Game) -> BrowserTab {
   tab
 }
 
+pub fn open_on_touch_screen(state: Game, width: Int, height: Int) -> BrowserTab {
+  tab = test_tabs.open_blank_tab()
+  tab.add_touch_screen()
+  tab.resize(width, height)
+  tab.set_frame_rate(4)
+  tab.store(:local, "puffins", json.encode(state))
+  tab.visit("/")
+  tab
+}
+
 pub fn saved_game(tab: BrowserTab) -> Game {
   json.try_decode<Game>(tab.stored(:local, "puffins") else "") else panic("no game is saved")
 }
@@ -28,6 +38,14 @@ pub fn on_screen(tab: BrowserTab, point: Point) -> Point {
 pub fn point_to(tab: BrowserTab, square: Str) {
   Point { x, y } = on_screen(tab, center(at(square)))
   tab.point_at(canvas, x, y)
+}
+
+// Taps a square, and waits so that the next tap doesn't make it a double one.
+pub fn tap_square(tab: BrowserTab, square: Str) {
+  Point { x, y } = on_screen(tab, center(at(square)))
+  tab.finger_down(canvas, x, y)
+  tab.finger_up()
+  wait(600ms)
 }
 
 // Whether a straight line goes through a square that has been grown by `margin` on every side.
