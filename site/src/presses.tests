@@ -1,7 +1,8 @@
 import json
 import test_tabs { BrowserTab, css, wait }
-import ./player { canvas, open_game, point_to, text_of }
+import ./player { canvas, open_game, open_on_touch_screen, point_to, tap_square, text_of }
 import ./rules/game { Game }
+import ./rules/names { band_text }
 import ./rules/warden
 
 with test_tabs
@@ -99,4 +100,46 @@ test "a held arrow goes on moving the cursor, and a held Space goes on scrolling
   tab.click(css("h1"))
   hold(tab, "space", 2)
   expect tab.bounding_box(css("h1")).y < -600.0
+}
+
+test "a finger opens each pair's own family, and leaves the focus there, at any size of screen" {
+  set_time_limit(120s)
+  state = warden.advised(1, 1987)
+  (width, height) = each((390, 800), (320, 640), (844, 390), (1100, 800))
+  tab = open_on_touch_screen(state, width, height)
+  tab.set_frame_rate(1)
+  tab.tap("Look")
+  var astray = List<Text>()
+  for spot, pair in state.colony.nests {
+    tab.tap(css("[role=tab]", text: "Island"))
+    for _ in 0..2 { tap_square(tab, spot.name()) }
+    if text_of(tab, "#family h2 small") != band_text(pair.female)
+        or not tab.is_focused(css("#family")) {
+      astray.push(spot.name())
+    }
+  }
+
+  expect astray == []
+}
+
+test "a tap doesn't dismiss the refusal that appears under the finger" {
+  tab = open_on_touch_screen(Game(1), 640, 380)
+  tab.tap("Chick")
+  tab.tap(css("h1"))
+  tap_square(tab, "G4")
+  (button, picture) = (tab.bounding_box(each("OK", "Dismiss")), tab.bounding_box(canvas))
+  wait(4s)
+  expect not tab.is_visible("OK")
+
+  tab.finger_down(
+    canvas,
+    button.x + button.width / 2.0 - picture.x,
+    button.y + button.height / 2.0 - picture.y,
+  )
+  tab.finger_up()
+  wait(1s)
+  expect tab.is_visible("A chick needs a burrow. Dig one first.")
+  tab.tap("OK")
+  wait(1s)
+  expect not tab.is_visible("OK")
 }
