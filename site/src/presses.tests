@@ -127,7 +127,7 @@ test "a tap doesn't dismiss the refusal that appears under the finger" {
   tab.tap("Chick")
   tab.tap(css("h1"))
   tap_square(tab, "G4")
-  (button, picture) = (tab.bounding_box(each("OK", "Dismiss")), tab.bounding_box(canvas))
+  (button, picture) = (tab.bounding_box("OK"), tab.bounding_box(canvas))
   wait(4s)
   expect not tab.is_visible("OK")
 

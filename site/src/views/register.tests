@@ -65,7 +65,7 @@ test "looking at a pair opens their family, and leaves no drag behind" {
 test "on a phone, two taps on a pair open their own family, and a third can open a relative's" {
   set_time_limit(120s)
   tab = player.open_on_touch_screen(warden.advised(1, 1993), 390, 800)
-  opened = ["I4", "G4", "J3", "F8", "G6"].map(square => {
+  opened = ["G6", "G4", "J3", "F8", "I4"].map(square => {
     tab.reload()
     tab.tap("Look")
     tab.scroll_by(css("h1"), 0.0, -2000.0)
@@ -73,14 +73,15 @@ test "on a phone, two taps on a pair open their own family, and a third can open
     text_of(tab, "#family h2")
   })
 
-  expect opened == ["Marnie #068", "Sunny #066", "Vesta #082", "Thrift 2nd #099", "Hugo #050"]
+  expect opened == ["Hugo #050", "Sunny #066", "Vesta #082", "Thrift 2nd #099", "Marnie #068"]
 
   parent = ".pedigree > .ancestry > .parents > :first-child > .portrait"
   mother = text_of(tab, "{parent} b")
   tab.tap(css(parent))
   expect text_of(tab, "#family h2").starts_with("{mother} #")
-  tab.tap(css("[role=treeitem]", text: "Hugo"))
-  expect text_of(tab, "#family h2") == "Hugo #050"
+  test_tabs.wait(600ms)
+  tab.tap(css(".fan circle[data-tip^='Marnie,']"))
+  expect text_of(tab, "#family h2") == "Marnie #068"
 }
 
 test "the fan has a dot for each descendant, which leads to that bird" {
