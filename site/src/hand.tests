@@ -64,6 +64,25 @@ test "a fast drag lays an unbroken boardwalk, and stops when the button is let g
   expect text_of(tab, "#fund") == "$1,380"
 }
 
+test "a stretch of boardwalk can be taken out of a ring, and a refusal gives the true reason" {
+  set_time_limit(120s)
+  cuts_off = "That would cut off the rest of the boardwalk. Start from its far end."
+  tab = open_game(Game(1))
+  use(tab, "Boardwalk", "C8 D8 D7 C7")
+  use(tab, "Take away", "C8")
+  expect tab.is_visible(cuts_off) and text_of(tab, "#fund") == "$1,380"
+  use(tab, "Move", "D8 E8")
+  expect tab.is_visible("A boardwalk has to join the jetty or another boardwalk, edge to edge.")
+
+  use(tab, "Take away", "D8")
+  expect text_of(tab, "#fund") == "$1,410"
+  tab.reload()
+  expect text_of(tab, "#fund") == "$1,410" and not tab.is_visible(cuts_off)
+  use(tab, "Take away", "C7")
+  expect tab.is_visible(cuts_off)
+  expect saved_game(tab).grounds.all(:boardwalk) == helpers.squares("C7 D7 C8")
+}
+
 test "key 8 builds walls along a drag, and key 7 still takes them back" {
   tab = open_game(Game(1))
   tab.focus(canvas)

@@ -53,6 +53,12 @@ test "last year's things go back for nothing" {
   expect game.fund == 1500 - 40 + 500
 }
 
+test "an old boardwalk's first stretch can go, if the rest reach the jetty by another" {
+  var game = Stage { wind: :west, year: 1974, boardwalk: "C8 D8 D7 C7 B7", fund: 500 }.game()
+  for spot in squares("C8 D8 D7") { game.play(:take_away, spot) }
+  expect game.grounds.all(:boardwalk) == squares("B7 C7") and game.fund == 500
+}
+
 test "a nesting pair's burrow can't be filled in, or lent to a chick" {
   var game = warden.played(1, 7)
   home = game.colony.nests.keys()[0]
