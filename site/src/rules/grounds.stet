@@ -136,8 +136,26 @@ pub spec fn Grounds.has_room_for(self, kind: Kind, spot: Spot) -> Bool {
       or any side: Spot { spot.touches(side) and is_walkway(@fixtures, side) })
 }
 
+// A walker could get from here to the jetty over these stretches, whichever of them join which.
+spec fn has_way(stretches: SpecSet<Spot>, spot: Spot) -> Bool {
+  decreases stretches.size()
+
+  spot == jetty
+    or (stretches.has(spot) and any side: Spot {
+      spot.touches(side) and has_way(stretches.without(spot), side)
+    })
+}
+
+spec fn Grounds.stretches_besides(self, spot: Spot) -> SpecSet<Spot> {
+  SpecSet.of(@fixtures.keys()).filter(other => other != spot and @holds(other, :boardwalk))
+}
+
+// Without the thing on this square, every stretch of boardwalk would still have a way to the jetty.
 pub spec fn Grounds.can_spare(self, spot: Spot) -> Bool {
-  @fixtures.has(spot) and every _, fixture in @fixtures { fixture.joins != spot }
+  rest = @stretches_besides(spot)
+  @fixtures.has(spot) and every other: Spot {
+    if rest.has(other) { has_way(rest, other) }
+  }
 }
 
 pub spec fn Grounds.differs_only_at(self, spot: Spot, earlier: Grounds) -> Bool {
@@ -299,6 +317,7 @@ fn Grounds.after_carrying(self, from: Spot, to: Spot) -> Grounds? {
 
 pub fn Grounds.objection_to_carrying(self, from: Spot, to: Spot) -> Refusal? {
   claim (result is none) == @can_carry(from, to)
+  claim if result == Refusal.strands_walkers { not @can_spare(from) }
 
   thing = @fixtures.get(from) else return :nothing_to_move
   if @objection_to_adding(thing.kind, to) is some(refusal) { return refusal }

@@ -128,19 +128,26 @@ fn kinds_and_ages(grounds: Grounds) -> Map<Spot, (Kind, Year)> {
   Map.of_pairs(grounds.fixtures.map((spot, thing) => (spot, (thing.kind, thing.built))))
 }
 
-test "a thing is carried just when every stretch could still be walked to" (steps: [u8; 16]) {
-  near = squares("C8 C7 D8 D7 B7 C6 D6 C9 B6 E7")
+const near_jetty = squares("C8 C7 D8 D7 B7 C6 D6 C9 B6 E7")
+
+// Stretches of all ages, which meet in rings and branches, with a few decoys among them.
+fn tangle(steps: [u8]) -> Grounds {
   var grounds = boardwalk("C8")
   for i, step in steps {
     grounds.add(
       if step % 7 == 6 { :decoy } else { :boardwalk },
-      near[step % 10],
+      near_jetty[step % 10],
       1974 + i,
     ) catch _ {}
   }
 
+  grounds
+}
+
+test "a thing is carried just when every stretch could still be walked to" (steps: [u8; 16]) {
+  grounds = tangle(steps)
   for from in grounds.fixtures.keys() {
-    for to in near.filter(spot => not grounds.fixtures.has(spot)) {
+    for to in near_jetty.filter(spot => not grounds.fixtures.has(spot)) {
       var expected = kinds_and_ages(grounds), after = copy grounds
       expected[to] = expected[from]
       expected.swap_remove(from)
@@ -148,7 +155,35 @@ test "a thing is carried just when every stretch could still be walked to" (step
         after.carry(from, to)
         expect kinds_and_ages(after) == expected
       } else {
-        expect after.carry(from, to) fails Refusal.adrift | Refusal.strands_walkers
+        // It's said to cut off the rest just if it does, unless it would touch no walkway at all.
+        rest = grounds.all(:boardwalk).filter(spot => spot != from)
+        is_beside = to.sides().any(side => side == jetty or grounds.holds(side, :boardwalk))
+        if is_beside and not is_all_reached(rest) {
+          expect after.carry(from, to) fails Refusal.strands_walkers
+        } else {
+          expect after.carry(from, to) fails Refusal.adrift
+        }
+      }
+    }
+  }
+}
+
+test "a thing is taken away just when every other stretch could still be walked to" (
+  steps: [u8; 16],
+  changes: [(u8, u8); 6],
+) {
+  var grounds = tangle(steps)
+  for (from, to) in changes {
+    grounds.carry(near_jetty[from % 10], near_jetty[to % 10]) catch _ {}
+    for spot in grounds.fixtures.keys() {
+      var expected = kinds_and_ages(grounds), after = copy grounds
+      expected.swap_remove(spot)
+      if is_all_reached(grounds.all(:boardwalk).filter(other => other != spot)) {
+        after.remove(spot)
+        expect kinds_and_ages(after) == expected
+        expect json.try_decode<Grounds>(json.encode(after)) == after
+      } else {
+        expect after.remove(spot) fails Refusal.strands_walkers
       }
     }
   }
