@@ -31,7 +31,8 @@ Stet's pages are experimental. This one has been tried only in Chromium.
 - **The new square must be empty, and of ground that the thing could be built on.** A refusal says why.
 - **A thing works from its new square at once, and keeps its age,** and so its refund. The $10 is never returned.
 - **A relocated chick goes with its burrow.** A nesting pair's burrow can't be moved.
-- **Any stretch of boardwalk can be moved, if all of the boardwalk then reaches the jetty.** The stretches beyond it are joined up afresh.
+- **Any stretch of boardwalk can be moved, if all of the boardwalk then reaches the jetty.** The stretches beyond it are joined up afresh. If only the moved stretch would be adrift, the refusal says that it has to join the jetty or another boardwalk.
+- **Take away refuses a stretch just when another would then have no way to the jetty,** whatever order they were laid or moved in. The others keep their squares and ages.
 
 ## Storms and walls
 
@@ -69,8 +70,8 @@ The rules below are **proved,** apart from what's marked as only tested. They al
 
 - **A thing stands on ground that can take it, and every boardwalk reaches the jetty,** edge to edge.
 - **You get what you pay for, and nothing else changes.** A purchase goes through just when the square allows it and the fund can pay, up to ten chicks a year. Anything that's refused changes nothing. The prices are only tested.
-- **Taking a thing away returns its price if it was bought this spring,** and otherwise nothing. A stretch of boardwalk is refused if another was joined on to it, even when the rest could reach the jetty by another way.
-- **Moving never makes or loses a thing, and costs exactly $10.** The thing goes to an empty square with its age, its refund and any relocated chick. Every other thing keeps its square and its age, and no pair is moved. Choosing a thing and letting it go are only tested. So is the rule that the middle of a boardwalk can be moved whenever all of it would still reach the jetty.
+- **Taking a thing away returns its price if it was bought this spring,** and otherwise nothing. A stretch of boardwalk is refused just when another would then have no way to the jetty. Every other thing keeps its square and its age.
+- **Moving never makes or loses a thing, and costs exactly $10.** The thing goes to an empty square with its age, its refund and any relocated chick. Every other thing keeps its square and its age, and no pair is moved. A stretch of boardwalk can be moved just when all of it would then reach the jetty, and the rules refuse it as cutting off the rest only if it would. Choosing a thing and letting it go are only tested.
 
 ### The logbook, winning and saving
 

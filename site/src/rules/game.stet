@@ -176,7 +176,8 @@ pub fn Game.play(edit self, move: Move, spot: Spot) {
 
   // It does nothing else.
   claim identical(self, Game { ..old self, grounds: @grounds, fostered: @fostered, fund: @fund })
-  claim move is :carry_from(_) or @grounds.differs_only_at(spot, old @grounds)
+  claim move is :carry_from(_) or @grounds.keeps_all_but(spot, old @grounds)
+  claim move is :carry_from(_) | :take_away or @grounds.differs_only_at(spot, old @grounds)
   claim every other: Spot {
     other == spot or move == :carry_from(other) or @fostered.has(other) == old @fostered.has(other)
   }

@@ -125,6 +125,11 @@ pub fn Grounds.count(self, kind: Kind) -> Int {
   @fixtures.count((_, fixture) => fixture.kind == kind)
 }
 
+// Whether a stretch of boardwalk is joined to the jetty through this square.
+pub fn Grounds.is_joined(self, spot: Spot) -> Bool {
+  @fixtures.any((_, fixture) => fixture.joins == spot)
+}
+
 fn Grounds.walkway_beside(self, spot: Spot) -> Spot? {
   spot.sides().first_where(side => side == jetty or @holds(side, :boardwalk))
 }
@@ -146,21 +151,70 @@ spec fn has_way(stretches: SpecSet<Spot>, spot: Spot) -> Bool {
     })
 }
 
-spec fn Grounds.stretches_besides(self, spot: Spot) -> SpecSet<Spot> {
-  SpecSet.of(@fixtures.keys()).filter(other => other != spot and @holds(other, :boardwalk))
+spec fn all_have_ways(stretches: SpecSet<Spot>) -> Bool {
+  every spot: Spot {
+    if stretches.has(spot) { has_way(stretches, spot) }
+  }
 }
 
-// Without the thing on this square, every stretch of boardwalk would still have a way to the jetty.
-pub spec fn Grounds.can_spare(self, spot: Spot) -> Bool {
-  rest = @stretches_besides(spot)
-  @fixtures.has(spot) and every other: Spot {
-    if rest.has(other) { has_way(rest, other) }
+// Following the joins is one such way.
+proof fn joins_make_way(fixtures: SpecMap<Spot, Fixture>, stretches: SpecSet<Spot>, spot: Spot) {
+  require every other, fixture in fixtures {
+    if fixture.joins is some(next) { stretches.has(other) and other.touches(next) }
   }
+
+  decreases fixtures.size()
+  claim if leads_to_jetty(fixtures, spot) { has_way(stretches, spot) }
+
+  if fixtures.get(spot)?.joins is some(next) {
+    joins_make_way(fixtures.without(spot), stretches.without(spot), next)
+  }
+}
+
+// There's no way out of a group that touches neither the jetty nor any other stretch.
+proof fn is_marooned(group: SpecSet<Spot>, stretches: SpecSet<Spot>, spot: Spot) {
+  require not group.has(jetty) and (group.has(spot) or (spot != jetty and not stretches.has(spot)))
+  require every member: Spot {
+    every side: Spot {
+      if group.has(member) and member.touches(side) {
+        side != jetty and (group.has(side) or not stretches.has(side))
+      }
+    }
+  }
+
+  decreases stretches.size()
+  claim not has_way(stretches, spot)
+
+  if stretches.has(spot) {
+    prove every side: Spot {
+      if spot.touches(side) { not has_way(stretches.without(spot), side) }
+    } by {
+      if spot.touches(side) { is_marooned(group, stretches.without(spot), side) }
+    }
+  }
+}
+
+// Where the boardwalk would be if a thing were carried to another square, or else taken away.
+spec fn Grounds.stretches_after(self, from: Spot, to: Spot?) -> SpecSet<Spot> {
+  rest = SpecSet.of(@fixtures.keys()).filter(spot => spot != from and @holds(spot, :boardwalk))
+  if to is some(spot) and @holds(from, :boardwalk) { rest.with_key(spot) } else { rest }
+}
+
+pub spec fn Grounds.can_spare(self, spot: Spot) -> Bool {
+  @fixtures.has(spot)
+    and (not @holds(spot, :boardwalk) or all_have_ways(@stretches_after(spot, none)))
 }
 
 pub spec fn Grounds.differs_only_at(self, spot: Spot, earlier: Grounds) -> Bool {
   every other: Spot {
     other == spot or @fixtures.get(other) == earlier.fixtures.get(other)
+  }
+}
+
+// Every other square has the same thing, of the same age. A boardwalk may be joined up afresh.
+pub spec fn Grounds.keeps_all_but(self, spot: Spot, earlier: Grounds) -> Bool {
+  (earlier.is_joined(spot) or @differs_only_at(spot, earlier)) and every other: Spot {
+    other == spot or thing_at(@fixtures, other) == thing_at(earlier.fixtures, other)
   }
 }
 
@@ -183,15 +237,10 @@ pub spec fn Grounds.has_carried(self, from: Spot, to: Spot, earlier: Grounds) ->
     }
 }
 
-// For the middle of a boardwalk this takes the code's word, which a test checks.
 pub spec fn Grounds.can_carry(self, from: Spot, to: Spot) -> Bool {
   thing = @fixtures.get(from) else return false
-  if not @has_room_for(thing.kind, to) { return false }
-  if thing.kind != :boardwalk { return true }
-  if not @can_spare(from) { return @after_carrying(from, to) is not none }
-  any side: Spot {
-    side != from and to.touches(side) and is_walkway(@fixtures, side)
-  }
+  @has_room_for(thing.kind, to)
+    and (thing.kind != :boardwalk or all_have_ways(@stretches_after(from, to)))
 }
 
 pub fn Grounds.objection_to_adding(self, kind: Kind, spot: Spot) -> Refusal? {
@@ -208,7 +257,7 @@ pub fn Grounds.objection_to_removing(self, spot: Spot) -> Refusal? {
   claim (result is none) == @can_spare(spot)
 
   if not @fixtures.has(spot) { return :nothing_there }
-  if @fixtures.any((_, fixture) => fixture.joins == spot) { return :strands_walkers }
+  if @after_lifting(spot, none) is none { return :strands_walkers }
   none
 }
 
@@ -237,9 +286,16 @@ pub fn Grounds.add(edit self, kind: Kind, spot: Spot, year: Year) {
 pub fn Grounds.remove(edit self, spot: Spot) {
   claim succeeds == old @can_spare(spot)
   claim if fails { identical(self, old self) } else { not @fixtures.has(spot) }
-  claim @differs_only_at(spot, old self)
+  claim @keeps_all_but(spot, old self)
 
   if @objection_to_removing(spot) is some(refusal) { fail refusal }
+  self = @after_lifting(spot, none) else panic("there was no objection")
+}
+
+fn Grounds.clear(edit self, spot: Spot) {
+  claim not @fixtures.has(spot) and @differs_only_at(spot, old self)
+
+  if @is_joined(spot) { panic("a boardwalk joins this square") }
   spec before = SpecMap.of(@fixtures)
   _ = @fixtures.swap_remove(spot)
   spec after = SpecMap.of(@fixtures)
@@ -254,65 +310,140 @@ pub fn Grounds.remove(edit self, spot: Spot) {
 fn Grounds.take_up(edit self, spot: Spot) {
   claim not @fixtures.has(spot)
   claim every other, fixture in @fixtures { old @fixtures.get(other) == fixture }
-  claim if old @can_spare(spot) { @differs_only_at(spot, old self) }
+  claim every other, fixture in old @fixtures {
+    other == spot or @fixtures.has(other) or fixture.kind == :boardwalk
+  }
+
+  claim if not old @is_joined(spot) { @differs_only_at(spot, old self) }
 
   for side in spot.sides() {
     if @fixtures.get(side)?.joins == spot { @take_up(side) }
   }
 
-  @remove(spot) catch _ { panic("a boardwalk joins a square that it doesn't touch") }
+  @clear(spot)
 }
 
 // Puts things down with their ages, each stretch of boardwalk once it has another to join. Returns
-// none if any is left over.
-fn Grounds.with_all(self, things: Map<Spot, Fixture>) -> Grounds? {
-  claim if result is some(whole) {
-    every spot: Spot {
-      thing_at(whole.fixtures, spot)
-        == thing_at(if things.has(spot) { things } else { @fixtures }, spot)
-    }
+// any that are left over.
+fn Grounds.put_down(edit self, things: Map<Spot, Fixture>) -> Map<Spot, Fixture> {
+  claim every spot, thing in result {
+    things.get(spot) == thing and not @has_room_for(thing.kind, spot)
   }
 
-  // One thing by itself goes down just if there's room for it.
-  spec can_start = any spot, thing in things { @has_room_for(thing.kind, spot) }
-  claim if things.size == 1 { (result is not none) == can_start }
+  claim every spot: Spot {
+    is_laid = things.has(spot) and not result.has(spot)
+    thing_at(@fixtures, spot) == thing_at(if is_laid { things } else { old @fixtures }, spot)
+  }
 
-  var laid = copy self, waiting = copy things
-  while not waiting.is_empty() {
-    invariant if waiting.size < things.size {
-      can_start
-    } else {
-      identical(laid, self) and identical(waiting, things)
-    }
+  // Nothing changes unless there's room for one of them.
+  spec can_start = any spot, thing in things { old @has_room_for(thing.kind, spot) }
+  claim can_start or (identical(self, old self) and identical(result, things))
 
+  var waiting = copy things
+  loop {
+    invariant can_start or (identical(self, old self) and identical(waiting, things))
     invariant every spot, thing in waiting { things.get(spot) == thing }
     invariant every spot: Spot {
       is_laid = things.has(spot) and not waiting.has(spot)
-      thing_at(laid.fixtures, spot) == thing_at(if is_laid { things } else { @fixtures }, spot)
+      thing_at(@fixtures, spot) == thing_at(if is_laid { things } else { old @fixtures }, spot)
     }
 
-    next = try waiting.keys()
-      .first_where(spot => laid.objection_to_adding(waiting[spot].kind, spot) is none)
-    laid.add(waiting[next].kind, next, waiting[next].built) catch _ { panic("there was room") }
+    next = waiting.keys()
+        .first_where(spot => @objection_to_adding(waiting[spot].kind, spot) is none)
+      else return waiting
+    @add(waiting[next].kind, next, waiting[next].built) catch _ { panic("there was room") }
     waiting.swap_remove(next)
   }
-
-  laid
 }
 
-// A boardwalk beyond the thing is laid again, since it may reach the jetty by another way.
-fn Grounds.after_carrying(self, from: Spot, to: Spot) -> Grounds? {
-  proved require @fixtures.has(from) and not @fixtures.has(to)
+// The grounds once a thing has been carried to another square, or with no `to`, taken away. A
+// boardwalk beyond it is laid again, since it may reach the jetty by another way.
+fn Grounds.after_lifting(self, from: Spot, to: Spot?) -> Grounds? {
+  proved require @fixtures.has(from)
+    and if to is some(spot) { @has_room_for(@fixtures[from].kind, spot) }
+  spec stretches = @stretches_after(from, to)
+  claim (result is not none) == (not @holds(from, :boardwalk) or all_have_ways(stretches))
+  claim if result is some(after) {
+    if to is some(spot) {
+      after.has_carried(from, spot, self)
+    } else {
+      not after.fixtures.has(from) and after.keeps_all_but(from, self)
+    }
+  }
 
+  prove jetty.terrain() == :jetty
   var rest = copy self
   rest.take_up(from)
   var lifted = @fixtures.filter((spot, _) => spot != from and not rest.fixtures.has(spot))
-  prove if @can_spare(from) { lifted.is_empty() } by {
+  prove if not @is_joined(from) { lifted.is_empty() } by {
     if lifted.size > 0 { prove lifted.has(lifted.keys()[0]) }
   }
 
-  lifted[to] = @fixtures[from]
-  rest.with_all(lifted)
+  if to is some(spot) { lifted[spot] = @fixtures[from] }
+  prove every spot: Spot {
+    (if lifted.has(spot) { lifted.get(spot) } else { rest.fixtures.get(spot) })
+      == if to == spot {
+        @fixtures.get(from)
+      } else if spot == from {
+        none
+      } else {
+        @fixtures.get(spot)
+      }
+  }
+
+  prove every spot, thing in lifted {
+    not rest.fixtures.has(spot) and has_footing(thing.kind, spot)
+  }
+
+  spec base = rest
+  left_over = rest.put_down(lifted)
+  prove every spot: Spot {
+    if left_over.has(spot) {
+      not rest.fixtures.has(spot) and lifted.get(spot) == left_over.get(spot)
+    }
+  }
+
+  prove every spot: Spot {
+    thing_at(if left_over.has(spot) { left_over } else { rest.fixtures }, spot)
+      == if to == spot {
+        thing_at(@fixtures, from)
+      } else if spot == from {
+        none
+      } else {
+        thing_at(@fixtures, spot)
+      }
+  }
+
+  prove every spot: Spot {
+    stretches.has(spot)
+      == if to == spot {
+        @holds(from, :boardwalk)
+      } else {
+        spot != from and @holds(spot, :boardwalk)
+      }
+  }
+
+  prove every spot: Spot {
+    stretches.has(spot) == (rest.holds(spot, :boardwalk) or left_over.get(spot)?.kind == :boardwalk)
+  }
+
+  if not left_over.is_empty() {
+    spec stuck = left_over.keys()[0]
+    prove left_over.has(stuck)
+    prove @holds(from, :boardwalk)
+    prove every spot, thing in left_over { thing.kind == :boardwalk and spot != jetty }
+    prove stretches.has(stuck)
+    proof is_marooned(SpecSet.of(left_over.keys()), stretches, stuck)
+    return none
+  }
+
+  prove every spot: Spot {
+    if stretches.has(spot) { has_way(stretches, spot) }
+  } by {
+    joins_make_way(SpecMap.of(rest.fixtures), stretches, spot)
+  }
+
+  rest
 }
 
 pub fn Grounds.objection_to_carrying(self, from: Spot, to: Spot) -> Refusal? {
@@ -321,9 +452,9 @@ pub fn Grounds.objection_to_carrying(self, from: Spot, to: Spot) -> Refusal? {
 
   thing = @fixtures.get(from) else return :nothing_to_move
   if @objection_to_adding(thing.kind, to) is some(refusal) { return refusal }
-  if @after_carrying(from, to) is not none { return none }
+  if @after_lifting(from, to) is not none { return none }
 
-  // If it strands no other stretch, it could only have joined the square that it's leaving.
+  // If it strands no other stretch, it would be adrift itself.
   @objection_to_removing(from) else Refusal.adrift
 }
 
@@ -332,7 +463,7 @@ pub fn Grounds.carry(edit self, from: Spot, to: Spot) {
   claim if fails { identical(self, old self) } else { @has_carried(from, to, old self) }
 
   if @objection_to_carrying(from, to) is some(refusal) { fail refusal }
-  self = @after_carrying(from, to) else panic("there was no objection")
+  self = @after_lifting(from, to) else panic("there was no objection")
 }
 
 // Empties some squares that have no boardwalk, and returns what was on them.
@@ -351,7 +482,7 @@ pub fn Grounds.wreck(edit self, squares: [Spot]) -> Map<Spot, Kind> {
   for spot in squares {
     fixture = @fixtures.get(spot) else continue
     wrecked[spot] = fixture.kind
-    @remove(spot) catch _ { panic("a boardwalk joins something that isn't one") }
+    @clear(spot)
   }
 
   wrecked

@@ -14,7 +14,7 @@ const coats: List<Literal> = ["#e2553a", "#f2b929", "#3d7fc1", "#8a5fb0", "#f6f1
 
 pub fn figures(grounds: Grounds, visitors: Int, progress: F64) -> List<Figure> {
   if visitors == 0 { return [] }
-  ends = grounds.all(:boardwalk).filter(spot => grounds.objection_to_removing(spot) is none)
+  ends = grounds.all(:boardwalk).filter(spot => not grounds.is_joined(spot))
   goals = if ends.is_empty() { [jetty].map(spot => spot) } else { ends }
   var all: List<Figure> = [boat(progress)]
   for n in 0..min(visitors.ceil_div(visitors_per_figure), most_drawn) {
