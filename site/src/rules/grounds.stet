@@ -371,14 +371,9 @@ fn Grounds.after_lifting(self, from: Spot, to: Spot?) -> Grounds? {
     }
   }
 
-  prove jetty.terrain() == :jetty
   var rest = copy self
   rest.take_up(from)
   var lifted = @fixtures.filter((spot, _) => spot != from and not rest.fixtures.has(spot))
-  prove if not @is_joined(from) { lifted.is_empty() } by {
-    if lifted.size > 0 { prove lifted.has(lifted.keys()[0]) }
-  }
-
   if to is some(spot) { lifted[spot] = @fixtures[from] }
   prove every spot: Spot {
     (if lifted.has(spot) { lifted.get(spot) } else { rest.fixtures.get(spot) })
@@ -391,27 +386,11 @@ fn Grounds.after_lifting(self, from: Spot, to: Spot?) -> Grounds? {
       }
   }
 
-  prove every spot, thing in lifted {
-    not rest.fixtures.has(spot) and has_footing(thing.kind, spot)
-  }
-
-  spec base = rest
   left_over = rest.put_down(lifted)
   prove every spot: Spot {
     if left_over.has(spot) {
       not rest.fixtures.has(spot) and lifted.get(spot) == left_over.get(spot)
     }
-  }
-
-  prove every spot: Spot {
-    thing_at(if left_over.has(spot) { left_over } else { rest.fixtures }, spot)
-      == if to == spot {
-        thing_at(@fixtures, from)
-      } else if spot == from {
-        none
-      } else {
-        thing_at(@fixtures, spot)
-      }
   }
 
   prove every spot: Spot {
@@ -423,17 +402,8 @@ fn Grounds.after_lifting(self, from: Spot, to: Spot?) -> Grounds? {
       }
   }
 
-  prove every spot: Spot {
-    stretches.has(spot) == (rest.holds(spot, :boardwalk) or left_over.get(spot)?.kind == :boardwalk)
-  }
-
   if not left_over.is_empty() {
-    spec stuck = left_over.keys()[0]
-    prove left_over.has(stuck)
-    prove @holds(from, :boardwalk)
-    prove every spot, thing in left_over { thing.kind == :boardwalk and spot != jetty }
-    prove stretches.has(stuck)
-    proof is_marooned(SpecSet.of(left_over.keys()), stretches, stuck)
+    proof is_marooned(SpecSet.of(left_over.keys()), stretches, left_over.keys()[0])
     return none
   }
 
