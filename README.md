@@ -13,10 +13,6 @@ Click or drag on the island to use a tool, or use the keys 1 to 9, the arrows an
 
 Stet's pages are experimental. This one has been tried only in Chromium.
 
-## An open question
-
-**Should a burrow with a nesting pair be movable?** The Move tool was asked to move anything that's been built, but puffins choose where they live, and a burrow can't be filled in under them. So for now it's refused. Allowing it would also save any pair from a storm for $10, and leave walls little to do.
-
 ## Presses, clicks and taps
 
 - **One press, click or tap never also acts on something that it has just brought onto the screen.**
@@ -30,7 +26,8 @@ Stet's pages are experimental. This one has been tried only in Chromium.
 - **Letting go is free:** press Escape, click the same square, take another tool, let summer come or reload. A thing is also let go if it's taken away meanwhile, as by another tab. After a refusal it's still chosen.
 - **The new square must be empty, and of ground that the thing could be built on.** A refusal says why.
 - **A thing works from its new square at once, and keeps its age,** and so its refund. The $10 is never returned.
-- **A relocated chick goes with its burrow.** A nesting pair's burrow can't be moved.
+- **A relocated chick goes with its burrow.**
+- **A nesting pair's burrow can't be moved,** since puffins choose where they live.
 - **Any stretch of boardwalk can be moved, if all of the boardwalk then reaches the jetty.** The stretches beyond it are joined up afresh. If only the moved stretch would be adrift, the refusal says that it has to join the jetty or another boardwalk.
 - **Take away refuses a stretch just when another would then have no way to the jetty,** whatever order they were laid or moved in. The others keep their squares and ages.
 
@@ -64,6 +61,7 @@ The rules below are **proved,** apart from what's marked as only tested. They al
 
 - **A storm never comes unannounced.** Its year and wind are announced in the spring before, and it comes as announced. A new island's first is in 1983, and each later one is two or three years on. An island saved before there were storms never opens in a storm's own spring. The year of that island's first storm, and the mix of winds and gaps, are only tested.
 - **A storm wrecks every burrow, decoy and scarecrow in its path that has no shelter, and nothing else.** A summer with no storm wrecks nothing. The report records just what was wrecked, and the pairs and chicks that were in it.
+- **The chicks that the warning counts as lost are just those that a storm takes that summer,** and so none in the spring before. The sentence that gives their number is only tested.
 - **A storm kills no banded bird,** and leaves no pair or chick in a burrow that's gone. A pair that it drove out lays no egg. That such pairs stay together and choose first is only partly proved, and their order is only tested.
 
 ### Building and moving
@@ -84,7 +82,7 @@ The rules below are **proved,** apart from what's marked as only tested. They al
 
 A saved game is **checked as it's read,** against the rules that one moment can show: bands, return times, one pair to a burrow, ground, boardwalks, a report for each year, and a next storm that isn't past. That can't tell whether an edited save's past really happened.
 
-The rest is **only tested**: the chances of coming home and of surviving a winter, who pairs with whom, the outlooks, the expected gifts, the advice, the family trees, the visitors' route, saving, and all that the page shows. rules/model.tests has a plain version of a whole summer, and compares every bird, score and dollar with it, in generated games and in two long ones. Two scripted wardens play whole games to check that it can be won, one with no storms, and one that only follows the page's advice and has to win 30 stormy games within 30 years each. That a game plays as it used to until a storm or a wall is checked for three seeds, against fingerprints of the old build's saves. The map's ticks and warnings are compared with the summers that follow them. Page tests read back the figures and lists, and a few of the canvas's pixels. The rest of the artwork was checked by eye.
+The rest is **only tested**: the chances of coming home and of surviving a winter, who pairs with whom, the outlooks, the expected gifts, the advice, the family trees, the visitors' route, saving, and all that the page shows. rules/model.tests has a plain version of a whole summer, and compares every bird, score and dollar with it, in generated games and in two long ones. Two scripted wardens play whole games to check that it can be won, one with no storms, and one that only follows the page's advice and has to win 30 stormy games within 30 years each. That a game plays as it used to until a storm or a wall is checked for three seeds, against fingerprints of the old build's saves. The map's ticks and warnings, and the expected gifts, are compared with the summers that follow them. presses.tests checks that a held key or a tap acts once, with touch emulated. Page tests read back the figures and lists, and a few of the canvas's pixels. The rest of the artwork was checked by eye.
 
 ## Where the brief was silent
 
@@ -115,6 +113,6 @@ It's all in site/src.
 
 - **rules/** has the game, with no vars or views. Start with colony.stet, which has the register and its claims, and then game.stet, whose claims on `play` and `run_summer` say what a move and a summer do.
 - **scene/** draws the canvas. A summer is decided and saved first, and pageant.stet then acts it out, with gale.stet for a storm.
-- **views/** has the rest of the page, and session.stet, hand.stet, lens.stet and screen.stet have its state.
+- **views/** has the rest of the page, and session.stet, hand.stet, lens.stet and screen.stet have its state. presses.stet keeps a held key or a tap from acting twice.
 
 It uses Stet's look, data table, tree view, tabs, dialogs, toasts, tooltips, shortcuts and icons. It leaves out extra/zoomable, whose drag and arrow keys are needed here for building, so on a phone the island scrolls sideways instead. It also leaves out extra/undo, since going back over a summer would reuse bands, and a spring's purchases can simply be taken back for a refund.
