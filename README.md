@@ -69,7 +69,7 @@ The rules below are **proved,** apart from what's marked as only tested. They al
 - **A thing stands on ground that can take it, and every boardwalk reaches the jetty,** edge to edge.
 - **You get what you pay for, and nothing else changes.** A purchase goes through just when the square allows it and the fund can pay, up to ten chicks a year. Anything that's refused changes nothing. The prices are only tested.
 - **Taking a thing away returns its price if it was bought this spring,** and otherwise nothing. A stretch of boardwalk is refused just when another would then have no way to the jetty. Every other thing keeps its square and its age.
-- **Moving never makes or loses a thing, and costs exactly $10.** The thing goes to an empty square with its age, its refund and any relocated chick. Every other thing keeps its square and its age, and no pair is moved. A stretch of boardwalk can be moved just when all of it would then reach the jetty, and the rules refuse it as cutting off the rest only if it would. Choosing a thing and letting it go are only tested.
+- **Moving never makes or loses a thing, and costs exactly $10.** The thing goes to an empty square with its age, its refund and any relocated chick. Every other thing keeps its square and its age, and no pair is moved. With the $10 and an empty square of fit ground, a stretch of boardwalk can be moved just when all of it would then reach the jetty, and the rules refuse it as cutting off the rest only if it would. Choosing a thing and letting it go are only tested.
 
 ### The logbook, winning and saving
 
