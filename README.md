@@ -105,6 +105,9 @@ The rest is **only tested**: the chances of coming home and of surviving a winte
 - **An unreadable save is set aside without asking.** The warning goes at the first move, and the old text can be reached only with the browser's developer tools.
 - **A crash of the browser may lose the last minute,** and so a summer or two.
 - **Single birds draw nobody home.** An island with no decoy and no nesting pair counts as empty, however many birds are on its rocks.
+- **When storage is full, the page says only once that it can't save.** You can play on, but a reload loses that play.
+- **A chosen thing that another tab takes away is chosen again,** if one of its kind is then put on that square.
+- **The advice to take in the decoys doesn't check that every pair would still have company.**
 - **Centuries of play may be slow.** A full island's save grows by about 14 KB a year, and all of it is written at every move. Moves are noticeably slower by the hundredth year, and a browser's 5 MB would run out after about 350, when the page says that it can't save.
 
 ## The code
