@@ -1,7 +1,8 @@
-import json
 import random
 import test_tabs { BrowserTab, css }
-import ./player { canvas, color_near, on_screen, open_game, point_to, saved_game, text_of, use }
+import ./player {
+  canvas, color_near, on_screen, open_game, point_to, saved_game, store_game, text_of, use,
+}
 import ./rules/game { Game }
 import ./rules/helpers { at }
 import ./rules/island { Spot, spots }
@@ -130,7 +131,7 @@ test "any straight drag builds on just the squares that it goes through" {
       y: 20.0 + rng.float() * (layout.height - 40.0),
     })[..] else panic("there should be two")
 
-    tab.store(:local, "puffins", json.encode(Game(1)))
+    store_game(tab, Game(1))
     drag(tab, from, to)
     built = saved_game(tab).grounds.all(:decoy)
 
@@ -186,7 +187,7 @@ test "spending money doesn't shift the island, at widths where the header only j
   for width in 760..=880 by 10 {
     tab.resize(width, 800)
     [with_1500, with_900] = [Game(1), poorer].map(state => {
-      tab.store(:local, "puffins", json.encode(state))
+      store_game(tab, state)
       tab.bounding_box(canvas)
     })[..] else panic("there should be two")
 
@@ -260,8 +261,7 @@ test "wherever the keys take the cursor, it's in view" {
 
 test "a tap builds once, as the finger lifts" {
   tab = open_game(Game(1))
-  point = on_screen(tab, center(at("F6")))
-  tab.finger_down(canvas, point.x, point.y)
+  player.put_finger_on(tab, "F6")
   expect text_of(tab, "#fund") == "$1,500"
   tab.finger_up()
   expect text_of(tab, "#fund") == "$1,450"

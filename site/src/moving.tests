@@ -1,11 +1,11 @@
 // The Move tool, as a player uses it.
-import json
 import test_tabs { BrowserTab }
-import ./player { canvas, on_screen, open_game, point_to, saved_game, text_of, use }
+import ./player {
+  canvas, open_game, point_to, saved_game, store_game, swipe, tap_square, text_of, use,
+}
 import ./rules/game { Game }
 import ./rules/helpers { at, squares }
 import ./rules/stage { Save, Stage }
-import ./scene/layout { center }
 
 with test_tabs
 
@@ -82,7 +82,7 @@ test "a thing that's moved keeps its age, and the $10 is never returned" {
     expect text_of(tab, "#fund") == fund
   }
 
-  tab.store(:local, "puffins", json.encode(exposed_decoy()))
+  store_game(tab, exposed_decoy())
   use(tab, "Move", "F6 J6")
   expect text_of(tab, "#fund") == "$490"
   use(tab, "Take away", "J6")
@@ -141,7 +141,7 @@ test "a thing is let go if another tab replaces it, its spring or its island" {
 
   tab = open_game(exposed_decoy())
   use(tab, "Move", "F6")
-  tab.store(:local, "puffins", json.encode(other))
+  store_game(tab, other)
   use(tab, "Move", "J6")
   expect tab.is_visible("There's nothing there to move.") and saved_game(tab) == other
 }
@@ -169,19 +169,12 @@ test "dragging moves nothing, whether or not a thing is chosen" {
   }
 }
 
-fn touch(tab: BrowserTab, from: Str, to: Str) {
-  (start, end) = (on_screen(tab, center(at(from))), on_screen(tab, center(at(to))))
-  tab.finger_down(canvas, start.x, start.y)
-  if to != from { tab.finger_move(canvas, end.x, end.y) }
-  tab.finger_up()
-}
-
 test "two taps move even a wall, and a swipe between them does nothing" {
   tab = open_game(Stage { wind: :west, walls: "D6", fund: 500 }.game())
   tab.click("Move")
-  touch(tab, "D6", "D6")
-  touch(tab, "K5", "F5")
+  tap_square(tab, "D6", pause: 0s)
+  swipe(tab, "K5", "F5")
   expect text_of(tab, "#fund, #chosen") == "$500|Wall at D6 chosen."
-  touch(tab, "G6", "G6")
+  tap_square(tab, "G6", pause: 0s)
   expect saved_game(tab).grounds.all(:wall) == [at("G6")] and text_of(tab, "#fund") == "$490"
 }

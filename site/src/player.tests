@@ -12,7 +12,7 @@ pub const canvas = css("#island")
 pub fn open_game(state: Game) -> BrowserTab {
   tab = open_tab("/")
   tab.set_frame_rate(4)
-  tab.store(:local, "puffins", json.encode(state))
+  store_game(tab, state)
   tab
 }
 
@@ -21,9 +21,17 @@ pub fn open_on_touch_screen(state: Game, width: Int, height: Int) -> BrowserTab 
   tab.add_touch_screen()
   tab.resize(width, height)
   tab.set_frame_rate(4)
-  tab.store(:local, "puffins", json.encode(state))
+  store_game(tab, state)
   tab.visit("/")
   tab
+}
+
+// Replaces the saved game, as another tab would.
+pub fn store_game(tab: BrowserTab, state: Game) { tab.store(:local, "puffins", json.encode(state)) }
+
+pub fn reopen(tab: BrowserTab, state: Game) {
+  store_game(tab, state)
+  tab.reload()
 }
 
 pub fn saved_game(tab: BrowserTab) -> Game {
@@ -40,12 +48,34 @@ pub fn point_to(tab: BrowserTab, square: Str) {
   tab.point_at(canvas, x, y)
 }
 
-// Taps a square, and waits so that the next tap doesn't make it a double one.
-pub fn tap_square(tab: BrowserTab, square: Str) {
+pub fn put_finger_on(tab: BrowserTab, square: Str) {
   Point { x, y } = on_screen(tab, center(at(square)))
   tab.finger_down(canvas, x, y)
+}
+
+// The usual pause is long enough that the next tap doesn't make this a double one.
+pub fn tap_square(tab: BrowserTab, square: Str, pause: Duration = 600ms) {
+  put_finger_on(tab, square)
   tab.finger_up()
-  wait(600ms)
+  wait(pause)
+}
+
+pub fn swipe(tab: BrowserTab, from: Str, to: Str) {
+  put_finger_on(tab, from)
+  Point { x, y } = on_screen(tab, center(at(to)))
+  tab.finger_move(canvas, x, y)
+  tab.finger_up()
+}
+
+// Holds a key down, and has it repeat once a second.
+pub fn hold(tab: BrowserTab, key: Str, seconds: Int) {
+  tab.key_down(key)
+  for _ in 0..seconds {
+    wait(1s)
+    tab.key_repeat(key)
+  }
+
+  tab.key_up(key)
 }
 
 // Whether a straight line goes through a square that has been grown by `margin` on every side.
@@ -69,6 +99,12 @@ pub fn use(tab: BrowserTab, tool: Str, squares: Str) {
   }
 }
 
+// Lets summer come, and skips the show.
+pub fn pass_summer(tab: BrowserTab) {
+  tab.click("Let summer come")
+  tab.click("Skip")
+}
+
 pub fn text_of(tab: BrowserTab, selector: Str) -> Text { tab.texts(css(selector)).join("|") }
 
 // The color of the picture, at some distance from the middle of a square.
@@ -80,4 +116,19 @@ pub fn color_near(tab: BrowserTab, square: Str, right: F64, down: F64) -> test_t
 pub fn color_at(tab: BrowserTab, point: Point) -> test_tabs.TestColor {
   Point { x, y } = on_screen(tab, point)
   tab.color_at(canvas, x, y)
+}
+
+// Each of these reads one pixel of a badge, where `marks.paint_badges` puts it.
+pub fn has_red_warning(tab: BrowserTab, square: Str) -> Bool {
+  color = color_near(tab, square, -6.0, -16.0)
+  color.r > 150 and color.g < 60
+}
+
+pub fn has_tick(tab: BrowserTab, square: Str) -> Bool {
+  color_near(tab, square, 15.0, -17.0).r < 60
+}
+
+pub fn has_storm_mark(tab: BrowserTab, square: Str) -> Bool {
+  color = color_near(tab, square, -6.0, 10.0)
+  color.b > 130 and color.g < 80
 }

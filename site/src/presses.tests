@@ -1,26 +1,12 @@
-import json
-import test_tabs { BrowserTab, css, wait }
-import ./player { canvas, open_game, open_on_touch_screen, point_to, tap_square, text_of }
+import test_tabs { css, wait }
+import ./player {
+  canvas, hold, open_game, open_on_touch_screen, point_to, reopen, tap_square, text_of,
+}
 import ./rules/game { Game }
 import ./rules/names { band_text }
 import ./rules/warden
 
 with test_tabs
-
-fn hold(tab: BrowserTab, key: Str, seconds: Int) {
-  tab.key_down(key)
-  for _ in 0..seconds {
-    wait(1s)
-    tab.key_repeat(key)
-  }
-
-  tab.key_up(key)
-}
-
-fn reopen(tab: BrowserTab, state: Game) {
-  tab.store(:local, "puffins", json.encode(state))
-  tab.reload()
-}
 
 test "the ending stays up, however the winning summer is brought to its end" {
   set_time_limit(120s)

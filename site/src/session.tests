@@ -1,6 +1,6 @@
 import json
 import test_tabs { css, wait }
-import ./player { open_game, saved_game, text_of, use }
+import ./player { open_game, pass_summer, reopen, saved_game, store_game, text_of, use }
 import ./rules/game { Game }
 import ./rules/helpers { at }
 import ./rules/warden
@@ -72,8 +72,7 @@ test "starting over asks first, and leaves nothing of the old island" {
   expect text_of(tab, ".tally dd") == "1973|0|0|$1,500"
   use(tab, "Burrow", "G7 G8 H8")
   use(tab, "Chick", "G7 G8 H8")
-  tab.click("Let summer come")
-  tab.click("Skip")
+  pass_summer(tab)
   tab.click("Register")
   expect text_of(tab, "#family h2") == "Pip #001"
 }
@@ -125,7 +124,7 @@ test "a tab that hears of a new island shows just what it would after a reload" 
   tab.click(css("[role=tab]", text: "Island"))
   tab.click("Let summer come")
 
-  tab.store(:local, "puffins", json.encode(warden.played(2, each(0, 1, 7))))
+  store_game(tab, warden.played(2, each(0, 1, 7)))
   shown = tour(tab)
   tab.reload()
   expect shown == tour(tab)
@@ -150,8 +149,7 @@ test "a double click on any button that changes the game does what one click doe
     ("Guide", "Start a new island"),
   ] {
     [once, twice] = [false, true].map(is_double => {
-      tab.store(:local, "puffins", json.encode(state))
-      tab.reload()
+      reopen(tab, state)
       tab.click(css("[role=tab]", text: screen_name))
       if is_double { tab.double_click(button) } else { tab.click(button) }
       tab.stored(:local, "puffins")

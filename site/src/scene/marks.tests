@@ -1,7 +1,9 @@
 import test_tabs { BrowserTab, css }
-import ../player { canvas, color_near, on_screen, open_game, point_to, saved_game, text_of, use }
+import ../player {
+  color_near, has_red_warning, has_storm_mark, has_tick, open_game, pass_summer, point_to,
+  saved_game, tap_square, text_of, use,
+}
 import ../rules/game { Game }
-import ../rules/helpers { at }
 import ../rules/stage { Stage }
 import ../rules/warden
 
@@ -9,13 +11,7 @@ with test_tabs
 
 // Those of some squares that have a storm's purple mark on them.
 fn marked_among(tab: BrowserTab, squares: Str) -> Text {
-  squares.words()
-    .list()
-    .filter(square => {
-      color = color_near(tab, square, -6.0, 10.0)
-      color.b > 130 and color.g < 80
-    })
-    .join(" ")
+  squares.words().list().filter(square => has_storm_mark(tab, square)).join(" ")
 }
 
 test "the first warning comes in spring 1982, outlasts a reload, and goes with its storm" {
@@ -66,8 +62,7 @@ test "a chick is said to be lost only in the storm's own spring, and the storm t
     use(tab, "Chick", "F6")
     expect text_of(tab, "#warning p").ends_with("it would wreck 1 burrow (F6).{chicks}")
     expect marked_among(tab, "F6") == "F6"
-    tab.click("Let summer come")
-    tab.click("Skip")
+    pass_summer(tab)
     expect (saved_game(tab).summers.last()?.storm?.chicks_lost.size else 0) == lost
   }
 }
@@ -101,13 +96,11 @@ test "a wall's shelter is shown before it's built, even if the fund can't pay" {
 test "a finger's first tap shows a wall's shelter, for every wind if none is announced" {
   tab = open_game(Game(1))
   tab.click("Wall")
-  point = on_screen(tab, center(at("A5")))
   for (lee, fund) in [
     ("A wall here would shelter B5, C5, D5, A6, A7, depending on the wind.", "$1,500"),
     ("", "$1,350"),
   ] {
-    tab.finger_down(canvas, point.x, point.y)
-    tab.finger_up()
+    tap_square(tab, "A5", pause: 0s)
     expect text_of(tab, "#lee") == lee and text_of(tab, "#fund") == fund
   }
 }
@@ -146,7 +139,6 @@ test "the ticks and red warnings follow a decoy that's moved" {
   )
   for (clicks, has_badges) in [("", false), ("L7 D7", true)] {
     use(tab, "Move", clicks)
-    (tick, alarm) = (color_near(tab, "E7", 15.0, -17.0), color_near(tab, "K7", -6.0, -16.0))
-    expect (tick.r < 60) == has_badges and (alarm.r > 150 and alarm.g < 60) == has_badges
+    expect has_tick(tab, "E7") == has_badges and has_red_warning(tab, "K7") == has_badges
   }
 }

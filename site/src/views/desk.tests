@@ -1,5 +1,5 @@
 import test_tabs
-import ../player { color_at, open_game, text_of, use }
+import ../player { color_at, has_red_warning, open_game, pass_summer, text_of, use }
 import ../rules/colony
 import ../rules/game { Game }
 import ../rules/stage { Stage }
@@ -19,8 +19,7 @@ test "the first summer pays what the forecast said, and sends its chicks to sea"
 
   // The island is worth 4 and the stroll 2, and busy boats bring 4 people for each, at $4 a head.
   expect text_of(tab, "#forecast") == "About $96 in gifts and a $500 grant."
-  tab.click("Let summer come")
-  tab.click("Skip")
+  pass_summer(tab)
   expect tab.is_visible("24 visitors gave $96. The grant was $500.")
   expect tab.is_visible("2 of 2 chicks fledged.")
   expect text_of(tab, ".tally dd") == "1974|0|2|$1,806"
@@ -38,8 +37,7 @@ test "the forecast is for the coming summer's outlook, and for the boats that we
     expect text_of(tab, "#forecast") == "About ${gifts} in gifts and a $500 grant."
   }
 
-  tab.click("Let summer come")
-  tab.click("Skip")
+  pass_summer(tab)
   expect tab.is_visible("20 visitors gave $80. The grant was $500.")
 }
 
@@ -112,12 +110,7 @@ test "the expected gifts leave out a pair whose company a storm will wreck" {
 test "the advice says where a wall would help, and moves on once it's built" {
   tab = open_game(Stage { wind: :south, pairs: "H5", decoys: "H6" }.game())
   expect text_of(tab, "#advice") == "The storm threatens 1 pair. A wall at H7 would help them."
-  expect is_alarm_at(tab, "H5")
+  expect has_red_warning(tab, "H5")
   use(tab, "Wall", "H7")
-  expect not text_of(tab, "#advice").contains("storm") and not is_alarm_at(tab, "H5")
-}
-
-fn is_alarm_at(tab: test_tabs.BrowserTab, square: Str) -> Bool {
-  badge = player.color_near(tab, square, -6.0, -16.0)
-  badge.r > 150 and badge.g < 60
+  expect not text_of(tab, "#advice").contains("storm") and not has_red_warning(tab, "H5")
 }

@@ -1,13 +1,8 @@
 import test_tabs { css }
-import ../player { open_game, saved_game, text_of, use }
+import ../player { hold, open_game, pass_summer, saved_game, text_of, use }
 import ../rules/warden
 
 with test_tabs
-
-fn pass_summer(tab: test_tabs.BrowserTab) {
-  tab.click("Let summer come")
-  tab.click("Skip")
-}
 
 test "three summers without decoys win the game, which can then go on" {
   set_time_limit(120s)
@@ -51,15 +46,9 @@ test "the ending stays up after Escape skips the winning summer, until it's clos
   set_time_limit(120s)
   tab = open_game(warden.advised(3, 1993))
   tab.click("Let summer come")
-  tab.key_down("escape")
-  is_held = each(false, true)
-  if not is_held { tab.key_up("escape") }
-  for _ in 0..5 {
-    test_tabs.wait(1s)
-    if is_held { tab.key_repeat("escape") }
-  }
-
-  if is_held { tab.key_up("escape") }
+  seconds_held = each(0, 5)
+  hold(tab, "escape", seconds_held)
+  test_tabs.wait(1s * (5 - seconds_held))
   expect text_of(tab, "#year") == "1994" and tab.is_visible("The puffins are back")
 
   if each(false, true) { tab.press("escape") } else { tab.click("Stay on as warden") }

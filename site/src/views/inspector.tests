@@ -1,5 +1,5 @@
 import test_tabs
-import ../player { color_near, open_game, point_to, text_of, use }
+import ../player { color_near, has_red_warning, has_tick, open_game, point_to, text_of, use }
 import ../rules/game { Game }
 import ../rules/warden
 
@@ -15,12 +15,12 @@ test "a square's figures follow what's built around it" {
   point_to(tab, "D7")
   expect text_of(tab, "#inspector dd") == "3|6|2|7"
   expect tab.is_visible("A new pair wants an appeal of 8.")
-  expect color_near(tab, "D7", 15.0, -17.0).r > 60
+  expect not has_tick(tab, "D7")
 
   tab.click("Closed")
   point_to(tab, "D7")
   expect tab.is_visible("A pair would nest here.")
-  expect color_near(tab, "D7", 15.0, -17.0).r < 60
+  expect has_tick(tab, "D7")
 
   // At safety 6, gulls take 16% of chicks.
   use(tab, "Chick", "D7")
@@ -49,12 +49,11 @@ test "a pair's odds count hunger, and a pair that will leave is marked in red" {
 
   // Among boulders gulls take 8%, and then hunger takes 8% of the rest.
   expect tab.is_visible("Their egg's chance of fledging is 84%.")
-  expect color_near(tab, "G8", -6.0, -16.0).g > 60 or color_near(tab, "G8", -6.0, -16.0).r < 150
+  expect not has_red_warning(tab, "G8")
 
   use(tab, "Take away", "F6 I7 H9 G5 E8 F8")
   use(tab, "Boardwalk", "E8 F8")
   tab.click("Busy")
-  badge = color_near(tab, "G8", -6.0, -16.0)
-  expect badge.r > 150 and badge.g < 60
+  expect has_red_warning(tab, "G8")
   expect text_of(tab, "#advice").starts_with("2 pairs are about to leave.")
 }

@@ -1,5 +1,5 @@
 import test_tabs { css }
-import ../player { open_game, text_of }
+import ../player { open_game, pass_summer, text_of }
 import ../rules/game { Game }
 import ../rules/stage { Stage }
 import ../rules/warden
@@ -53,8 +53,7 @@ test "the report and the logbook both tell of a storm, and count pairs and eggs 
   tab = open_game(
     Stage { wind: :west, pairs: "H6 J6", decoys: "I5 I7", burrows: "I6", singles: 2 }.game()
   )
-  tab.click("Let summer come")
-  tab.click("Skip")
+  pass_summer(tab)
   for screen in ["Island", "Logbook"] {
     tab.click(css("[role=tab]", text: screen))
     expect tab.is_visible("A storm from the west wrecked 1 burrow (H6).")

@@ -1,6 +1,6 @@
 import json
 import test_tabs { BrowserTab, css }
-import ../player { open_game, text_of, use }
+import ../player { open_game, store_game, text_of, use }
 import ../rules/game { Game }
 import ../rules/helpers { dynasty }
 import ../rules/names { name_of }
@@ -102,6 +102,6 @@ test "a bird can be found by its band as it's printed" {
 test "the register still shows a family after another tab starts a smaller colony" {
   tab = open_dynasty()
   tab.click(css("tbody button", text: "Thrift"))
-  tab.store(:local, "puffins", json.encode(warden.played(2, 1)))
+  store_game(tab, warden.played(2, 1))
   expect tab.count(css("tbody tr")) == 8 and text_of(tab, "#family h2") == "Pip #001"
 }
