@@ -47,7 +47,7 @@ test "a wall takes its shelter and its gulls with it" {
 }
 
 test "a square that won't do is refused with a reason, and another can be tried" {
-  before = Stage { wind: :west, year: 1980, burrows: "H6", decoys: "J6", fund: 500 }.game()
+  before = Stage { year: 1980, burrows: "H6", decoys: "J6", fund: 500 }.game()
   tab = open_game(before)
   use(tab, "Move", "H6")
   for (square, reason) in [
@@ -64,7 +64,7 @@ test "a square that won't do is refused with a reason, and another can be tried"
 }
 
 test "a pair's burrow can't be chosen, and a boardwalk can't be broken" {
-  before = Stage { wind: :west, pairs: "F6", boardwalk: "C8 D8 E8" }.game()
+  before = Stage { pairs: "F6", boardwalk: "C8 D8 E8" }.game()
   tab = open_game(before)
   use(tab, "Move", "F6")
   expect tab.is_visible("A burrow can't be moved while a pair is nesting in it.")
@@ -74,7 +74,7 @@ test "a pair's burrow can't be chosen, and a boardwalk can't be broken" {
 }
 
 test "a thing that's moved keeps its age, and the $10 is never returned" {
-  tab = open_game(Stage { wind: :west, year: 1980, fund: 500 }.game())
+  tab = open_game(Stage { year: 1980, fund: 500 }.game())
   for (tool, clicks, fund) in [
     ("Decoy", "F6", "$460"), ("Move", "F6 J6", "$450"), ("Take away", "J6", "$490"),
   ] {
@@ -91,7 +91,7 @@ test "a thing that's moved keeps its age, and the $10 is never returned" {
 
 test "the keyboard alone can move a scarecrow with the last $10, but not with $9" {
   (fund, left, square, safety) = each((9, "$9", "H4", "8"), (10, "$0", "L5", "5"))
-  tab = open_game(Stage { wind: :west, year: 1980, scarecrows: "H4", fund }.game())
+  tab = open_game(Stage { year: 1980, scarecrows: "H4", fund }.game())
   tab.focus(canvas)
   for key in "9 enter right up up enter right right right right down enter".words() {
     tab.press(key)
@@ -170,7 +170,7 @@ test "dragging moves nothing, whether or not a thing is chosen" {
 }
 
 test "two taps move even a wall, and a swipe between them does nothing" {
-  tab = open_game(Stage { wind: :west, walls: "D6", fund: 500 }.game())
+  tab = open_game(Stage { walls: "D6", fund: 500 }.game())
   tab.click("Move")
   tap_square(tab, "D6", pause: 0s)
   swipe(tab, "K5", "F5")

@@ -54,7 +54,7 @@ test "last year's things go back for nothing" {
 }
 
 test "an old boardwalk's first stretch can go, if the rest reach the jetty by another" {
-  var game = Stage { wind: :west, year: 1974, boardwalk: "C8 D8 D7 C7 B7", fund: 500 }.game()
+  var game = Stage { year: 1974, boardwalk: "C8 D8 D7 C7 B7", fund: 500 }.game()
   for spot in squares("C8 D8 D7") { game.play(:take_away, spot) }
   expect game.grounds.all(:boardwalk) == squares("B7 C7") and game.fund == 500
 }
@@ -67,12 +67,12 @@ test "a nesting pair's burrow can't be filled in, or lent to a chick" {
 }
 
 test "a nesting pair's burrow can't be carried off" {
-  var game = Stage { wind: :west, pairs: "F6" }.game()
+  var game = Stage { pairs: "F6" }.game()
   expect game.play(:carry_from(at("F6")), at("J6")) fails Refusal.pair_at_home
 }
 
 test "a thing is carried for $10, to an empty square that it could be built on" {
-  var game = Stage { wind: :west, burrows: "H6", decoys: "J6", fund: 29 }.game()
+  var game = Stage { burrows: "H6", decoys: "J6", fund: 29 }.game()
   expect game.play(:carry_from(at("F6")), at("K6")) fails Refusal.nothing_to_move
   expect game.play(:carry_from(at("H6")), at("F2")) fails Refusal.too_hard
   expect game.play(:carry_from(at("H6")), at("A1")) fails Refusal.wrong_ground
@@ -86,6 +86,7 @@ test "a thing is carried for $10, to an empty square that it could be built on" 
 }
 
 test "a relocated chick goes with its burrow, even when the permit is used up" {
+  // The chick at F6 is the only one in the storm's path.
   chicks = "F6 I5 J5 K5 L5 M5 N5 I7 J7 K7"
   var game = Stage { wind: :west, chicks }.game()
   game.play(:carry_from(at("F6")), at("J6"))

@@ -1,5 +1,7 @@
 import ./colony { Chick, Colony, Pair, Sex, Year }
+import ./game { Game }
 import ./island { Spot, spots }
+import ./summer { Summer }
 
 // Finds a square by its name, such as "C4".
 pub fn at(name: Str) -> Spot {
@@ -7,6 +9,12 @@ pub fn at(name: Str) -> Spot {
 }
 
 pub fn squares(names: Str) -> List<Spot> { names.words().list().map(name => at(name)) }
+
+// Runs a summer, and returns its report.
+pub fn next_report(edit state: Game) -> Summer {
+  state.run_summer()
+  state.summers[state.summers.size - 1]
+}
 
 // Bands 1 and 3 are females, and 2 and 4 are males. They all fledged in 1973.
 pub fn founders(until: Year) -> Colony {

@@ -35,12 +35,15 @@ pub fn Save.open(self) -> Game {
 // The text that the page would have saved before there were storms.
 pub fn as_old_save(state: Game) -> Text { json.encode(Save { ..Save(state), storm_year: none }) }
 
-// A new island that no storm will reach.
-pub fn calm(seed: u32) -> Game { Save { ..Save(Game(seed)), storm_year: 9999 }.open() }
+const distant_year = 9999
 
-// An island with its boats closed, and a storm due in 1983. Each Str is of squares, as in "F6 G6".
+// A new island that no storm will reach.
+pub fn calm(seed: u32) -> Game { Save { ..Save(Game(seed)), storm_year: distant_year }.open() }
+
+// An island with its boats closed. Each Str is of squares, as in "F6 G6".
 pub data Stage {
-  wind: Wind,
+  // The wind of a storm that's due in 1983. With none, no storm comes.
+  wind: Wind? = none,
   year: Int = 1983,
   // Burrows with pairs in them. Pip and Skerry have the first, and Mabel and Tuck the second.
   pairs: Str = "",
@@ -63,7 +66,7 @@ pub fn Stage.game(self) -> Game {
   var idle = calm(0)
   while idle.year() < @year { idle.run_summer() }
   for seed in 0..1000 {
-    if Storm(u32(seed), 1983).wind != @wind { continue }
+    if @wind is some(wanted) and Storm(u32(seed), 1983).wind != wanted { continue }
     state = Save {
       seed: u32(seed),
       colony: @colony(),
@@ -72,7 +75,7 @@ pub fn Stage.game(self) -> Game {
       fund: @fund,
       boats: :closed,
       summers: idle.summers,
-      storm_year: 1983,
+      storm_year: if @wind is none { distant_year } else { 1983 },
     }.open()
 
     if @outlook is some(wanted) and state.outlook() != wanted { continue }

@@ -1,5 +1,5 @@
 import ./game { Game }
-import ./helpers { at }
+import ./helpers { at, next_report }
 import ./island
 import ./season { Brood }
 import ./stage { Stage }
@@ -7,8 +7,7 @@ import ./summer { Census }
 
 fn empty_summer() -> Summer {
   var state = Game(1)
-  state.run_summer()
-  state.summers[0]
+  next_report(edit state)
 }
 
 test "an empty summer takes one line" {
@@ -41,8 +40,7 @@ test "a busy summer gives each figure in its place" {
 
 fn told(setting: Stage) -> List<Text> {
   var state = setting.game()
-  state.run_summer()
-  tell(state.summers[state.summers.size - 1])
+  tell(next_report(edit state))
 }
 
 test "a storm's report lists all that it wrecked, and names every pair that it drove out" {

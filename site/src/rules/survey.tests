@@ -1,4 +1,4 @@
-import ./helpers { at }
+import ./helpers { at, next_report }
 import ./stage { Stage }
 import ./warden
 
@@ -72,8 +72,7 @@ fn expect_true_survey(take state: Game) {
 
   (pairs, visitors) = (state.colony.nests.values(), expected_visitors(state))
   nesters = pairs.flat_map(pair => [pair.female, pair.male])
-  state.run_summer()
-  report = state.summers[state.summers.size - 1]
+  report = next_report(edit state)
   if nesters.any(band => report.lost.has(band)) { return }
 
   expect report.abandoned == warned

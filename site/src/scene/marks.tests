@@ -111,6 +111,7 @@ fn lit_among(tab: BrowserTab, squares: Str) -> Text {
 }
 
 test "a chosen thing is lit until it's let go" {
+  // The storm's path shades F6, and not J6.
   tab = open_game(Stage { wind: :west, decoys: "F6 J6" }.game())
   use(tab, "Move", "F6")
   under_cursor = color_near(tab, "F6", 22.0, 15.0)
@@ -134,9 +135,7 @@ test "a chosen wall shows its shelter from the square that's pointed at, and the
 }
 
 test "the ticks and red warnings follow a decoy that's moved" {
-  tab = open_game(
-    Stage { wind: :west, year: 1980, pairs: "K7", burrows: "E7", decoys: "L7" }.game()
-  )
+  tab = open_game(Stage { year: 1980, pairs: "K7", burrows: "E7", decoys: "L7" }.game())
   for (clicks, has_badges) in [("", false), ("L7 D7", true)] {
     use(tab, "Move", clicks)
     expect has_tick(tab, "E7") == has_badges and has_red_warning(tab, "K7") == has_badges

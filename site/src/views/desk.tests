@@ -83,22 +83,14 @@ fn expect_gifts(setting: Stage, boats: Str, gifts: Int) -> Text {
 }
 
 test "the expected gifts leave out pairs that the boats will drive off" {
-  setting = Stage { wind: :west, year: 1980, pairs: "E6 E7", boardwalk: "C8 C7 D7" }
+  setting = Stage { year: 1980, pairs: "E6 E7", boardwalk: "C8 C7 D7" }
   (boats, gifts) = each(("Busy", 128), ("Cautious", 64))
   expect expect_gifts(setting, boats, gifts) == ""
 }
 
 test "the expected gifts count a pair that's about to leave at the burrow that it will move to" {
   (decoys, gifts, home) = each(("H6 H7", 88, "G7"), ("H6 H7 F5 F6", 152, "E6"))
-  setting = Stage {
-    wind: :west,
-    year: 1980,
-    pairs: "E6",
-    burrows: "G7",
-    decoys,
-    boardwalk: "C8 C7 D7",
-  }
-
+  setting = Stage { year: 1980, pairs: "E6", burrows: "G7", decoys, boardwalk: "C8 C7 D7" }
   expect expect_gifts(setting, "Cautious", gifts) == home
 }
 

@@ -1,9 +1,9 @@
-import json
 import test_tabs { BrowserTab, css }
 import ../player { open_game, store_game, text_of, use }
 import ../rules/game { Game }
 import ../rules/helpers { dynasty }
 import ../rules/names { name_of }
+import ../rules/stage { Save }
 import ../rules/warden
 
 with test_tabs
@@ -12,8 +12,7 @@ fn open_dynasty() -> BrowserTab {
   // A save needs a page of the logbook for each of its years.
   var idle = Game(1)
   while idle.year() < dynasty().year { idle.run_summer() }
-  saved = json.encode(idle).replace(json.encode(idle.colony), json.encode(dynasty()))
-  tab = open_game(json.try_decode<Game>(saved) else panic("the dynasty isn't a legal game"))
+  tab = open_game(Save { ..Save(idle), colony: dynasty() }.open())
   tab.click("Register")
   tab
 }
