@@ -89,6 +89,40 @@ test "a thing that's moved keeps its age, and the $10 is never returned" {
   expect text_of(tab, "#fund") == "$490" and saved_game(tab).grounds.fixtures.is_empty()
 }
 
+test "a chick that was moved is still refunded, and goes before its old burrow does" {
+  tab = open_game(Stage { year: 1980, burrows: "F6", pairs: "H6", fund: 500 }.game())
+  nothing_there = "There's nothing of yours here to take away."
+  for (tool, clicks, fund) in [
+    ("Chick", "F6", "$420"), ("Move", "F6 J6", "$410"), ("Take away", "J6", "$490"),
+  ] {
+    use(tab, tool, clicks)
+    expect text_of(tab, "#fund") == fund
+  }
+
+  expect saved_game(tab).grounds.all(:burrow) == squares("H6 J6")
+  use(tab, "Take away", "J6")
+  expect saved_game(tab).grounds.all(:burrow) == [at("H6")] and not tab.is_visible(nothing_there)
+  use(tab, "Take away", "J6")
+  expect tab.is_visible(nothing_there)
+  use(tab, "Take away", "H6")
+  expect tab.is_visible("This burrow is occupied.") and text_of(tab, "#fund") == "$490"
+}
+
+test "a stretch of boardwalk is refused for its new square first, and only then for its price" {
+  before = Stage { year: 1980, boardwalk: "C8 D8 E8", fund: 9 }.game()
+  too_dear = "The fund can't pay for that."
+  tab = open_game(before)
+  use(tab, "Move", "D8 J6")
+  expect tab.is_visible("A boardwalk has to join the jetty or another boardwalk, edge to edge.")
+  use(tab, "Move", "C7")
+  expect tab.is_visible("That would cut off the rest of the boardwalk. Start from its far end.")
+  expect text_of(tab, "#chosen") == "Boardwalk at D8 chosen." and not tab.is_visible(too_dear)
+
+  tab.press("escape")
+  use(tab, "Move", "E8 C7")
+  expect tab.is_visible(too_dear) and saved_game(tab) == before
+}
+
 test "the keyboard alone can move a scarecrow with the last $10, but not with $9" {
   (fund, left, square, safety) = each((9, "$9", "H4", "8"), (10, "$0", "L5", "5"))
   tab = open_game(Stage { year: 1980, scarecrows: "H4", fund }.game())

@@ -29,6 +29,24 @@ test "a summer is narrated as it plays, and the figures wait for its end" {
   expect tab.is_visible("The first puffin comes home: $300")
 }
 
+test "an empty island's summer has four captions, and is over in six seconds" {
+  tab = open_game(Game(1))
+  tab.click("Let summer come")
+  var captions = Set<Text>()
+  for _ in 0..24 {
+    for caption in tab.texts(css("#caption")) { _ = captions.add(caption) }
+    wait(250ms)
+  }
+
+  expect captions.keys() == [
+    "May. We watch the sea…",
+    "No puffin came in from the sea.",
+    "June. Not an egg on the island.",
+    "August. The island is quiet.",
+  ]
+  expect tab.is_visible("Spring 1974") and text_of(tab, "#fund") == "$2,040"
+}
+
 test "nothing can be built during a summer, and a second press doesn't start another" {
   tab = open_game(Game(1))
   tab.click("Let summer come")
@@ -98,6 +116,19 @@ test "a save that breaks a rule is reported, and is set aside at the next move" 
   expect tab.is_visible("Your saved island couldn't be read, so this is a new one.")
   use(tab, "Burrow", "F6")
   expect text_of(tab, "#fund") == "$1,450" and tab.stored(:local, "puffins.unread") == in_the_sea
+}
+
+test "a second damaged save is set aside without replacing the first" {
+  tab = open_game(Game(1))
+  for damaged in ["first", "second"] {
+    tab.store(:local, "puffins", damaged)
+    tab.reload()
+    use(tab, "Burrow", "F6")
+  }
+
+  expect tab.stored(:local, "puffins.unread") == "first"
+  expect tab.stored(:local, "puffins.unread.2") == "second"
+  expect text_of(tab, "#fund") == "$1,450"
 }
 
 test "someone who asks for less motion gets the summer's report at once" {

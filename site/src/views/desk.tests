@@ -41,6 +41,26 @@ test "the forecast is for the coming summer's outlook, and for the boats that we
   expect tab.is_visible("20 visitors gave $80. The grant was $500.")
 }
 
+test "visitors give more for the first nine stretches of boardwalk, and the first six decoys" {
+  set_time_limit(120s)
+  tab = open_game(Game(1))
+  for (tool, clicks, gifts) in [
+    ("Boardwalk", "C8 D8 E8 F8 G8 H8 I8 J8", 104),
+    ("Boardwalk", "K8", 112),
+    ("Boardwalk", "L8", 112),
+    ("Decoy", "D7 E7 F7 G7 H7 I7", 160),
+    ("Decoy", "J7", 160),
+  ] {
+    use(tab, tool, clicks)
+    expect text_of(tab, "#forecast") == "About ${gifts} in gifts and a $500 grant."
+  }
+
+  expect text_of(tab, "#fund") == "$920"
+  pass_summer(tab)
+  expect tab.is_visible("40 visitors gave $160. The grant was $500.")
+  expect text_of(tab, "#fund") == "$1,580"
+}
+
 test "a nesting pair is drawn at its burrow" {
   state = warden.played(1, 8)
   tab = open_game(state)

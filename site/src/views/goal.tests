@@ -58,3 +58,19 @@ test "the ending stays up after Escape skips the winning summer, until it's clos
   tab.press("escape")
   expect text_of(tab, "#year") == "1995" and tab.count(css("dialog, #caption")) == 0
 }
+
+test "a reload brings the ending up again, but only in the spring after the win" {
+  set_time_limit(120s)
+  tab = open_game(warden.advised(3, 1993))
+  pass_summer(tab)
+  tab.click("Stay on as warden")
+  expect not tab.is_visible("The puffins are back")
+  tab.reload()
+  expect text_of(tab, "#year") == "1994" and tab.is_visible("The puffins are back")
+
+  tab.click("Stay on as warden")
+  pass_summer(tab)
+  tab.reload()
+  expect not tab.is_visible("The puffins are back")
+  expect text_of(tab, "#year, #goal h2") == "1995|Self-sustaining since 1993"
+}

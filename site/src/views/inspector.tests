@@ -1,6 +1,7 @@
 import test_tabs
 import ../player { color_near, has_red_warning, has_tick, open_game, point_to, text_of, use }
 import ../rules/game { Game }
+import ../rules/stage { Stage }
 import ../rules/warden
 
 with test_tabs
@@ -56,4 +57,20 @@ test "a pair's odds count hunger, and a pair that will leave is marked in red" {
   tab.click("Busy")
   expect has_red_warning(tab, "G8")
   expect text_of(tab, "#advice").starts_with("2 pairs are about to leave.")
+}
+
+test "a pair's prospects follow its company, the boats and a wall" {
+  tab = open_game(Stage { year: 1980, pairs: "H6", fund: 500, outlook: :fair }.game())
+  for (button, clicks, words) in [
+    ("Look", "", "They'll leave, with no company."),
+    ("Decoy", "J6", "Their egg's chance of fledging is 73%."),
+    ("Busy", "", "Their egg's chance of fledging is 68%."),
+    ("Wall", "G6", "They'll leave, with appeal under 5."),
+  ] {
+    use(tab, button, clicks)
+    point_to(tab, "H6")
+    expect tab.is_visible(words)
+  }
+
+  expect text_of(tab, "#inspector dd") == "1|3|1|3"
 }
