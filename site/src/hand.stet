@@ -1,6 +1,6 @@
 // The tool that the warden is holding, and the square that it's over.
 import widgets/toasts
-import ./rules/game { Move }
+import ./rules/game { Play }
 import ./rules/grounds { Kind, Refusal }
 import ./rules/island { Spot, spot_at }
 import ./rules/survey
@@ -8,7 +8,7 @@ import ./scene/layout { Point, spot_under }
 import ./screen
 import ./session
 
-pub table Tool | label: Str  | move: Move? {
+pub table Tool | label: Str  | play: Play? {
   look         | "Look"      | none
   burrow       | "Burrow"    | :build(:burrow)
   chick        | "Chick"     | :relocate_chick
@@ -45,10 +45,10 @@ pub live chosen = if @choice is some(made) and choice_at(made.spot) == made {
   none
 }
 
-live move = if @chosen is some(thing) { some(Move.carry_from(thing.spot)) } else { @tool.move }
+live play = if @chosen is some(thing) { some(Play.carry_from(thing.spot)) } else { @tool.play }
 
-pub live objection = if @move is some(move) and @cursor is some(spot) {
-  session.game.objection(move, spot)
+pub live objection = if @play is some(play) and @cursor is some(spot) {
+  session.game.objection(play, spot)
 } else if @tool == :carry and @cursor is some(spot) {
   session.game.objection_to_lifting(spot)
 } else {
@@ -58,7 +58,7 @@ pub live objection = if @move is some(move) and @cursor is some(spot) {
 pub live is_refused = @objection is not none
 
 // The kind of thing that a click would put down.
-pub live held: Kind? = if @tool.move is some(:build(kind)) { kind } else { @chosen?.kind }
+pub live held: Kind? = if @tool.play is some(:build(kind)) { kind } else { @chosen?.kind }
 
 // The squares that a wall would shelter, while one is held over a square that can take it.
 pub live lee: List<Spot> = if @held == :wall
@@ -179,8 +179,8 @@ fn meet_residents() {
 }
 
 fn use_tool() {
-  if @move is some(move) and @cursor is some(spot) and not @is_refused {
-    session.play(move, spot)
+  if @play is some(play) and @cursor is some(spot) and not @is_refused {
+    session.play(play, spot)
     let_go()
   }
 }

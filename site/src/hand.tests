@@ -19,7 +19,7 @@ test "a burrow is dug where it's clicked, paid for, and still there after a relo
   expect color_near(tab, "F6", 0.0, 0.0).g < 40
 }
 
-test "a refused move is explained and costs nothing, and a mistake is refunded" {
+test "a refused play is explained and costs nothing, and a mistake is refunded" {
   tab = open_game(Game(1))
   use(tab, "Chick", "F6")
   expect tab.is_visible("A chick needs a burrow. Dig one first.")
@@ -164,7 +164,7 @@ test "the first click after a damaged save digs one burrow, though the warning a
 
 type Upset = scrolling | widening | narrowing
 
-test "a click is one move, whatever shifts the island under the pointer" {
+test "a click is one play, whatever shifts the island under the pointer" {
   set_time_limit(120s)
   tab = open_game(Game(1))
   tab.resize(1280, 640)

@@ -1,4 +1,4 @@
-// The figures that are laid over the island. They're worked out once for each move, not each frame.
+// The figures that are laid over the island. They're worked out once for each play, not each frame.
 import ./rules/survey { Lens }
 import ./session
 

@@ -1,8 +1,8 @@
-// The game that's being played, which is saved in the browser after every move.
+// The game that's being played, which is saved in the browser after every play.
 import browser
 import storage
 import widgets/dialog
-import ./rules/game { Game, Move }
+import ./rules/game { Game, Play }
 import ./rules/habitat { Boats }
 import ./rules/island { Spot }
 import ./screen
@@ -31,9 +31,9 @@ pub fn close_ending() { @ending_seen = @game.seed }
 
 fn new_seed() -> u32 { u32(Random.below(1_000_000_000)) }
 
-type Step = play(Move, Spot) | set_boats(Boats) | run_summer
+type Step = play(Play, Spot) | set_boats(Boats) | run_summer
 
-// A move that the rules refuse changes nothing.
+// A play that the rules refuse changes nothing.
 fn take_step(edit state: Game, step: Step) {
   claim state.carries_on_from(old state)
 
@@ -41,10 +41,10 @@ fn take_step(edit state: Game, step: Step) {
   claim state.year() == old state.year() + if step == :run_summer { 1 } else { 0 }
   claim state.boats == if step is :set_boats(boats) { boats } else { old state.boats }
   claim Game.play.calls.size == if step is :play(_, _) { 1 } else { 0 }
-  claim before Game.play(_, move, spot) { step == :play(move, spot) }
+  claim before Game.play(_, play, spot) { step == :play(play, spot) }
 
   match step {
-    :play(move, spot) => state.play(move, spot) catch _ {}
+    :play(play, spot) => state.play(play, spot) catch _ {}
     :set_boats(boats) => state.set_boats(boats)
     :run_summer => state.run_summer()
   }
@@ -52,8 +52,8 @@ fn take_step(edit state: Game, step: Step) {
 
 fn save_step(step: Step) { @saved.change(it => take_step(edit it, step)) }
 
-pub fn play(move: Move, spot: Spot) {
-  if not @is_summer { save_step(:play(move, spot)) }
+pub fn play(play: Play, spot: Spot) {
+  if not @is_summer { save_step(:play(play, spot)) }
 }
 
 pub fn take_in_decoys() {

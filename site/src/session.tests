@@ -67,7 +67,7 @@ test "a reload in midsummer neither loses the year nor changes its luck" {
   expect text_of(tab, "#year") == "1979" and saved_game(tab) == expected
 }
 
-test "a move in another tab ends the show" {
+test "a play in another tab ends the show" {
   set_time_limit(120s)
   (first, second) = (open_game(Game(1)), open_game(Game(1)))
   first.click("Let summer come")
@@ -104,7 +104,7 @@ test "a damaged save is reported, and the page still plays" {
   expect text_of(tab, "#fund") == "$1,450"
 }
 
-test "a save that breaks a rule is reported, and is set aside at the next move" {
+test "a save that breaks a rule is reported, and is set aside at the next play" {
   var state = Game(1)
   state.play(:build(:decoy), at("A6"))
   in_the_sea = json.encode(state).replace(json.encode(at("A6")), json.encode(at("A1")))

@@ -1,4 +1,4 @@
-// A whole game, and the moves that the warden can make in it.
+// A whole game, and the plays that the warden can make in it.
 import json { Json }
 import random { Rng }
 import ./colony { Colony, first_year }
@@ -16,7 +16,8 @@ pub const chick_price = 80
 pub const chicks_a_year = 10
 pub const carrying_price = 10
 
-pub type Move = build(Kind) | relocate_chick | take_away | carry_from(Spot)
+// What the warden can do to a square in spring. Only `carry_from` is the Move tool's.
+pub type Play = build(Kind) | relocate_chick | take_away | carry_from(Spot)
 
 pub type Game {
   pub readonly seed: u32,
@@ -88,9 +89,9 @@ pub fn Game.set_boats(edit self, boats: Boats) {
   @boats = boats
 }
 
-// What a move takes from the fund. It's negative for a refund.
-pub fn Game.cost(self, move: Move, spot: Spot) -> Int {
-  match move {
+// What a play takes from the fund. It's negative for a refund.
+pub fn Game.cost(self, play: Play, spot: Spot) -> Int {
+  match play {
     :build(kind) => kind.price
     :relocate_chick => chick_price
     :take_away => -@refund(spot)
@@ -106,9 +107,9 @@ fn Game.refund(self, spot: Spot) -> Int {
 }
 
 // What the rules allow, if there's money for it.
-spec fn Game.allows(self, move: Move, spot: Spot) -> Bool {
+spec fn Game.allows(self, play: Play, spot: Spot) -> Bool {
   has_pair = @colony.nests.has(spot)
-  match move {
+  match play {
     :build(kind) => @grounds.has_room_for(kind, spot)
     :relocate_chick => @grounds.holds(spot, :burrow)
       and not has_pair
@@ -126,10 +127,10 @@ spec fn Game.refundable(self, spot: Spot) -> Int {
     + (if @fostered.has(spot) { chick_price } else { 0 })
 }
 
-pub fn Game.objection(self, move: Move, spot: Spot) -> Refusal? {
-  claim (result is none) == (@allows(move, spot) and @cost(move, spot) <= @fund)
+pub fn Game.objection(self, play: Play, spot: Spot) -> Refusal? {
+  claim (result is none) == (@allows(play, spot) and @cost(play, spot) <= @fund)
 
-  objection = match move {
+  objection = match play {
     :build(kind) => @grounds.objection_to_adding(kind, spot)
     :relocate_chick => @objection_to_chick(spot)
     :take_away if @colony.nests.has(spot) => some(Refusal.occupied)
@@ -138,7 +139,7 @@ pub fn Game.objection(self, move: Move, spot: Spot) -> Refusal? {
     :carry_from(from) => @objection_to_lifting(from) else @grounds.objection_to_carrying(from, spot)
   }
 
-  if objection is none and @cost(move, spot) > @fund { :too_dear } else { objection }
+  if objection is none and @cost(play, spot) > @fund { :too_dear } else { objection }
 }
 
 fn Game.objection_to_chick(self, spot: Spot) -> Refusal? {
@@ -155,14 +156,14 @@ pub fn Game.objection_to_lifting(self, spot: Spot) -> Refusal? {
   none
 }
 
-pub fn Game.play(edit self, move: Move, spot: Spot) {
-  claim fails == (old @objection(move, spot) is not none)
-  claim if fails { identical(self, old self) } else { @fund == old @fund - old @cost(move, spot) }
-  claim if old @cost(move, spot) > old @fund { fails }
+pub fn Game.play(edit self, play: Play, spot: Spot) {
+  claim fails == (old @objection(play, spot) is not none)
+  claim if fails { identical(self, old self) } else { @fund == old @fund - old @cost(play, spot) }
+  claim if old @cost(play, spot) > old @fund { fails }
 
   // It does what was paid for. Taking away takes a burrow's chick first, and leaves the burrow.
   claim if succeeds {
-    match move {
+    match play {
       :build(kind) => @grounds.holds(spot, kind) and identical(@fostered, old @fostered)
       :relocate_chick => @fostered.has(spot) and identical(@grounds, old @grounds)
       :take_away if old @fostered.has(spot) =>
@@ -176,23 +177,23 @@ pub fn Game.play(edit self, move: Move, spot: Spot) {
 
   // It does nothing else.
   claim identical(self, Game { ..old self, grounds: @grounds, fostered: @fostered, fund: @fund })
-  claim move is :carry_from(_) or @grounds.keeps_all_but(spot, old @grounds)
-  claim move is :carry_from(_) | :take_away or @grounds.differs_only_at(spot, old @grounds)
+  claim play is :carry_from(_) or @grounds.keeps_all_but(spot, old @grounds)
+  claim play is :carry_from(_) | :take_away or @grounds.differs_only_at(spot, old @grounds)
   claim every other: Spot {
-    other == spot or move == :carry_from(other) or @fostered.has(other) == old @fostered.has(other)
+    other == spot or play == :carry_from(other) or @fostered.has(other) == old @fostered.has(other)
   }
 
   // Buying things and taking them back can neither make money nor lose it.
-  claim move is :carry_from(_) or @fund + @refundable(spot) == old @fund + old @refundable(spot)
+  claim play is :carry_from(_) or @fund + @refundable(spot) == old @fund + old @refundable(spot)
 
   // Carrying a thing costs $10, which its refund doesn't include.
-  claim if succeeds and move is :carry_from(from) {
+  claim if succeeds and play is :carry_from(from) {
     @fund == old @fund - 10 and @refundable(spot) == old @refundable(from)
   }
 
-  if @objection(move, spot) is some(refusal) { fail refusal }
-  price = @cost(move, spot)
-  match move {
+  if @objection(play, spot) is some(refusal) { fail refusal }
+  price = @cost(play, spot)
+  match play {
     :build(kind) => @grounds.add(kind, spot, @colony.year)
     :relocate_chick => _ = @fostered.add(spot)
     :take_away if @fostered.has(spot) => _ = @fostered.swap_remove(spot)
@@ -400,7 +401,7 @@ pub fn Game.run_summer(edit self) {
   }
 
   claim homes.find_homes.calls.size == 1
-  claim every homes.find_homes returned moved { @last_report().abandoned == moved.abandoned }
+  claim every homes.find_homes returned housing { @last_report().abandoned == housing.abandoned }
 
   // While a burrow would suit them, no pair is turned away, and no two birds that could pair are
   // left standing about.
@@ -497,7 +498,7 @@ pub fn Game.run_summer(edit self) {
   driven_out = damage?.driven_out.values() else []
   returned = season.call_home(edit @colony, @grounds.count(:decoy), edit rng)
   given_up = season.give_up_hope(edit @colony)
-  moves = homes.find_homes(edit @colony, @grounds, @boats, @fostered, driven_out)
+  housing = homes.find_homes(edit @colony, @grounds, @boats, @fostered, driven_out)
   prove every spot, _ in @colony.nests { @grounds.holds(spot, :burrow) and not @fostered.has(spot) }
 
   laying = season.laying_pairs(@colony.nests, driven_out)
@@ -518,9 +519,9 @@ pub fn Game.run_summer(edit self) {
     lost,
     returned,
     given_up,
-    abandoned: moves.abandoned,
-    settled: moves.settled,
-    homeless: moves.homeless,
+    abandoned: housing.abandoned,
+    settled: housing.settled,
+    homeless: housing.homeless,
     broods,
     census: @census(),
     visitors,

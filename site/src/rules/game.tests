@@ -138,14 +138,14 @@ test "a save isn't read if its logbook skips or repeats a year" {
   expect json.try_decode<Game>(saved.replace(`"year":1976`, `"year":1977`)) is none
 }
 
-type Step = act(Move, Spot) | sail(Boats) | plan_well | wait
+type Step = act(Play, Spot) | sail(Boats) | plan_well | wait
 
 test "the summers' reports add up to the register and the fund" (seed: u32, steps: [Step; 24]) {
   set_time_limit(120s)
   var game = warden.played(seed % 50, 6)
   for step in steps {
     match step {
-      :act(move, spot) => game.play(move, spot) catch _ { continue }
+      :act(play, spot) => game.play(play, spot) catch _ { continue }
       :sail(boats) => game.set_boats(boats)
       :plan_well => warden.prepare(edit game)
       :wait => {

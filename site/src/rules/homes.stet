@@ -260,7 +260,8 @@ fn house_all(
   settled
 }
 
-pub data Moves { abandoned: List<Spot>, settled: List<Spot>, homeless: Size }
+// The burrows that pairs left, those that pairs took, and how many pairs found none.
+pub data Housing { abandoned: List<Spot>, settled: List<Spot>, homeless: Size }
 
 // Unhappy pairs leave their burrows. Any pairs that a storm drove out have first pick, then those
 // that left, and then new pairs.
@@ -270,7 +271,7 @@ pub fn find_homes(
   boats: Boats,
   fostered: Set<Spot>,
   driven_out: [Pair],
-) -> Moves {
+) -> Housing {
   proved require are_seeking(driven_out, colony)
 
   claim same_register(old colony, colony)
@@ -319,7 +320,7 @@ pub fn find_homes(
       and colony.birds[seekers[i].male - 1].status != :loafing
   }
 
-  Moves { abandoned: leavers.keys(), homeless: seekers.size - settled.size, settled }
+  Housing { abandoned: leavers.keys(), homeless: seekers.size - settled.size, settled }
 }
 
 // No two birds that could make a pair are left standing about.

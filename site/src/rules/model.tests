@@ -3,7 +3,7 @@
 // does, but must never call the game's rules, or one slip would change both.
 import random { Rng }
 import ./colony { Band, Bird, Pair, Sex }
-import ./game { Game, Move }
+import ./game { Game, Play }
 import ./grounds { Kind }
 import ./habitat { Boats, Rating }
 import ./helpers { at }
@@ -333,7 +333,7 @@ fn run_both(edit state: Game) -> Summer {
 }
 
 type Whim =
-  | act(Move, Spot)
+  | act(Play, Spot)
   | sail(Boats)
   | plan_well
   | take_in_decoys
@@ -355,7 +355,7 @@ fn indulge(take state: Game, years: [[Whim; 4]]) {
   for whims in years {
     for whim in whims {
       match whim {
-        :act(move, spot) => state.play(move, spot) catch _ {}
+        :act(play, spot) => state.play(play, spot) catch _ {}
         :sail(boats) => state.set_boats(boats)
         :plan_well => warden.prepare(edit state)
         :take_in_decoys => for spot in state.grounds.all(:decoy) { state.play(:take_away, spot) }

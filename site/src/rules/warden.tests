@@ -1,13 +1,13 @@
 // A warden who plays by rules of thumb, so that tests can reach the middle and the end of a game.
 import ./advice { advise }
-import ./game { Game, Move }
+import ./game { Game, Play }
 import ./grounds
 import ./helpers { at }
 import ./island { Spot, spots }
 import ./stage
 
-fn try_move(edit state: Game, move: Move, spot: Spot) -> Bool {
-  state.play(move, spot) catch _ { return false }
+fn try_play(edit state: Game, play: Play, spot: Spot) -> Bool {
+  state.play(play, spot) catch _ { return false }
   true
 }
 
@@ -22,7 +22,7 @@ fn dig(edit state: Game) -> Bool {
   land = state.habitat()
   sites = spots.filter(spot => state.objection(:build(:burrow), spot) is none)
   best = sites.max_by(spot => land.rate(spot).appeal() - spot.distance(at("H7"))) else return false
-  try_move(edit state, :build(:burrow), best)
+  try_play(edit state, :build(:burrow), best)
 }
 
 fn keep_empty(edit state: Game, wanted: Int) {
@@ -30,7 +30,7 @@ fn keep_empty(edit state: Game, wanted: Int) {
 }
 
 fn build_all(edit state: Game, kind: grounds.Kind, names: Str) {
-  for name in names.words() { _ = try_move(edit state, :build(kind), at(name)) }
+  for name in names.words() { _ = try_play(edit state, :build(kind), at(name)) }
 }
 
 pub fn prepare(edit state: Game) {
@@ -50,7 +50,7 @@ pub fn prepare(edit state: Game) {
   keep_empty(edit state, room + if age < 8 { 10 } else { 1 })
   if age >= 8 { return }
   burrows = empty_burrows(state)
-  for spot in burrows[min(room, burrows.size)..] { _ = try_move(edit state, :relocate_chick, spot) }
+  for spot in burrows[min(room, burrows.size)..] { _ = try_play(edit state, :relocate_chick, spot) }
 }
 
 pub fn played(seed: u32, years: Int) -> Game { tended(Game(seed), years) }
@@ -86,7 +86,7 @@ pub fn follow_advice(edit state: Game) {
         keep_empty(edit state, 7)
         burrows = empty_burrows(state)
         for spot in burrows[min(leaving, burrows.size)..] {
-          _ = try_move(edit state, :relocate_chick, spot)
+          _ = try_play(edit state, :relocate_chick, spot)
         }
       }
       :lay_boardwalk => build_all(edit state, :boardwalk, "C8 C7 D8")

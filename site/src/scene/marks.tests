@@ -36,7 +36,7 @@ test "the first warning comes in spring 1982, outlasts a reload, and goes with i
   expect text_of(tab, "#year") == "1984" and not text_of(tab, "#storm").contains("1983")
 }
 
-test "the path is shaded, and the marks and the warning follow every move" {
+test "the path is shaded, and the marks and the warning follow every play" {
   set_time_limit(120s)
   all = "E5 E6 G6 H6 G7 I6"
   (year, chicks) = each((1982, ""), (1983, " 1 relocated chick would be lost."))

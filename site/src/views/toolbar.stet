@@ -25,7 +25,7 @@ table purpose(tool: Tool) -> Str {
 }
 
 fn price_tag(tool: Tool) -> Text {
-  match tool.move {
+  match tool.play {
     some(:build(kind)) => dollars(kind.price)
     some(:relocate_chick) =>
       "{dollars(chick_price)} · {chicks_a_year - session.game.fostered.size} left"
