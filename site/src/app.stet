@@ -39,7 +39,7 @@ view Page() {
       // A skip may open the ending, which the browser would go on to close.
       if session.is_summer { event.prevent_default() }
       session.end_show()
-      hand.let_go()
+      hand.drop_choice()
     }
     on.keydown={if @listener.press(event, toolbar.commands) is some(tool) { hand.pick_up(tool) }}
   >

@@ -8,17 +8,32 @@ import ./scene/layout { Point, spot_under }
 import ./screen
 import ./session
 
-pub table Tool | label: Str  | play: Play? {
-  look         | "Look"      | none
-  burrow       | "Burrow"    | :build(:burrow)
-  chick        | "Chick"     | :relocate_chick
-  decoy        | "Decoy"     | :build(:decoy)
-  boardwalk    | "Boardwalk" | :build(:boardwalk)
-  scarecrow    | "Scarecrow" | :build(:scarecrow)
-  remove       | "Take away" | :take_away
-  wall         | "Wall"      | :build(:wall)
-  carry        | "Move"      | none
+// What using a tool on a square does.
+pub type Job =
+  | meet_residents
+  | play(Play)
+  | choose_thing  // Once a thing is chosen, the job is the play that carries it.
+
+// How a pointer uses a tool. A finger acts as it lifts, so that a swipe can scroll the page.
+pub type Gesture =
+  | drag  // It acts at once, and then on each square that it's dragged into.
+  | aim_then_drag  // The same, if it was already over the square. So a finger has to tap twice.
+  | click  // It acts once it has gone down and come up on one square, so a drag does nothing.
+
+pub table Tool | label: Str  | job: Job                  | gesture: Gesture {
+  look         | "Look"      | :meet_residents           | :aim_then_drag
+  burrow       | "Burrow"    | :play(:build(:burrow))    | :drag
+  chick        | "Chick"     | :play(:relocate_chick)    | :drag
+  decoy        | "Decoy"     | :play(:build(:decoy))     | :drag
+  boardwalk    | "Boardwalk" | :play(:build(:boardwalk)) | :drag
+  scarecrow    | "Scarecrow" | :play(:build(:scarecrow)) | :drag
+  take_away    | "Take away" | :play(:take_away)         | :drag
+  wall         | "Wall"      | :play(:build(:wall))      | :aim_then_drag
+  carry        | "Move"      | :choose_thing             | :click
 }
+
+// A press that's under way. A click is over if the pointer leaves its square.
+type Press = dragging(last_seen: Point) | clicking(Spot)
 
 // A thing, and the spring in which it was chosen.
 pub data Choice { spot: Spot, kind: Kind, seed: u32, year: Int }
@@ -29,12 +44,7 @@ const middle = Spot { column: 6, row: 5 }
 pub var tool = Tool.burrow
 pub var cursor: Spot? = none
 
-// Where the pointer was last seen, while it's dragging.
-var dragged_to: Point? = none
-
-// The square where the pointer went down, until it lifts or leaves that square.
-var click_began: Spot? = none
-
+var press: Press? = none
 var choice: Choice? = none
 var refusals_showing = Set<Refusal>()
 
@@ -45,20 +55,13 @@ pub live chosen = if @choice is some(made) and choice_at(made.spot) == made {
   none
 }
 
-live play = if @chosen is some(thing) { some(Play.carry_from(thing.spot)) } else { @tool.play }
+live job = if @chosen is some(thing) { Job.play(:carry_from(thing.spot)) } else { @tool.job }
 
-pub live objection = if @play is some(play) and @cursor is some(spot) {
-  session.game.objection(play, spot)
-} else if @tool == :carry and @cursor is some(spot) {
-  session.game.objection_to_lifting(spot)
-} else {
-  none
-}
-
+pub live objection = if @cursor is some(spot) { objection_to(@job, spot) } else { none }
 pub live is_refused = @objection is not none
 
 // The kind of thing that a click would put down.
-pub live held: Kind? = if @tool.play is some(:build(kind)) { kind } else { @chosen?.kind }
+pub live held: Kind? = if @job is :play(:build(kind)) { kind } else { @chosen?.kind }
 
 // The squares that a wall would shelter, while one is held over a square that can take it.
 pub live lee: List<Spot> = if @held == :wall
@@ -69,62 +72,79 @@ pub live lee: List<Spot> = if @held == :wall
   []
 }
 
+fn objection_to(job: Job, spot: Spot) -> Refusal? {
+  match job {
+    :meet_residents => none
+    :play(play) => session.game.objection(play, spot)
+    :choose_thing => session.game.objection_to_lifting(spot)
+  }
+}
+
 fn choice_at(spot: Spot) -> Choice? {
   kind = try session.latest.grounds.fixtures.get(spot)?.kind
   Choice { spot, kind, seed: session.latest.seed, year: session.latest.year() }
 }
 
-pub fn let_go() { @choice = none }
+pub fn drop_choice() { @choice = none }
+pub fn end_press() { @press = none }
 
 pub fn pick_up(next: Tool) {
-  if next != @tool { let_go() }
+  if next != @tool { drop_choice() }
   @tool = next
-  release()
+  end_press()
 }
 
-pub fn begin_click(point: Point) { @click_began = spot_under(point) }
-
-// The Move tool waits for a whole click on one square, so that a drag moves nothing.
-pub fn end_click(point: Point) {
-  if @tool == :carry and @click_began is some(spot) and spot_under(point) == spot {
-    @cursor = spot
-    use_tool_or_explain()
-  }
-
-  release()
-}
-
-pub fn press(point: Point) {
-  if @tool == :carry { return move_to(point) }
-
-  // A finger's first tap only shows a pair's square or a wall's shelter, as a mouse does by
-  // pointing.
-  if @tool is :look | :wall and @cursor != spot_under(point) { return move_to(point) }
-  (@cursor, @dragged_to) = (spot_under(point), point)
-  use_tool_or_explain()
-}
-
-pub fn release() { (@dragged_to, @click_began) = (none, none) }
-
-pub fn put_away() {
+pub fn leave_island() {
   @cursor = none
-  release()
+  end_press()
+}
+
+pub fn pointer_down(point: Point, is_finger: Bool) {
+  if @tool.gesture == :click { @press = spot_under(point).map(spot => Press.clicking(spot)) }
+  if not is_finger { act_or_aim(point) }
 }
 
 // A drag uses the tool on every square that it crosses, however fast the pointer goes, and passes
 // quietly over those where the tool can't be used.
-pub fn move_to(point: Point) {
-  if @dragged_to is some(from) {
-    for square in layout.squares_entered(from, point) {
-      @cursor = square
-      use_tool()
-    }
+pub fn pointer_over(point: Point) {
+  match @press {
+    some(:dragging(last_seen)) => {
+      for square in layout.squares_entered(last_seen, point) {
+        @cursor = square
+        play_if_allowed()
+      }
 
-    @dragged_to = point
+      @press = :dragging(point)
+    }
+    some(:clicking(spot)) if spot_under(point) != spot => end_press()
+    else => {}
   }
 
   @cursor = spot_under(point)
-  if @cursor != @click_began { @click_began = none }
+}
+
+pub fn pointer_up(point: Point, is_finger: Bool) {
+  if is_finger { act_or_aim(point) }
+  if @press is some(:clicking(spot)) and spot_under(point) == spot {
+    @cursor = spot
+    use_tool_or_explain()
+  }
+
+  end_press()
+}
+
+// Aiming only shows a square, as a mouse does by pointing.
+fn act_or_aim(point: Point) {
+  acts_now = match @tool.gesture {
+    :drag => true
+    :aim_then_drag => @cursor == spot_under(point)
+    :click => false
+  }
+
+  if not acts_now { return pointer_over(point) }
+  @cursor = spot_under(point)
+  @press = :dragging(point)
+  use_tool_or_explain()
 }
 
 // Returns false for a key that means nothing here. Only the arrows act again while they're held.
@@ -152,13 +172,13 @@ fn step(across: Int, down: Int) {
 
 fn use_tool_or_explain() {
   if session.is_summer { return }
-  if @tool == :look { return meet_residents() }
-  if @chosen is some(thing) and @cursor == thing.spot { return let_go() }
+  spot = @cursor else return
+  if @chosen?.spot == spot { return drop_choice() }
   if @objection is some(refusal) { return explain(refusal) }
-  if @tool == :carry and @chosen is none and @cursor is some(spot) {
-    @choice = choice_at(spot)
-  } else {
-    use_tool()
+  match @job {
+    :meet_residents => meet_residents(spot)
+    :play(_) => play_if_allowed()
+    :choose_thing => @choice = choice_at(spot)
   }
 }
 
@@ -171,16 +191,15 @@ action explain(refusal: Refusal) {
   @refusals_showing.swap_remove(refusal)
 }
 
-fn meet_residents() {
-  if @cursor is some(spot) and session.game.colony.nests.get(spot) is some(pair) {
-    put_away()
-    screen.look_up(pair.female)
-  }
+fn meet_residents(spot: Spot) {
+  pair = session.game.colony.nests.get(spot) else return
+  leave_island()
+  screen.look_up(pair.female)
 }
 
-fn use_tool() {
-  if @play is some(play) and @cursor is some(spot) and not @is_refused {
+fn play_if_allowed() {
+  if @job is :play(play) and @cursor is some(spot) and not @is_refused {
     session.play(play, spot)
-    let_go()
+    drop_choice()
   }
 }

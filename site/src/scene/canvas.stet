@@ -25,14 +25,13 @@ pub view IslandCanvas() {
 
   fn press(event: PointerEvent) {
     @pressed_box = page.rect("#island")
-    hand.begin_click(point_under(event))
-    if not event.touch { hand.press(point_under(event)) }
+    hand.pointer_down(point_under(event), is_finger: event.touch)
   }
 
   // If the island has shifted under the pointer, the squares in between weren't dragged over.
   fn follow(event: PointerEvent) {
-    if page.rect("#island") != @pressed_box { hand.release() }
-    hand.move_to(point_under(event))
+    if page.rect("#island") != @pressed_box { hand.end_press() }
+    hand.pointer_over(point_under(event))
   }
 
   // The keys that would scroll move the cursor instead, so the page has to scroll after it.
@@ -51,14 +50,10 @@ pub view IslandCanvas() {
       on.mount={await animate(element)}
       on.pointerdown={if event.button == 0 { press(event) }}
       on.pointermove={if not event.touch { follow(event) }}
-      on.pointerup={
-        // A finger acts as it lifts, so that a swipe can scroll the page without building anything.
-        if event.touch { hand.press(point_under(event)) }
-        hand.end_click(point_under(event))
-      }
-      on.pointerleave={if not event.touch { hand.put_away() }}
-      on.pointercancel={hand.release()}
-      on.blur={hand.release()}
+      on.pointerup={hand.pointer_up(point_under(event), is_finger: event.touch)}
+      on.pointerleave={if not event.touch { hand.leave_island() }}
+      on.pointercancel={hand.end_press()}
+      on.blur={hand.end_press()}
       on.keydown={hear_key(event)}
     ></canvas>
     <Rulers/>

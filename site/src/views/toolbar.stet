@@ -19,17 +19,17 @@ table purpose(tool: Tool) -> Str {
   :decoy     => "Draws birds in from the sea, and is company for burrows within two squares."
   :boardwalk => "Runs from the jetty. Visitors give more for a close look, but disturb the birds."
   :scarecrow => "Guards two squares around it from gulls, but unsettles its next-door neighbors."
-  :remove    => "Anything that you bought this spring is refunded in full."
+  :take_away => "Anything that you bought this spring is refunded in full."
   :wall      => "Shelters three squares downwind, but its neighbors lose 2 safety. With a finger, tap twice."
   :carry     => "Click something that you've built, and then the empty square where you want it."
 }
 
 fn price_tag(tool: Tool) -> Text {
-  match tool.play {
-    some(:build(kind)) => dollars(kind.price)
-    some(:relocate_chick) =>
+  match tool.job {
+    :play(:build(kind)) => dollars(kind.price)
+    :play(:relocate_chick) =>
       "{dollars(chick_price)} · {chicks_a_year - session.game.fostered.size} left"
-    none if tool == :carry => dollars(carrying_price)
+    :choose_thing => dollars(carrying_price)
     else => "Free"
   }
 }
@@ -75,7 +75,7 @@ view Picture(tool: Tool) {
     :decoy => <Sprite layers={sprites.decoy}/>
     :boardwalk => <Sprite layers={sprites.planks} frame="-20 -20 40 40"/>
     :scarecrow => <Sprite layers={sprites.scarecrow} frame="-23 -44 46 46"/>
-    :remove => <Icon name={icons.eraser}/>
+    :take_away => <Icon name={icons.eraser}/>
     :wall => <Sprite layers={sprites.wall} frame="-29 -41 58 58"/>
     :carry => <Icon name={icons.move}/>
   }
