@@ -1,8 +1,9 @@
 // The tool that the warden is holding, and the square that it's over.
 import widgets/toasts
 import ./rules/game { Play }
-import ./rules/grounds { Kind, Refusal }
+import ./rules/grounds { Kind }
 import ./rules/island { Spot, spot_at }
+import ./rules/refusal { Refusal }
 import ./rules/survey
 import ./scene/layout { Point, spot_under }
 import ./screen
@@ -76,7 +77,7 @@ fn objection_to(job: Job, spot: Spot) -> Refusal? {
   match job {
     :meet_residents => none
     :play(play) => session.game.objection(play, spot)
-    :choose_thing => session.game.objection_to_lifting(spot)
+    :choose_thing => session.game.objection_to_carrying_from(spot)
   }
 }
 

@@ -3,10 +3,11 @@ import json { Json }
 import random { Rng }
 import ./colony { Colony, first_year }
 import ./funding { Dollars }
-import ./grounds { Grounds, Kind, Refusal }
+import ./grounds { Grounds, Kind }
 import ./habitat { Boats, Habitat }
 import ./homes
 import ./island { Spot }
+import ./refusal { Refusal }
 import ./season { Brood, Outlook }
 import ./storm { Storm, Wind }
 import ./summer { Census, Milestone, Summer }
@@ -135,8 +136,9 @@ pub fn Game.objection(self, play: Play, spot: Spot) -> Refusal? {
     :relocate_chick => @objection_to_chick(spot)
     :take_away if @colony.nests.has(spot) => some(Refusal.occupied)
     :take_away if @fostered.has(spot) => none
-    :take_away => @grounds.objection_to_removing(spot)
-    :carry_from(from) => @objection_to_lifting(from) else @grounds.objection_to_carrying(from, spot)
+    :take_away => @grounds.objection_to_taking_away(spot)
+    :carry_from(from) =>
+      @objection_to_carrying_from(from) else @grounds.objection_to_carrying(from, spot)
   }
 
   if objection is none and @cost(play, spot) > @fund { :too_dear } else { objection }
@@ -150,7 +152,7 @@ fn Game.objection_to_chick(self, spot: Spot) -> Refusal? {
 }
 
 // Why the thing on a square can't be carried anywhere. Only a pair can choose where it nests.
-pub fn Game.objection_to_lifting(self, spot: Spot) -> Refusal? {
+pub fn Game.objection_to_carrying_from(self, spot: Spot) -> Refusal? {
   if not @grounds.fixtures.has(spot) { return :nothing_to_move }
   if @colony.nests.has(spot) { return :pair_at_home }
   none
@@ -197,7 +199,7 @@ pub fn Game.play(edit self, play: Play, spot: Spot) {
     :build(kind) => @grounds.add(kind, spot, @colony.year)
     :relocate_chick => _ = @fostered.add(spot)
     :take_away if @fostered.has(spot) => _ = @fostered.swap_remove(spot)
-    :take_away => @grounds.remove(spot)
+    :take_away => @grounds.take_away(spot)
     :carry_from(from) => {
       @grounds.carry(from, spot)
       if @fostered.swap_remove(from) { _ = @fostered.add(spot) }

@@ -2,6 +2,7 @@
 import json { Json }
 import ./colony { Year }
 import ./island { Spot, Terrain, jetty }
+import ./refusal { Refusal }
 
 pub table Kind | label: Str  | price: Int {
   decoy        | "Decoy"     | 40
@@ -83,21 +84,6 @@ proof fn walk_survives(before: SpecMap<Spot, Fixture>, after: SpecMap<Spot, Fixt
   if before.get(spot)?.joins is some(next) {
     walk_survives(before.without(spot), after.without(spot), next)
   }
-}
-
-pub table Refusal | message: Str {
-  wrong_ground    | "That can't go on this ground."
-  too_hard        | "Burrows need turf or boulders."
-  taken           | "There's something here already."
-  adrift          | "A boardwalk has to join the jetty or another boardwalk, edge to edge."
-  too_dear        | "The fund can't pay for that."
-  no_burrow       | "A chick needs a burrow. Dig one first."
-  occupied        | "This burrow is occupied."
-  no_permit       | "That's all the chicks that this year's permit allows."
-  nothing_there   | "There's nothing of yours here to take away."
-  strands_walkers | "That would cut off the rest of the boardwalk. Start from its far end."
-  nothing_to_move | "There's nothing there to move."
-  pair_at_home    | "A burrow can't be moved while a pair is nesting in it."
 }
 
 table can_stand(kind: Kind, terrain: Terrain) -> Bool {
@@ -253,7 +239,7 @@ pub fn Grounds.objection_to_adding(self, kind: Kind, spot: Spot) -> Refusal? {
   none
 }
 
-pub fn Grounds.objection_to_removing(self, spot: Spot) -> Refusal? {
+pub fn Grounds.objection_to_taking_away(self, spot: Spot) -> Refusal? {
   claim (result is none) == @can_spare(spot)
 
   if not @fixtures.has(spot) { return :nothing_there }
@@ -283,16 +269,16 @@ pub fn Grounds.add(edit self, kind: Kind, spot: Spot, year: Year) {
   }
 }
 
-pub fn Grounds.remove(edit self, spot: Spot) {
+pub fn Grounds.take_away(edit self, spot: Spot) {
   claim succeeds == old @can_spare(spot)
   claim if fails { identical(self, old self) } else { not @fixtures.has(spot) }
   claim @keeps_all_but(spot, old self)
 
-  if @objection_to_removing(spot) is some(refusal) { fail refusal }
+  if @objection_to_taking_away(spot) is some(refusal) { fail refusal }
   self = @after_lifting(spot, none) else panic("there was no objection")
 }
 
-fn Grounds.clear(edit self, spot: Spot) {
+fn Grounds.delete_unjoined(edit self, spot: Spot) {
   claim not @fixtures.has(spot) and @differs_only_at(spot, old self)
 
   if @is_joined(spot) { panic("a boardwalk joins this square") }
@@ -307,7 +293,7 @@ fn Grounds.clear(edit self, spot: Spot) {
 }
 
 // Takes up a thing, and any boardwalk that's joined to the jetty through it.
-fn Grounds.take_up(edit self, spot: Spot) {
+fn Grounds.lift_with_branches(edit self, spot: Spot) {
   claim not @fixtures.has(spot)
   claim every other, fixture in @fixtures { old @fixtures.get(other) == fixture }
   claim every other, fixture in old @fixtures {
@@ -317,10 +303,10 @@ fn Grounds.take_up(edit self, spot: Spot) {
   claim if not old @is_joined(spot) { @differs_only_at(spot, old self) }
 
   for side in spot.sides() {
-    if @fixtures.get(side)?.joins == spot { @take_up(side) }
+    if @fixtures.get(side)?.joins == spot { @lift_with_branches(side) }
   }
 
-  @clear(spot)
+  @delete_unjoined(spot)
 }
 
 // Puts things down with their ages, each stretch of boardwalk once it has another to join. Returns
@@ -372,7 +358,7 @@ fn Grounds.after_lifting(self, from: Spot, to: Spot?) -> Grounds? {
   }
 
   var rest = copy self
-  rest.take_up(from)
+  rest.lift_with_branches(from)
   var lifted = @fixtures.filter((spot, _) => spot != from and not rest.fixtures.has(spot))
   if to is some(spot) { lifted[spot] = @fixtures[from] }
   prove every spot: Spot {
@@ -425,7 +411,7 @@ pub fn Grounds.objection_to_carrying(self, from: Spot, to: Spot) -> Refusal? {
   if @after_lifting(from, to) is not none { return none }
 
   // If it strands no other stretch, it would be adrift itself.
-  @objection_to_removing(from) else Refusal.adrift
+  @objection_to_taking_away(from) else Refusal.adrift
 }
 
 pub fn Grounds.carry(edit self, from: Spot, to: Spot) {
@@ -437,7 +423,7 @@ pub fn Grounds.carry(edit self, from: Spot, to: Spot) {
 }
 
 // Empties some squares that have no boardwalk, and returns what was on them.
-pub fn Grounds.wreck(edit self, squares: [Spot]) -> Map<Spot, Kind> {
+pub fn Grounds.lose_to_storm(edit self, squares: [Spot]) -> Map<Spot, Kind> {
   proved require every spot in squares { not @holds(spot, :boardwalk) }
 
   claim every spot: Spot {
@@ -452,7 +438,7 @@ pub fn Grounds.wreck(edit self, squares: [Spot]) -> Map<Spot, Kind> {
   for spot in squares {
     fixture = @fixtures.get(spot) else continue
     wrecked[spot] = fixture.kind
-    @clear(spot)
+    @delete_unjoined(spot)
   }
 
   wrecked

@@ -24,10 +24,10 @@ test "a boardwalk grows from the jetty, and is taken up from its far end" {
   for name in ["C8", "C7", "D7"] { grounds.add(:boardwalk, at(name), 1973) }
   expect grounds.route_to(at("D7")).map(spot => spot.name()) == ["B8", "C8", "C7", "D7"]
 
-  expect grounds.remove(at("C7")) fails Refusal.strands_walkers
-  grounds.remove(at("D7"))
-  grounds.remove(at("C7"))
-  expect grounds.remove(at("C7")) fails Refusal.nothing_there
+  expect grounds.take_away(at("C7")) fails Refusal.strands_walkers
+  grounds.take_away(at("D7"))
+  grounds.take_away(at("C7"))
+  expect grounds.take_away(at("C7")) fails Refusal.nothing_there
 }
 
 // Reads a save that has just these things, each with the square that it joins.
@@ -75,7 +75,7 @@ test "a visitor can walk to every stretch, however the boardwalk was laid" (step
     if step < 192 {
       grounds.add(:boardwalk, spot, 1973) catch _ {}
     } else {
-      grounds.remove(spot) catch _ {}
+      grounds.take_away(spot) catch _ {}
     }
 
     for end in grounds.all(:boardwalk) {
@@ -179,11 +179,11 @@ test "a thing is taken away just when every other stretch could still be walked 
       var expected = kinds_and_ages(grounds), after = copy grounds
       expected.swap_remove(spot)
       if is_all_reached(grounds.all(:boardwalk).filter(other => other != spot)) {
-        after.remove(spot)
+        after.take_away(spot)
         expect kinds_and_ages(after) == expected
         expect json.try_decode<Grounds>(json.encode(after)) == after
       } else {
-        expect after.remove(spot) fails Refusal.strands_walkers
+        expect after.take_away(spot) fails Refusal.strands_walkers
       }
     }
   }

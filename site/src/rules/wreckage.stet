@@ -60,7 +60,7 @@ pub fn strike(
   victims = wind.victims(grounds)
   Wreckage {
     wind,
-    wrecked: grounds.wreck(victims),
+    wrecked: grounds.lose_to_storm(victims),
     driven_out: homes.drive_out(edit colony, victims),
     chicks_lost: victims.filter(spot => fostered.has(spot)),
   }
