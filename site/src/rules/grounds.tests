@@ -94,6 +94,16 @@ fn boardwalk(names: Str) -> Grounds {
   grounds
 }
 
+test "a stretch that touches several walkways joins the one to its west, south, north or east" {
+  (laid, joined) = each(
+    ("C8 C7 D8 E8 E7 E6 D6", "C7"),
+    ("C8 D8 E8 E7 E6 D6", "D8"),
+    ("B7 B6 C6 D6 E6 E7", "D6"),
+    ("C8 C9 D9 E9 E8 E7", "E7"),
+  )
+  expect boardwalk("{laid} D7").fixtures[at("D7")].joins == at(joined)
+}
+
 test "the end of a boardwalk can be carried to any square that joins the rest" {
   var grounds = boardwalk("C8 D8 E8")
   expect grounds.carry(at("E8"), at(each("J6", "F8"))) fails Refusal.adrift

@@ -100,7 +100,9 @@ pub spec fn Spot.touches(self, other: Spot) -> Bool {
     or (@row == other.row and (@column - other.column).abs() == 1)
 }
 
-// The squares that share an edge with this one.
+// The squares that share an edge with this one: west, south, north and east. The order matters,
+// since a stretch of boardwalk joins the first that's a walkway, and that decides how the boardwalk
+// is drawn and which way the visitors walk.
 pub fn Spot.sides(self) -> List<Spot> {
   claim every other: Spot { result.has(other) == @touches(other) }
 
