@@ -7,8 +7,5 @@ pub var chosen = Lens.plain
 pub live readings = survey.readings(session.game, @chosen)
 pub live vacancies = survey.vacancies(session.game)
 pub live unhappy_homes = survey.unhappy_homes(session.game)
-pub live warning = session.game.warning()
-pub live exposed = survey.exposed_squares(session.game)
-pub live marked = session.game.marked()
 
 pub fn choose(lens: Lens) { @chosen = lens }

@@ -95,10 +95,10 @@ test "a wall that's advised can be built, and puts no other pair at risk" (
 
   while advise(state) is :build_wall(_, site) {
     (threatened, unhappy, marked) =
-      (defense.threatened(state), survey.unhappy_homes(state), state.marked())
+      (defense.threatened(state), survey.unhappy_homes(state), state.announced_threat().victims)
     if site.is_burrow { state.play(:take_away, site.spot) }
     state.play(:build(:wall), site.spot)
-    expect state.marked().size < marked.size
+    expect state.announced_threat().victims.size < marked.size
     for home in defense.threatened(state) + survey.unhappy_homes(state) {
       expect threatened.has(home) or unhappy.has(home)
     }

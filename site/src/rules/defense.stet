@@ -21,7 +21,7 @@ pub data Site { spot: Spot, helps: Int, is_burrow: Bool }
 
 pub fn best_wall(game: Game) -> Site? {
   wind = try game.warning()?.wind
-  (land, marked, pairs) = (game.habitat(), game.marked(), threatened(game))
+  (land, marked, pairs) = (game.habitat(), game.announced_threat().victims, threatened(game))
   bare = wind.leaves(land)
   var sites = List<Site>()
   for spot in spots.filter(spot => marked.any(thing => wind.is_behind(thing, spot))) {

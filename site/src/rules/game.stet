@@ -9,7 +9,7 @@ import ./homes
 import ./island { Spot }
 import ./refusal { Refusal }
 import ./season { Brood, Outlook }
-import ./storm { Storm, Wind }
+import ./storm { Storm, Threat, Wind }
 import ./summer { Census, Milestone, Summer }
 import ./wreckage
 
@@ -242,20 +242,42 @@ pub fn Game.wind(self) -> Wind? {
   if coming.year == @year() { coming.wind } else { none }
 }
 
-// What the announced storm would wreck as the island now stands, in reading order.
-pub fn Game.marked(self) -> List<Spot> {
+// What the page marks. It's the same in the spring before a storm as in the storm's own.
+pub fn Game.announced_threat(self) -> Threat {
   claim every spot: Spot {
-    result.has(spot) == (@warning() is some(coming) and coming.wind.would_wreck(spot, @grounds))
+    result.victims.has(spot)
+      == (@warning() is some(coming) and coming.wind.would_wreck(spot, @grounds))
   }
 
-  coming = @warning() else return []
-  coming.wind.victims(@grounds)
+  coming = @warning() else return Threat {}
+  coming.wind.threat(@grounds)
 }
 
-// The burrows whose relocated chicks would be lost. A chick has gone before next year's storm.
+// What the page's forecasts allow for. It's empty except in a storm's own spring.
+pub fn Game.threat_this_summer(self) -> Threat {
+  claim every spot: Spot {
+    result.victims.has(spot) == (@wind() is not none and @announced_threat().victims.has(spot))
+  }
+
+  wind = @wind() else return Threat {}
+  wind.threat(@grounds)
+}
+
+// The burrows whose relocated chicks this summer's storm will take. They'll have gone before next
+// year's.
 pub fn Game.doomed_chicks(self) -> List<Spot> {
-  if @wind() is none { return [] }
-  @marked().filter(spot => @fostered.has(spot))
+  @threat_this_summer().victims.filter(spot => @fostered.has(spot))
+}
+
+// The burrows of all the other relocated chicks.
+fn Game.spared_chicks(self) -> Set<Spot> {
+  claim result.size <= @fostered.size
+  claim every spot: Spot {
+    result.has(spot) == (@fostered.has(spot) and not @threat_this_summer().victims.has(spot))
+  }
+
+  doomed = @doomed_chicks()
+  @fostered.filter(spot => not doomed.has(spot))
 }
 
 pub fn Game.census(self) -> Census {
@@ -271,18 +293,6 @@ pub fn Game.year_won(self) -> Int? {
   claim result == summer.winning_summer(@summers).map(position => first_year + position)
 
   @summers[try summer.winning_summer(@summers)].year
-}
-
-// The burrows whose relocated chicks will come through this summer's storm, if there is one.
-fn Game.spared_chicks(self) -> Set<Spot> {
-  claim result.size <= @fostered.size
-  claim every spot: Spot {
-    result.has(spot) == (@fostered.has(spot) and (@wind() is none or not @marked().has(spot)))
-  }
-
-  wind = @wind() else return @fostered
-  victims = wind.victims(@grounds)
-  @fostered.filter(spot => not victims.has(spot))
 }
 
 spec fn Game.last_report(self) -> Summer {
@@ -325,7 +335,7 @@ pub fn Game.run_summer(edit self) {
 
   // It wrecks just what was marked, and the report says what that was.
   claim every spot: Spot {
-    @last_report().wrecked(spot) == (old @wind() is not none and old @marked().has(spot))
+    @last_report().wrecked(spot) == old @threat_this_summer().victims.has(spot)
   }
 
   claim if @last_report().storm is some(damage) {

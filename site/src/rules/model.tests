@@ -327,7 +327,10 @@ fn run_both(edit state: Game) -> Summer {
   expect state.summers.last() == report
   expect state.colony.birds == model.birds and state.colony.nests == model.nests
   expect spots.all(spot => state.grounds.fixtures.get(spot)?.kind == model.things.get(spot))
-  if report.storm is some(damage) { expect damage.wrecked.keys() == spring.marked() }
+  if report.storm is some(damage) {
+    expect damage.wrecked.keys() == spring.announced_threat().victims
+  }
+
   expect state.fund == spring.fund + report.grant + report.donations + earned.sum(goal => goal.1)
   report
 }

@@ -30,7 +30,7 @@ test "a save from spring 1990 opens untouched, with a warning for 1991" {
 
   spring = open(saved)
   expect as_old_save(spring) == saved
-  expect spring.warning()?.year == 1991 and not spring.marked().is_empty()
+  expect spring.warning()?.year == 1991 and not spring.announced_threat().victims.is_empty()
 
   var state = copy spring
   state.run_summer()

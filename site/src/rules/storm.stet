@@ -59,16 +59,23 @@ pub fn Wind.exposes(self, spot: Spot, walls: [Spot]) -> Bool {
   @crosses(spot) and spot.terrain() != :boulders and not walls.any(wall => @is_behind(spot, wall))
 }
 
-// What a storm would wreck as the island stands, in reading order.
-pub fn Wind.victims(self, grounds: Grounds) -> List<Spot> {
-  claim every spot: Spot { result.has(spot) == @would_wreck(spot, grounds) }
+// What a storm would take if it struck the island as it stands. Both lists are in reading order.
+pub data Threat {
+  // The squares in its path that have no shelter.
+  exposed: List<Spot> = [],
+  // Those of them that hold something that it would wreck.
+  victims: List<Spot> = [],
+}
+
+pub fn Wind.threat(self, grounds: Grounds) -> Threat {
+  claim every spot: Spot { result.victims.has(spot) == @would_wreck(spot, grounds) }
 
   walls = grounds.all(:wall)
   prove every spot: Spot { island.spots.has(spot) } by { island.is_listed(spot) }
-  island.spots.filter(
-    spot => grounds.fixtures.get(spot)?.kind is some(:burrow | :decoy | :scarecrow)
-      and @exposes(spot, walls)
-  )
+  exposed = island.spots.filter(spot => @exposes(spot, walls))
+  victims =
+    exposed.filter(spot => grounds.fixtures.get(spot)?.kind is some(:burrow | :decoy | :scarecrow))
+  Threat { exposed, victims }
 }
 
 // What a storm would leave of the island, before any pair that it drove out has settled again.

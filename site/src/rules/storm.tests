@@ -6,18 +6,29 @@ import ./stage { Stage }
 test "a storm marks and wrecks what's in its path, unless it's behind a wall or among boulders" {
   (wind, expected) = each((Wind.west, "E5 H6"), (Wind.east, "I6"))
   var state = Stage { wind, walls: "D6", burrows: "E5 E6 G6 H6 G7 I6" }.game()
-  expect state.marked() == squares(expected)
+  expect state.announced_threat().victims == squares(expected)
 
   spared = state.grounds.all(:burrow).filter(spot => not squares(expected).has(spot))
   state.run_summer()
   expect state.grounds.all(:burrow) == spared and state.grounds.holds(at("D6"), :wall)
 }
 
+test "a threat is announced for two springs, but is this summer's only in the second" {
+  setting = Stage { wind: :west, walls: "D6", chicks: "E5 E6" }
+  (early, late) = (Stage { ..setting, year: 1982 }.game(), setting.game())
+  threat = early.announced_threat()
+  expect threat.victims == [at("E5")]
+  expect squares("E5 F5 E6 G7 I6").filter(spot => threat.exposed.has(spot)) == squares("E5 F5")
+  expect early.threat_this_summer() == Threat {} and early.doomed_chicks().is_empty()
+  expect late.announced_threat() == threat and late.threat_this_summer() == threat
+  expect late.doomed_chicks() == [at("E5")]
+}
+
 test "only a wall that's straight upwind gives shelter" {
   (wall, is_marked) = each(("F6", true), ("E4", true), ("F1", true), ("F2", false))
   var state = Stage { wind: :north, scarecrows: "F5" }.game()
   state.play(:build(:wall), at(wall))
-  expect state.marked().has(at("F5")) == is_marked
+  expect state.announced_threat().victims.has(at("F5")) == is_marked
   state.run_summer()
   expect state.grounds.holds(at("F5"), :scarecrow) == not is_marked
 }
@@ -30,7 +41,7 @@ test "each path ends at the middle of the island, and a wall shelters whatever i
     (Wind.east, "L5", "I6"),
   )
   state = Stage { wind, walls: wall, decoys: "H5 I5 H6 I6", burrows: "H7", boardwalk: "C8" }.game()
-  expect state.marked() == squares(expected)
+  expect state.announced_threat().victims == squares(expected)
 }
 
 test "a storm is announced for two springs, first for 1983 and then every two or three years" (

@@ -26,7 +26,7 @@ pub fn standing(game: Game) -> Habitat {
     and result.walkways == game.habitat().walkways
     and result.boats == game.boats
   claim every spot: Spot {
-    is_spared = game.wind() is none or not game.marked().has(spot)
+    is_spared = not game.threat_this_summer().victims.has(spot)
     result.burrows.has(spot) == (is_spared and game.grounds.holds(spot, :burrow))
       and result.decoys.has(spot) == (is_spared and game.grounds.holds(spot, :decoy))
       and result.scarecrows.has(spot) == (is_spared and game.grounds.holds(spot, :scarecrow))
@@ -37,23 +37,11 @@ pub fn standing(game: Game) -> Habitat {
   land = game.habitat()
   prove every spot: Spot {
     if land.burrows.has(spot) or land.decoys.has(spot) or land.scarecrows.has(spot) {
-      wind.exposes(spot, land.walls) == game.marked().has(spot)
+      wind.exposes(spot, land.walls) == game.threat_this_summer().victims.has(spot)
     }
   }
 
   wind.leaves(land)
-}
-
-// The squares where a burrow wouldn't outlast this summer's storm.
-fn doomed_squares(game: Game) -> List<Spot> {
-  if game.wind() is none { [] } else { exposed_squares(game) }
-}
-
-// The squares in the announced storm's path that have no shelter.
-pub fn exposed_squares(game: Game) -> List<Spot> {
-  coming = game.warning() else return []
-  walls = game.grounds.all(:wall)
-  spots.filter(spot => coming.wind.exposes(spot, walls))
 }
 
 // The island as a new pair will find it, once the unhappy pairs have left.
@@ -76,7 +64,7 @@ fn rate_in(land: Habitat, coming: Habitat, spot: Spot) -> Rating {
 
 // One figure for each square that could hold a burrow.
 pub fn readings(game: Game, lens: Lens) -> List<Reading> {
-  (land, coming, doomed) = (standing(game), prospect(game), doomed_squares(game))
+  (land, coming, doomed) = (standing(game), prospect(game), game.threat_this_summer().exposed)
   spots.filter(can_be_dug)
     .filter_map(spot => reading(spot, rate_in(land, coming, spot), lens, doomed.has(spot)))
 }
@@ -138,7 +126,7 @@ pub fn title(game: Game, spot: Spot) -> Text {
 
 pub fn verdict(game: Game, spot: Spot) -> Text {
   if game.grounds.fixtures.has(spot) and not game.grounds.holds(spot, :burrow) { return "" }
-  if doomed_squares(game).has(spot) {
+  if game.threat_this_summer().exposed.has(spot) {
     if game.fostered.has(spot) { return "Its chance of fledging is 0%." }
     if game.colony.nests.has(spot) { return "They'll be driven out, and lay no egg." }
     return "No pair can nest here this summer."
@@ -170,11 +158,12 @@ pub fn exposure(game: Game, spot: Spot) -> Text? {
   coming = try game.warning()
   name = "the {coming.year} storm"
   if not coming.wind.crosses(spot) { return "Out of the path of {name}." }
-  if not exposed_squares(game).has(spot) {
+  threat = game.announced_threat()
+  if not threat.exposed.has(spot) {
     return "Sheltered from {name} by {if spot.terrain() == :boulders { "boulders" } else { "a wall" }}."
   }
 
-  if game.marked().has(spot) { return "Exposed to {name}, which would wreck it." }
+  if threat.victims.has(spot) { return "Exposed to {name}, which would wreck it." }
   if game.grounds.fixtures.has(spot) {
     "Exposed to {name}, but it will stand."
   } else {

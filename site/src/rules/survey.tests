@@ -109,11 +109,15 @@ test "an egg's odds are those of the year that's forecast" {
 
 test "a pair whose only company is marked has a warning, which a wall clears" {
   var state = Stage { wind: :south, pairs: "H5", decoys: "H6" }.game()
-  expect state.marked() == [at("H6")] and unhappy_homes(state) == [at("H5")]
+  expect state.announced_threat().victims == [at("H6")] and unhappy_homes(state) == [at("H5")]
   state.play(:build(:wall), at("H7"))
-  expect state.marked().is_empty() and unhappy_homes(state).is_empty() and state.fund == 850
+  expect state.announced_threat().victims.is_empty()
+    and unhappy_homes(state).is_empty()
+    and state.fund == 850
   state.play(:take_away, at("H7"))
-  expect state.marked() == [at("H6")] and unhappy_homes(state) == [at("H5")] and state.fund == 1000
+  expect state.announced_threat().victims == [at("H6")]
+    and unhappy_homes(state) == [at("H5")]
+    and state.fund == 1000
 
   state.run_summer()
   expect state.grounds.fixtures.keys() == [at("H5")] and state.colony.nests.is_empty()
@@ -130,7 +134,7 @@ test "ticks, figures and chances allow for a storm in its own spring, and not in
   }
 
   (early, late) = (Stage { ..setting, year: 1982 }.game(), setting.game())
-  expect early.marked() == late.marked()
+  expect early.announced_threat().victims == late.announced_threat().victims
   expect vacancies(early) == [at("G6")] and vacancies(late).is_empty()
   expect rate(early, at("I6")) == Rating { company: 3, safety: 8, disturbance: 0 }
   expect rate(late, at("I6")) == Rating { company: 0, safety: 5, disturbance: 0 }

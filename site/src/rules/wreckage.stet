@@ -57,7 +57,7 @@ pub fn strike(
     }
   }
 
-  victims = wind.victims(grounds)
+  victims = wind.threat(grounds).victims
   Wreckage {
     wind,
     wrecked: grounds.lose_to_storm(victims),

@@ -6,6 +6,7 @@ import ../lens
 import ../rules/game { Game }
 import ../rules/island { Spot }
 import ../session
+import ../storm_watch
 import ../timeline
 import ./brush { Brush }
 import ./cast
@@ -130,7 +131,10 @@ fn animate(canvas: HTMLCanvasElement) {
 
 fn paint_spring(brush: Brush, game: Game, time: F64) {
   rafts.paint(brush, game.colony, time)
-  if lens.warning is some(coming) { marks.paint_path(brush, coming.wind, lens.exposed) }
+  if storm_watch.warning is some(coming) {
+    marks.paint_path(brush, coming.wind, storm_watch.threat.exposed)
+  }
+
   marks.paint_tints(brush, lens.readings)
   marks.paint_lee(brush, hand.lee)
   if hand.chosen is some(thing) { marks.paint_chosen(brush, thing.spot) }
@@ -141,7 +145,7 @@ fn paint_spring(brush: Brush, game: Game, time: F64) {
 
   figure.paint_all(brush, cast.scenery(game, time) + cast.spring(game, time))
   marks.paint_figures(brush, lens.readings)
-  marks.paint_badges(brush, lens.vacancies, lens.unhappy_homes, lens.marked)
+  marks.paint_badges(brush, lens.vacancies, lens.unhappy_homes, storm_watch.threat.victims)
 }
 
 fn paint_summer(brush: Brush, game: Game, after: Game, time: F64) {

@@ -1,6 +1,5 @@
 // The column beside the island, where the warden plans a summer and reads about the last.
 import icons { Icon }
-import ../lens
 import ../rules/advice { advise }
 import ../rules/funding
 import ../rules/habitat { Boats }
@@ -8,6 +7,7 @@ import ../rules/storm { Storm }
 import ../rules/story
 import ../rules/survey
 import ../session
+import ../storm_watch
 import ./goal { Goal }
 import ./parts { dollars }
 import ./report { Report }
@@ -15,7 +15,7 @@ import ./report { Report }
 pub view Desk() {
   <aside class="desk">
     <Plan/>
-    if lens.warning is some(coming) and not session.is_summer { <Warning coming={coming}/> }
+    if storm_watch.warning is some(coming) and not session.is_summer { <Warning coming={coming}/> }
     <div aria-live="polite">
       if session.game.summers.last() is some(summer) {
         <section id="report" class="sheet">
@@ -42,7 +42,8 @@ view Welcome() {
 }
 
 view Warning(coming: Storm) {
-  live at_risk = Map.of(lens.marked, spot => (spot, session.game.grounds.fixtures[spot].kind))
+  live at_risk =
+    Map.of(storm_watch.threat.victims, spot => (spot, session.game.grounds.fixtures[spot].kind))
   live chicks = session.game.doomed_chicks().size
 
   <section id="warning" class="sheet">
@@ -69,7 +70,7 @@ view Plan() {
       <h2>
         if session.is_summer { "Summer " } else { "Spring " } {session.game.year()}
       </h2>
-      if lens.warning is some(coming) {
+      if storm_watch.warning is some(coming) {
         <b id="storm">
           <Icon name={icons.cloud_lightning}/>"{coming.year}: {coming.wind.name} storm"
         </b>

@@ -1,9 +1,9 @@
 // Describes the square that's pointed at, as a puffin would judge it.
 import ../hand
-import ../lens
 import ../rules/island { Spot }
 import ../rules/survey
 import ../session
+import ../storm_watch
 
 pub view Inspector() {
   <div id="inspector" aria-live="polite">
@@ -22,7 +22,7 @@ view Square(spot: Spot) {
       if not hand.lee.is_empty() {
         <span id="lee">
           "A wall here would shelter {hand.lee.map(square => square.name()).join(", ")}"
-          if lens.warning is some(coming) {
+          if storm_watch.warning is some(coming) {
             " from the {coming.wind.name}."
           } else {
             ", depending on the wind."

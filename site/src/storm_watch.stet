@@ -1,0 +1,6 @@
+// The storm that's announced, and what it threatens. They're worked out once for each play, not
+// each frame.
+import ./session
+
+pub live warning = session.game.warning()
+pub live threat = session.game.announced_threat()
