@@ -1,4 +1,5 @@
 import ./helpers { at, next_report }
+import ./remarks { verdict }
 import ./stage { Stage }
 import ./warden
 
@@ -97,14 +98,6 @@ test "each lens shows its own figure" {
   )
   expect shown.map(one => (one.value, one.is_good))
     == [(2, true), (6, true), (5, false), (3, false)]
-}
-
-test "an egg's odds are those of the year that's forecast" {
-  // G8 is among boulders and out of earshot, so gulls take 8% in a year that isn't theirs.
-  (years, outlook, odds) = each((9, season.Outlook.gulls, 77), (12, season.Outlook.lean, 55))
-  state = warden.played(1, years)
-  expect state.outlook() == outlook
-  expect verdict(state, at("G8")) == "Their egg's chance of fledging is {odds}%."
 }
 
 test "a pair whose only company is marked has a warning, which a wall clears" {

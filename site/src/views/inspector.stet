@@ -1,6 +1,7 @@
 // Describes the square that's pointed at, as a puffin would judge it.
 import ../hand
 import ../rules/island { Spot }
+import ../rules/remarks
 import ../rules/survey
 import ../session
 import ../storm_watch
@@ -16,9 +17,9 @@ view Square(spot: Spot) {
 
   <div class="square">
     <p>
-      <b>{survey.title(session.game, spot)} " " <small>{spot.name()}</small></b>
-      if survey.can_be_dug(spot) { <span>{survey.verdict(session.game, spot)}</span> }
-      if survey.exposure(session.game, spot) is some(words) { <span id="exposure">{words}</span> }
+      <b>{remarks.title(session.game, spot)} " " <small>{spot.name()}</small></b>
+      if survey.can_be_dug(spot) { <span>{remarks.verdict(session.game, spot)}</span> }
+      if remarks.exposure(session.game, spot) is some(words) { <span id="exposure">{words}</span> }
       if not hand.lee.is_empty() {
         <span id="lee">
           "A wall here would shelter {hand.lee.map(square => square.name()).join(", ")}"
