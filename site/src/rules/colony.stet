@@ -92,6 +92,32 @@ pub spec fn keeps_histories(before: [Bird], after: [Bird]) -> Bool {
   }
 }
 
+// It's still the same year, no band has been issued or moved, and no history rewritten.
+pub spec fn same_register(before: Colony, after: Colony) -> Bool {
+  after.year == before.year
+    and after.birds.size == before.birds.size
+    and keeps_bands(before.birds, after.birds)
+    and keeps_histories(before.birds, after.birds)
+}
+
+// Nor has any pair taken a burrow, though some may have left one.
+pub spec fn nobody_settled(before: Colony, after: Colony) -> Bool {
+  same_register(before, after)
+    and every spot, pair in after.nests { before.nests.get(spot) == pair }
+}
+
+// Nothing has happened to this bird, unless it has moved into a burrow or out of one.
+pub spec fn is_unscathed(before: Bird, after: Bird) -> Bool {
+  after.returned == before.returned
+    and if before.is_ashore() { after.is_ashore() } else { after.status == before.status }
+}
+
+// These are bands from the register, in order, and so none is there twice.
+pub spec fn is_roll(bands: [Band], colony: Colony) -> Bool {
+  (every band in bands { band <= colony.birds.size })
+    and every i in 1..bands.size { bands[i - 1] < bands[i] }
+}
+
 pub fn Colony.new() -> Colony { Colony { year: first_year, birds: [], nests: Map() } }
 
 pub fn Colony.bird(self, band: Band) -> Bird? { @birds.get(band - 1) }

@@ -377,9 +377,9 @@ pub fn Game.run_summer(edit self) {
 
   // It says who came home, who was lost and who was given up, and names each of them once.
   claim every i, bird in old @colony.birds { @last_report().is_true_of(bird, @colony.birds[i]) }
-  claim season.is_roll(@last_report().returned, old @colony)
-  claim season.is_roll(@last_report().lost, old @colony)
-  claim season.is_roll(@last_report().given_up, old @colony)
+  claim colony.is_roll(@last_report().returned, old @colony)
+  claim colony.is_roll(@last_report().lost, old @colony)
+  claim colony.is_roll(@last_report().given_up, old @colony)
 
   // No bird lands unless there's a decoy to see, or a pair that came through the winter and any
   // storm.

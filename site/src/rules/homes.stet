@@ -1,10 +1,9 @@
 // Who leaves a burrow, who pairs up, and who moves in where. None of it is left to luck. Start with
 // `find_homes`, at the end.
-import ./colony { Bird, Colony, Band, Pair, Sex }
+import ./colony { Band, Bird, Colony, Pair, Sex, is_unscathed, nobody_settled, same_register }
 import ./grounds { Grounds }
 import ./habitat { Boats, Habitat }
 import ./island { Spot }
-import ./season { is_unscathed, nobody_settled, same_register }
 
 // Each is a female and a male with no burrow, and no bird is in two of them.
 pub spec fn are_seeking(pairs: [Pair], colony: Colony) -> Bool {

@@ -1,7 +1,7 @@
 // What's left to luck in a year: who survives the winter, who comes home, and what becomes of each
 // egg. All chances are in percent.
 import random { Rng }
-import ./colony { Band, Bird, Chick, Colony, Pair, Sex, keeps_bands, keeps_histories }
+import ./colony { Band, Bird, Chick, Colony, Pair, Sex, is_roll, is_unscathed, nobody_settled }
 import ./habitat { Habitat, Rating }
 import ./island { Spot }
 
@@ -25,31 +25,6 @@ pub type Fate = fledged | taken | deserted | starved
 pub data Brood { parents: Pair?, fate: Fate }
 
 fn happens(edit rng: Rng, percent: Int) -> Bool { rng.below(100) < percent }
-
-// It's still the same year, no band has been issued or moved, and no history rewritten.
-pub spec fn same_register(before: Colony, after: Colony) -> Bool {
-  after.year == before.year
-    and after.birds.size == before.birds.size
-    and keeps_bands(before.birds, after.birds)
-    and keeps_histories(before.birds, after.birds)
-}
-
-pub spec fn nobody_settled(before: Colony, after: Colony) -> Bool {
-  same_register(before, after)
-    and every spot, pair in after.nests { before.nests.get(spot) == pair }
-}
-
-// Nothing has happened to this bird, unless it has moved into a burrow or out of one.
-pub spec fn is_unscathed(before: Bird, after: Bird) -> Bool {
-  after.returned == before.returned
-    and if before.is_ashore() { after.is_ashore() } else { after.status == before.status }
-}
-
-// These are bands from the register, in order, and so none is there twice.
-pub spec fn is_roll(bands: [Band], colony: Colony) -> Bool {
-  (every band in bands { band <= colony.birds.size })
-    and every i in 1..bands.size { bands[i - 1] < bands[i] }
-}
 
 // Returns the birds that had come ashore, but weren't seen again this spring.
 pub fn pass_winter(edit colony: Colony, edit rng: Rng) -> List<Band> {

@@ -1,9 +1,8 @@
 // What a storm does to the island and its birds.
-import ./colony { Colony, Pair }
+import ./colony { Colony, Pair, is_unscathed, nobody_settled }
 import ./grounds { Grounds, Kind }
 import ./homes
 import ./island { Spot }
-import ./season { is_unscathed, nobody_settled }
 import ./storm { Wind }
 
 // Each of these is in reading order.
