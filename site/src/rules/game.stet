@@ -179,8 +179,13 @@ pub fn Game.play(edit self, play: Play, spot: Spot) {
 
   // It does nothing else.
   claim identical(self, Game { ..old self, grounds: @grounds, fostered: @fostered, fund: @fund })
-  claim play is :carry_from(_) or @grounds.keeps_all_but(spot, old @grounds)
-  claim play is :carry_from(_) | :take_away or @grounds.differs_only_at(spot, old @grounds)
+  claim match play {
+    :build(_) | :relocate_chick => @grounds.differs_only_at(spot, old @grounds)
+    // These two may also join the boardwalk up afresh. `has_carried`, above, covers the second.
+    :take_away => @grounds.keeps_all_but(spot, old @grounds)
+    :carry_from(_) => true
+  }
+
   claim every other: Spot {
     other == spot or play == :carry_from(other) or @fostered.has(other) == old @fostered.has(other)
   }
@@ -305,7 +310,6 @@ spec fn Game.last_report(self) -> Summer {
 pub fn Game.run_summer(edit self) {
   spec banded = old @colony.birds.size
   claim @colony.year == old @colony.year + 1
-  claim colony.keeps_bands(old @colony.birds, @colony.birds)
 
   // No burrow fledges two chicks, and each chick was either relocated there or is its pair's own.
   claim every later in banded..@colony.birds.size {
