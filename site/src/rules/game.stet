@@ -13,6 +13,8 @@ import ./storm { Storm, Threat, Wind }
 import ./summer { Census, Milestone, Summer }
 import ./wreckage
 
+part game/summer_rules
+
 pub const chick_price = 80
 pub const chicks_a_year = 10
 pub const carrying_price = 10
@@ -300,189 +302,39 @@ pub fn Game.year_won(self) -> Int? {
   @summers[try summer.winning_summer(@summers)].year
 }
 
-spec fn Game.last_report(self) -> Summer {
-  require not @summers.is_empty()
-
-  @summers[@summers.size - 1]
-}
-
-// Plays out the year, and leaves the game at the next spring.
+// Plays out the year, and leaves the game at the next spring. Each rule that it claims is spelled
+// out in game/summer_rules.stet.
 pub fn Game.run_summer(edit self) {
-  spec banded = old @colony.birds.size
-  claim @colony.year == old @colony.year + 1
+  spec spring = old self
 
-  // No burrow fledges two chicks, and each chick was either relocated there or is its pair's own.
-  claim every later in banded..@colony.birds.size {
-    chick = @colony.birds[later]
-    (every earlier in banded..later { @colony.birds[earlier].birthplace != chick.birthplace })
-      and if chick.parents is some(pair) {
-        @colony.nests.get(chick.birthplace) == pair
-      } else {
-        old @fostered.has(chick.birthplace) and not @last_report().wrecked(chick.birthplace)
-      }
-  }
+  // The logbook
+  claim @adds_one_year_and_one_report(spring)
+  claim @census_is_true()
 
-  // Without a storm, what the warden built and chose is still there next spring.
-  claim if old @wind() is none { identical(@grounds, old @grounds) }
-  claim @boats == old @boats and @fostered.is_empty()
+  // Storms
+  claim @storm_comes_as_announced(spring)
+  claim @wrecks_just_what_was_marked(spring)
+  claim @takes_just_the_doomed_chicks(spring)
+  claim @names_the_pairs_driven_out(spring)
 
-  // A storm comes just when it was announced, with the same year and wind in both springs. The next
-  // is two or three years later.
-  claim @last_report().storm?.wind == old @wind()
-  claim (@wind() is not none) == (old @warning() is not none and old @wind() is none)
-  claim if @wind() is not none { @warning() == old @warning() }
-  claim if old @wind() is none {
-    @next_storm_year() == old @next_storm_year()
-  } else {
-    2 <= @next_storm_year() - old @colony.year <= 3
-  }
+  // Birds
+  claim @names_who_came_and_went(spring)
+  claim @none_lands_on_an_empty_island(spring)
 
-  // It wrecks just what was marked, and the report says what that was.
-  claim every spot: Spot {
-    @last_report().wrecked(spot) == old @threat_this_summer().victims.has(spot)
-  }
+  // Burrows
+  claim @new_pairs_take_the_best_burrows(spring)
+  claim @other_pairs_keep_their_burrows(spring)
+  claim @leaving_is_judged_once(spring)
 
-  claim if @last_report().storm is some(damage) {
-    damage.accounts_for(old @grounds, @grounds, old @fostered)
-  }
+  // Broods
+  claim @each_pair_has_one_brood(spring)
+  claim @fates_follow_the_risks(spring)
+  claim @bands_just_the_fledglings(spring)
+  claim @a_burrow_fledges_at_most_one_chick(spring)
 
-  // The chicks that the warning gave up for lost are just those that a storm takes this summer.
-  claim every spot: Spot {
-    old @doomed_chicks().has(spot)
-      == (@last_report().storm is some(damage) and damage.chicks_lost.has(spot))
-  }
-
-  // It names just the pairs that came through the winter and then lost their burrows.
-  claim if @last_report().storm is some(damage) {
-    every spot, pair in damage.driven_out {
-      damage.wrecked.has(spot)
-        and old @colony.nests.get(spot) == pair
-        and @last_report().wintered(pair)
-    }
-  }
-
-  claim every spot, pair in old @colony.nests {
-    if @last_report().storm is some(damage)
-        and damage.wrecked.has(spot)
-        and @last_report().wintered(pair) {
-      damage.driven_out.get(spot) == pair
-    }
-  }
-
-  // Nothing is raised in a burrow that's gone, and no pair that was driven out has an egg.
-  claim every spot, brood in @last_report().broods {
-    @grounds.holds(spot, :burrow)
-      and if brood.parents is some(pair) { not @last_report().driven_out().has(pair) }
-  }
-
-  // The logbook gets one new report, for this year and the outlook that was forecast.
-  claim identical(@summers, old @summers + [@last_report()])
-  claim @last_report().year == old @colony.year and @last_report().outlook == old @outlook()
-
-  // It says who came home, who was lost and who was given up, and names each of them once.
-  claim every i, bird in old @colony.birds { @last_report().is_true_of(bird, @colony.birds[i]) }
-  claim colony.is_roll(@last_report().returned, old @colony)
-  claim colony.is_roll(@last_report().lost, old @colony)
-  claim colony.is_roll(@last_report().given_up, old @colony)
-
-  // No bird lands unless there's a decoy to see, or a pair that came through the winter and any
-  // storm.
-  claim @last_report().returned.is_empty()
-    or @last_report().census.decoys > 0
-    or any spot, pair in old @colony.nests {
-      @last_report().wintered(pair) and not @last_report().wrecked(spot)
-    }
-
-  // Each new pair took the best burrow that was left, as the warden's own boats and works made it.
-  claim @habitat().was_settled_in_turn(@last_report().settled, old @spared_chicks())
-
-  // Every other pair is the one that was there before.
-  claim every spot, pair in @colony.nests {
-    @last_report().settled.has(spot) or old @colony.nests.get(spot) == pair
-  }
-
-  // No pair loses its burrow, unless the report says that it left, that the burrow was wrecked, or
-  // that one of the two was lost.
-  claim every spot, pair in old @colony.nests {
-    @colony.nests.get(spot) == pair
-      or @last_report().abandoned.has(spot)
-      or @last_report().wrecked(spot)
-      or @last_report().lost.has(pair.female)
-      or @last_report().lost.has(pair.male)
-  }
-
-  // Whether a pair leaves is judged by the warden's own boats and works too.
-  claim every homes.find_homes(_, works, landings, _, _) returned _ {
-    identical(works, @grounds) and landings == old @boats
-  }
-
-  claim homes.find_homes.calls.size == 1
-  claim every homes.find_homes returned housing { @last_report().abandoned == housing.abandoned }
-
-  // While a burrow would suit them, no pair is turned away, and no two birds that could pair are
-  // left standing about.
-  claim if @habitat().choose_burrow(old @spared_chicks()) is not none {
-    @last_report().homeless == 0 and homes.are_all_paired(@colony.birds)
-  }
-
-  // Every pair and every relocated chick has one brood, unless its burrow was wrecked. Just those
-  // that fledge are banded.
-  claim every spot: Spot {
-    @last_report().broods.has(spot)
-      == if @colony.nests.get(spot) is some(pair) {
-        not @last_report().driven_out().has(pair)
-      } else {
-        old @fostered.has(spot) and not @last_report().wrecked(spot)
-      }
-  }
-
-  claim @colony.birds.size
-    == banded + @last_report().broods.count((_, brood) => brood.fate == :fledged)
-  claim every i in banded..@colony.birds.size {
-    chick = @colony.birds[i]
-    chick.fledged == old @colony.year
-      and chick.status == :at_sea
-      and @last_report().broods.get(chick.birthplace)
-        == Brood { parents: chick.parents, fate: :fledged }
-  }
-
-  // Their fates are drawn once, for the island as it stands and the outlook that was forecast.
-  claim season.raise_broods.calls.size == 1
-  claim every season.raise_broods(_, _, land, weather, _) returned drawn {
-    land == @habitat() and weather == old @outlook() and identical(drawn, @last_report().broods)
-  }
-
-  claim every spot, brood in @last_report().broods {
-    season.is_possible(brood, @habitat().rate(spot), old @outlook())
-  }
-
-  // The counts that the win is read from are true.
-  claim @last_report().census == Census {
-    pairs: @colony.nests.size,
-    natives: @colony.birds.count(bird => bird.status is :nesting(_) and bird.parents is not none),
-    decoys: @grounds.fixtures.count((_, fixture) => fixture.kind == :decoy),
-  }
-
-  // Each milestone is paid for in the first summer that reaches it, and never again.
-  claim every goal: Milestone {
-    @last_report().milestones.count(listed => listed == goal)
-      == if @last_report().reaches(goal)
-          and not old @summers.any(past => past.milestones.has(goal)) {
-            1
-          } else {
-            0
-          }
-  }
-
-  // The fund gains just what the report says that it did.
-  claim @last_report().visitors == funding.visitors(@habitat(), old @outlook())
-  claim @last_report().donations == @last_report().visitors * funding.gift_per_visitor
-  claim @last_report().grant == funding.grant(old @colony.year)
-  claim @fund
-    == old @fund
-      + @last_report().grant
-      + @last_report().donations
-      + @last_report().milestones.sum(goal => goal.award)
+  // Money
+  claim @milestones_are_paid_once(spring)
+  claim @fund_gains_what_is_reported(spring)
 
   (year, outlook, wind, storm_due) = (@year(), @outlook(), @wind(), @next_storm_year())
   spared = @spared_chicks()
@@ -553,7 +405,9 @@ pub fn Game.run_summer(edit self) {
   }
 
   @storm_year = if wind is none { storm_due } else { storm.year_after(@seed, year) }
+  prove report.census.natives == native_nesters(@colony.birds)
   @colony.end_year(chicks)
+  prove report.census.natives == native_nesters(@colony.birds)
   @fostered = Set()
   @fund += report.income()
   @summers.push(report)
