@@ -1,7 +1,7 @@
 // A whole game, and the plays that the warden can make in it.
 import json { Json }
 import random { Rng }
-import ./colony { Colony, first_year }
+import ./colony { Band, Bird, Colony, Pair, first_year }
 import ./funding { Dollars }
 import ./grounds { Grounds, Kind }
 import ./habitat { Boats, Habitat }
@@ -13,7 +13,7 @@ import ./storm { Storm, Threat, Wind }
 import ./summer { Census, Milestone, Summer }
 import ./wreckage
 
-part game/summer_rules
+part game/summer_rules, game/summer_facts
 
 pub const chick_price = 80
 pub const chicks_a_year = 10
@@ -339,48 +339,35 @@ pub fn Game.run_summer(edit self) {
   (year, outlook, wind, storm_due) = (@year(), @outlook(), @wind(), @next_storm_year())
   spared = @spared_chicks()
   var rng = @luck(1)
+
+  // The winter takes some birds, and then any storm strikes.
   lost = season.pass_winter(edit @colony, edit rng)
-  prove every spot in @fostered { not @colony.nests.has(spot) }
-  prove every _, pair in @colony.nests { not lost.has(pair.female) and not lost.has(pair.male) }
+  prove all_have_burrows(@colony.nests, @fostered, @grounds)
   damage = if wind is some(blowing) {
     some(wreckage.strike(blowing, edit @grounds, edit @colony, @fostered))
   } else {
     none
   }
 
-  @fostered = spared
-  prove every spot, pair in @colony.nests {
-    old @colony.nests.get(spot) == pair
-      and not lost.has(pair.female)
-      and not lost.has(pair.male)
-      and @grounds.holds(spot, :burrow)
-  }
-
-  prove every spot in @fostered { @grounds.holds(spot, :burrow) }
-  prove @colony.nests.is_empty() or any spot, pair in old @colony.nests {
-    not lost.has(pair.female) and not lost.has(pair.male) and @grounds.fixtures.has(spot)
-  } by {
-    if @colony.nests.size > 0 { prove @colony.nests.has(@colony.nests.keys()[0]) }
-  }
-
   driven_out = damage?.driven_out.values() else []
+  @fostered = spared
+  prove are_survivors(@colony.nests, spring, lost)
+  prove all_have_burrows(@colony.nests, @fostered, @grounds)
+  proof survivor_is_seen(@colony.nests, spring, lost, @grounds)
+
+  // The young birds come home, and pairs choose their burrows.
   returned = season.call_home(edit @colony, @grounds.count(:decoy), edit rng)
   given_up = season.give_up_hope(edit @colony)
   housing = homes.find_homes(edit @colony, @grounds, @boats, @fostered, driven_out)
-  prove every spot, _ in @colony.nests { @grounds.holds(spot, :burrow) and not @fostered.has(spot) }
+  prove all_have_burrows(@colony.nests, @fostered, @grounds)
 
+  // They raise their chicks, while the visitors watch.
   laying = season.laying_pairs(@colony.nests, driven_out)
   broods = season.raise_broods(laying, @fostered, @habitat(), outlook, edit rng)
-  prove every spot, brood in broods {
-    if brood.parents is some(pair) {
-      @colony.nests.get(spot) == pair and not driven_out.has(pair)
-    } else {
-      @fostered.has(spot)
-    }
-  }
-
-  prove every spot, pair in @colony.nests { driven_out.has(pair) or broods.has(spot) }
   visitors = funding.visitors(@habitat(), outlook)
+  prove are_broods_of(broods, @colony.nests, @fostered, driven_out)
+
+  // The summer is written up.
   var report = Summer {
     year,
     outlook,
@@ -399,12 +386,14 @@ pub fn Game.run_summer(edit self) {
   }
 
   report.milestones = Milestone.all.filter(goal => report.reaches(goal) and not @has_reached(goal))
+
+  // The fledglings are banded, the money comes in, and it's spring again.
   chicks = season.fledglings(broods, edit rng)
+  @storm_year = if wind is none { storm_due } else { storm.year_after(@seed, year) }
   prove every spot, chick in chicks {
     if chick.parents is some(pair) { @colony.nests.get(spot) == pair }
   }
 
-  @storm_year = if wind is none { storm_due } else { storm.year_after(@seed, year) }
   prove report.census.natives == native_nesters(@colony.birds)
   @colony.end_year(chicks)
   prove report.census.natives == native_nesters(@colony.birds)

@@ -42,6 +42,8 @@ pub fn pass_winter(edit colony: Colony, edit rng: Rng) -> List<Band> {
     colony.nests.get(spot) == pair or result.has(pair.female) or result.has(pair.male)
   }
 
+  claim every _, pair in colony.nests { not result.has(pair.female) and not result.has(pair.male) }
+
   lost = colony.birds.filter(
     bird => bird.is_ashore() and happens(edit rng, winter_risk(bird, colony.year))
   )

@@ -33,7 +33,7 @@ spec fn Game.census_is_true(self) -> Bool {
   }
 }
 
-spec fn native_nesters(birds: [colony.Bird]) -> Int {
+spec fn native_nesters(birds: [Bird]) -> Int {
   birds.count(bird => bird.status is :nesting(_) and bird.parents is not none)
 }
 
