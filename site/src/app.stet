@@ -70,7 +70,7 @@ view Header() {
   live at_sea = session.game.colony.birds.count(bird => bird.status == :at_sea)
 
   <header>
-    <h1><Sprite layers={sprites.puffin}/>"Bring Back the Puffins"</h1>
+    <h1><Sprite drawing={sprites.puffin}/>"Bring Back the Puffins"</h1>
     <tabs.Tabs
       id="screens"
       aria-label="Screens"

@@ -2,7 +2,7 @@
 import browser
 import math { tau }
 import ./layout { Point }
-import ./sprites { Layer }
+import ./sprites { Drawing }
 
 pub data Brush { pen: CanvasRenderingContext2D }
 
@@ -41,8 +41,8 @@ pub fn Brush.line(self, color: Str, thickness: F64, corners: [(F64, F64)]) {
   @pen.stroke()
 }
 
-pub fn Brush.sprite(self, layers: [Layer]) {
-  for (color, outline) in layers {
+pub fn Brush.sprite(self, drawing: Drawing) {
+  for (color, outline) in drawing.layers {
     @pen.fill_style = color
     @pen.fill(Path2D(outline), :nonzero)
   }

@@ -1,10 +1,10 @@
 // Anything that stands on the island or flies over it. Figures are painted from back to front.
 import ./brush { Brush }
 import ./layout { Point }
-import ./sprites { Layer }
+import ./sprites { Drawing }
 
 pub data Figure {
-  sprite: List<Layer>,
+  sprite: Drawing,
   // The point on the ground that it's on or above.
   at: Point,
   lift: F64 = 0.0,

@@ -1,8 +1,8 @@
 import ../rules/warden
-import ./sprites { Layer }
+import ./sprites { Drawing }
 
 // In this game's sixth summer, five birds come home, two pairs lay, and two chicks are relocated.
-fn drawn(sprite: [Layer], progress: F64) -> Int {
+fn drawn(sprite: Drawing, progress: F64) -> Int {
   var before = warden.played(1, 5)
   warden.prepare(edit before)
   var after = copy before

@@ -4,7 +4,7 @@ import ../rules/grounds { Grounds, Kind }
 import ../rules/island { Spot }
 import ./brush { Brush }
 import ./layout { center }
-import ./sprites { Layer }
+import ./sprites { Drawing }
 
 // These lie on the ground, so they're painted before anything that stands on it.
 pub fn paint_flat(brush: Brush, grounds: Grounds) {
@@ -32,7 +32,7 @@ fn paint_planks(brush: Brush, from: Spot, to: Spot) {
   }
 }
 
-pub fn sprite_for(kind: Kind) -> List<Layer> {
+pub fn sprite_for(kind: Kind) -> Drawing {
   match kind {
     :decoy => sprites.decoy
     :burrow => sprites.burrow

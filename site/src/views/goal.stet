@@ -38,7 +38,7 @@ pub view Ending(on.close) {
 
   <dialog.Dialog class="ending" aria-label="The puffins are back" on.close={on.close()}>
     <div class="parade" aria-hidden="true">
-      for _ in 0..5 { <Sprite layers={sprites.puffin}/> }
+      for _ in 0..5 { <Sprite drawing={sprites.puffin}/> }
     </div>
     <h2>"The puffins are back"</h2>
     <p>

@@ -13,3 +13,11 @@ test "the guide explains the Move tool" with test_tabs {
   expect tab.has_text(css(".guide"), "That costs $10 however far")
   expect tab.has_text(css(".guide"), "Keys 1 to 9 choose a tool.")
 }
+
+test "each of the guide's drawings is shown in its own frame" with test_tabs {
+  tab = open_tab("/")
+  tab.click("Guide")
+  for (topic, drawing) in [(1, sprites.puffling), (2, sprites.decoy), (7, sprites.wall)] {
+    expect tab.attribute(css(".guide section:nth-child({topic}) svg"), "viewBox") == drawing.frame
+  }
+}

@@ -16,7 +16,7 @@ const fewest_years = 20
 
 pub view Logbook() {
   if session.game.summers.is_empty() {
-    <Blank layers={sprites.egg} frame="-10 -17 20 20" title="A blank page">
+    <Blank drawing={sprites.egg} title="A blank page">
       "Each summer is written up here when it ends."
     </Blank>
   } else {

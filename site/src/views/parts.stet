@@ -1,17 +1,17 @@
 // Small pieces that several views share.
-import ../scene/sprites { Layer }
+import ../scene/sprites { Drawing }
 
 // One of the canvas's drawings, for use in the page around it.
-pub view Sprite(layers: [Layer], frame: Literal = "-20 -36 40 40") {
-  <svg class="sprite" viewBox={frame} aria-hidden="true">
-    for i, (color, outline) in layers key i { <path fill={color} d={outline}/> }
+pub view Sprite(drawing: Drawing) {
+  <svg class="sprite" viewBox={drawing.frame} aria-hidden="true">
+    for i, (color, outline) in drawing.layers key i { <path fill={color} d={outline}/> }
   </svg>
 }
 
 // Stands in for a list that has nothing in it yet.
-pub view Blank(layers: [Layer], frame: Literal, title: Str, children: view()) {
+pub view Blank(drawing: Drawing, title: Str, children: view()) {
   <div class="blank">
-    <Sprite layers={layers} frame={frame}/>
+    <Sprite drawing={drawing}/>
     <h2>{title}</h2>
     <p class="muted">children()</p>
   </div>

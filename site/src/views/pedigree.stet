@@ -76,9 +76,9 @@ view Ancestry(colony: Colony, band: Band, generations: Int) {
       on.click={screen.look_up(band)}
     >
       if bird.returned is none {
-        <Sprite layers={sprites.puffling} frame="-14 -25 28 28"/>
+        <Sprite drawing={sprites.puffling}/>
       } else {
-        <Sprite layers={sprites.puffin}/>
+        <Sprite drawing={sprites.puffin}/>
       }
       <b>{name_of(band)}</b>
       <small>"{if bird.sex == :female { "♀" } else { "♂" }} {bird.fledged}"</small>

@@ -47,7 +47,7 @@ pub view Register() {
       <Family colony={session.game.colony} bird={bird}/>
     </div>
   } else {
-    <Blank layers={sprites.puffling} frame="-14 -25 28 28" title="No bands yet">
+    <Blank drawing={sprites.puffling} title="No bands yet">
       "Each chick gets a numbered band as it leaves for the sea, and a line here for good."
     </Blank>
   }

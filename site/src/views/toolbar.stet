@@ -70,13 +70,13 @@ pub view Toolbar() {
 view Picture(tool: Tool) {
   match tool {
     :look => <Icon name={icons.binoculars}/>
-    :burrow => <Sprite layers={sprites.burrow} frame="-20 -22 40 40"/>
-    :chick => <Sprite layers={sprites.puffling} frame="-14 -25 28 28"/>
-    :decoy => <Sprite layers={sprites.decoy}/>
-    :boardwalk => <Sprite layers={sprites.planks} frame="-20 -20 40 40"/>
-    :scarecrow => <Sprite layers={sprites.scarecrow} frame="-23 -44 46 46"/>
+    :burrow => <Sprite drawing={sprites.burrow}/>
+    :chick => <Sprite drawing={sprites.puffling}/>
+    :decoy => <Sprite drawing={sprites.decoy}/>
+    :boardwalk => <Sprite drawing={sprites.planks}/>
+    :scarecrow => <Sprite drawing={sprites.scarecrow}/>
     :take_away => <Icon name={icons.eraser}/>
-    :wall => <Sprite layers={sprites.wall} frame="-29 -41 58 58"/>
+    :wall => <Sprite drawing={sprites.wall}/>
     :carry => <Icon name={icons.move}/>
   }
 }
