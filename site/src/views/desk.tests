@@ -25,6 +25,25 @@ test "the first summer pays what the forecast said, and sends its chicks to sea"
   expect text_of(tab, ".tally dd") == "1974|0|2|$1,806"
 }
 
+test "README.md's first spring runs as it says, whatever the island's seed" {
+  set_time_limit(120s)
+  tab = open_game(Game(each(1, 3, 999_999_999)))
+  burrows = "F7 G7 F8 G8 H8 G9"
+  for (tool, clicks, fund) in [
+    ("Burrow", burrows, "$1,200"),
+    ("Chick", burrows, "$720"),
+    ("Boardwalk", "C8 C7 C6", "$630"),
+  ] {
+    use(tab, tool, clicks)
+    expect text_of(tab, "#fund") == fund
+  }
+
+  expect text_of(tab, "#forecast") == "About $64 in gifts and a $500 grant."
+  pass_summer(tab)
+  expect tab.is_visible("16 visitors gave $64. The grant was $500.")
+  expect text_of(tab, "#year, #fund") == "1974|$1,194"
+}
+
 test "the forecast is for the coming summer's outlook, and for the boats that were chosen" {
   var state = Game(1)
   state.run_summer()
