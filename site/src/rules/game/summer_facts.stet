@@ -22,6 +22,7 @@ proof fn survivor_is_seen(nests: Map<Spot, Pair>, spring: Game, lost: [Band], gr
     not lost.has(pair.female) and not lost.has(pair.male) and grounds.fixtures.has(spot)
   }
 
+  // The first nest will do.
   if nests.size > 0 { prove nests.has(nests.keys()[0]) }
 }
 

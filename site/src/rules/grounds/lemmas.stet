@@ -26,6 +26,7 @@ proof fn all_walks_survive(before: SpecMap<Spot, Fixture>, after: SpecMap<Spot, 
     if before.get(spot) == fixture and leads_to_jetty(before, spot) { leads_to_jetty(after, spot) }
   }
 
+  // Take the walks one at a time.
   prove every spot, fixture in after {
     if before.get(spot) == fixture and leads_to_jetty(before, spot) { leads_to_jetty(after, spot) }
   } by {
