@@ -19,7 +19,7 @@ pub fn title(game: Game, spot: Spot) -> Text {
 // What will become of a burrow on this square, or of those in it, this summer.
 pub fn verdict(game: Game, spot: Spot) -> Text {
   if game.grounds.fixtures.has(spot) and not game.grounds.holds(spot, :burrow) { return "" }
-  if game.threat_this_summer().exposed.has(spot) {
+  if game.threat_this_summer().exposes(spot) {
     if game.fostered.has(spot) { return "Its chance of fledging is 0%." }
     if game.colony.nests.has(spot) { return "They'll be driven out, and lay no egg." }
     return "No pair can nest here this summer."
@@ -52,7 +52,7 @@ pub fn exposure(game: Game, spot: Spot) -> Text? {
   name = "the {coming.year} storm"
   if not coming.wind.crosses(spot) { return "Out of the path of {name}." }
   threat = game.announced_threat()
-  if not threat.exposed.has(spot) {
+  if not threat.exposes(spot) {
     return "Sheltered from {name} by {if spot.terrain() == :boulders { "boulders" } else { "a wall" }}."
   }
 

@@ -59,12 +59,17 @@ pub fn Wind.exposes(self, spot: Spot, walls: [Spot]) -> Bool {
   @crosses(spot) and spot.terrain() != :boulders and not walls.any(wall => @is_behind(spot, wall))
 }
 
-// What a storm would take if it struck the island as it stands. Both lists are in reading order.
+// What a storm would take if it struck the island as it stands. `Threat {}` is no storm at all.
 pub data Threat {
-  // The squares in its path that have no shelter.
-  exposed: List<Spot> = [],
-  // Those of them that hold something that it would wreck.
+  wind: Wind? = none,
+  walls: List<Spot> = [],
+  // The squares of the things that it would wreck, in reading order.
   victims: List<Spot> = [],
+}
+
+// Whether a square is in its path with no shelter, whatever is on it.
+pub fn Threat.exposes(self, spot: Spot) -> Bool {
+  @wind is some(wind) and wind.exposes(spot, @walls)
 }
 
 pub fn Wind.threat(self, grounds: Grounds) -> Threat {
@@ -72,10 +77,11 @@ pub fn Wind.threat(self, grounds: Grounds) -> Threat {
 
   walls = grounds.all(:wall)
   prove every spot: Spot { island.spots.has(spot) } by { island.is_listed(spot) }
-  exposed = island.spots.filter(spot => @exposes(spot, walls))
-  victims =
-    exposed.filter(spot => grounds.fixtures.get(spot)?.kind is some(:burrow | :decoy | :scarecrow))
-  Threat { exposed, victims }
+  victims = island.spots.filter(
+    spot => grounds.fixtures.get(spot)?.kind is some(:burrow | :decoy | :scarecrow)
+      and @exposes(spot, walls)
+  )
+  Threat { wind: self, walls, victims }
 }
 
 // What a storm would leave of the island, before any pair that it drove out has settled again.

@@ -18,7 +18,7 @@ test "a threat is announced for two springs, but is this summer's only in the se
   (early, late) = (Stage { ..setting, year: 1982 }.game(), setting.game())
   threat = early.announced_threat()
   expect threat.victims == [at("E5")]
-  expect squares("E5 F5 E6 G7 I6").filter(spot => threat.exposed.has(spot)) == squares("E5 F5")
+  expect squares("E5 F5 E6 G7 I6").filter(spot => threat.exposes(spot)) == squares("E5 F5")
   expect early.threat_this_summer() == Threat {} and early.doomed_chicks().is_empty()
   expect late.announced_threat() == threat and late.threat_this_summer() == threat
   expect late.doomed_chicks() == [at("E5")]

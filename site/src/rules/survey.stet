@@ -63,10 +63,10 @@ fn rate_in(for_residents: Habitat, for_newcomers: Habitat, spot: Spot) -> Rating
 // One figure for each square that could hold a burrow.
 pub fn readings(game: Game, lens: Lens) -> List<Reading> {
   (for_residents, for_newcomers) = (standing(game), prospect(game))
-  exposed = game.threat_this_summer().exposed
+  threat = game.threat_this_summer()
   spots.filter(can_be_dug).filter_map(spot => {
     rating = rate_in(for_residents, for_newcomers, spot)
-    reading(spot, rating, lens, exposed.has(spot))
+    reading(spot, rating, lens, threat.exposes(spot))
   })
 }
 

@@ -132,7 +132,7 @@ fn animate(canvas: HTMLCanvasElement) {
 fn paint_spring(brush: Brush, game: Game, time: F64) {
   rafts.paint(brush, game.colony, time)
   if storm_watch.warning is some(coming) {
-    marks.paint_path(brush, coming.wind, storm_watch.threat.exposed)
+    marks.paint_path(brush, coming.wind, storm_watch.exposed)
   }
 
   marks.paint_tints(brush, lens.readings)
